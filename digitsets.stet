@@ -6,6 +6,7 @@
 pub module
 
 import big { Integer, Nat }
+import ./core/algebra { Operator }
 import ./core/digits { digits_of }
 import ./core/machine { Machine }
 import ./core/minimize { minimized }
@@ -15,6 +16,16 @@ pub type Radix = digits.Radix
 pub type Modulus = remainders.Modulus
 pub type StateLimit = machine.StateLimit
 pub type TooManyStates = machine.TooManyStates
+
+// Two sets in different bases can't be combined or compared. Most sets that have a machine in one
+// base have none in another.
+pub data DifferentBases { left: Radix, right: Radix }
+
+DifferentBases is Shown {
+  fn text(self) -> Text {
+    "a set in base {@left} can't be used with one in base {@right}"
+  }
+}
 
 // A number that's given to a set may be an Int, a big.Nat or a big.Integer.
 pub trait Numeric { as_integer(self) -> Integer uses nothing }
@@ -46,6 +57,12 @@ fn Base.set_of(self, machine: Machine) -> DigitSet {
   DigitSet { base: self, machine: minimized(machine) }
 }
 
+// All of the numbers from 0 up.
+pub fn Base.everything(self) -> DigitSet { @set_of(algebra.constant(@radix, true)) }
+
+// The empty set.
+pub fn Base.nothing(self) -> DigitSet { @set_of(algebra.constant(@radix, false)) }
+
 // The numbers that leave this remainder when they're divided by `modulus`.
 pub fn Base.remainder(self, modulus: Modulus, remainder: Int) -> DigitSet fails TooManyStates {
   require 0 <= remainder < modulus
@@ -61,3 +78,41 @@ pub fn DigitSet.has(self, number: any Numeric) -> Bool {
 
 // The number of states in the set's machine, which is the fewest that could read it.
 pub fn DigitSet.state_count(self) -> Size { @machine.size() }
+
+// The numbers from 0 up that aren't in this set.
+pub fn DigitSet.complement(self) -> DigitSet {
+  DigitSet { base: @base, machine: algebra.complement(@machine) }
+}
+
+// The numbers that are in either set.
+pub fn DigitSet.union(self, other: DigitSet) -> DigitSet fails TooManyStates | DifferentBases {
+  @combined(:union, other)
+}
+
+// The numbers that are in both sets.
+pub fn DigitSet.intersection(self, other: DigitSet) -> DigitSet
+    fails TooManyStates | DifferentBases {
+  @combined(:intersection, other)
+}
+
+// The numbers that are in this set, and not in the other.
+pub fn DigitSet.difference(self, other: DigitSet) -> DigitSet fails TooManyStates | DifferentBases {
+  @combined(:difference, other)
+}
+
+// The numbers that are in just one of the sets.
+pub fn DigitSet.symmetric_difference(self, other: DigitSet) -> DigitSet
+    fails TooManyStates | DifferentBases {
+  @combined(:symmetric_difference, other)
+}
+
+// The result keeps to the lower of the two state limits.
+fn DigitSet.combined(self, operator: Operator, other: DigitSet) -> DigitSet {
+  check_same_radix(@base, other.base)
+  base = Base { radix: @base.radix, max_states: min(@base.max_states, other.base.max_states) }
+  base.set_of(algebra.combined(operator, @machine, other.machine, base.max_states))
+}
+
+fn check_same_radix(left: Base, right: Base) {
+  if left.radix != right.radix { fail DifferentBases { left: left.radix, right: right.radix } }
+}
