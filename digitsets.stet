@@ -7,7 +7,8 @@ pub module
 
 import big { Integer, Nat }
 import ./core/algebra { Operator }
-import ./core/digits { digits_of }
+import ./core/comparison
+import ./core/digits { digits_of, number_of }
 import ./core/machine { Machine }
 import ./core/minimize { minimized }
 import ./core/remainders
@@ -112,6 +113,21 @@ fn DigitSet.combined(self, operator: Operator, other: DigitSet) -> DigitSet {
   base = Base { radix: @base.radix, max_states: min(@base.max_states, other.base.max_states) }
   base.set_of(algebra.combined(operator, @machine, other.machine, base.max_states))
 }
+
+// Returns true if the sets have the same members, however each was built.
+pub fn DigitSet.equals(self, other: DigitSet) -> Bool fails DifferentBases {
+  check_same_radix(@base, other.base)
+  @machine == other.machine
+}
+
+// Returns the smallest number that's in just one of the sets, or none if they're equal.
+pub fn DigitSet.first_difference(self, other: DigitSet) -> Nat? fails DifferentBases {
+  check_same_radix(@base, other.base)
+  number_of(try comparison.first_difference(@machine, other.machine), @base.radix)
+}
+
+// Returns true if the set has no members.
+pub fn DigitSet.is_empty(self) -> Bool { @machine.accepts == [false] }
 
 fn check_same_radix(left: Base, right: Base) {
   if left.radix != right.radix { fail DifferentBases { left: left.radix, right: right.radix } }
