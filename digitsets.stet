@@ -11,6 +11,7 @@ import ./core/comparison
 import ./core/digits { digits_of, number_of }
 import ./core/machine { Machine }
 import ./core/minimize { minimized }
+import ./core/reader
 import ./core/remainders
 
 pub type Radix = digits.Radix
@@ -69,6 +70,75 @@ pub fn Base.remainder(self, modulus: Modulus, remainder: Int) -> DigitSet fails 
   require 0 <= remainder < modulus
 
   @set_of(remainders.with_remainder(@radix, @max_states, modulus, remainder))
+}
+
+// The numbers whose digits add up to `total`.
+pub fn Base.digit_sum(self, total: Int) -> DigitSet fails TooManyStates {
+  @custom(0, (sum, digit) => sum_within(sum + digit, total), sum => sum == total)
+}
+
+// The numbers whose digits add up to `total` or less.
+pub fn Base.digit_sum_at_most(self, total: Int) -> DigitSet fails TooManyStates {
+  @custom(0, (sum, digit) => sum_within(sum + digit, total), _ => true)
+}
+
+fn sum_within(sum: Int, total: Int) -> Int? {
+  if sum <= total { sum } else { none }
+}
+
+// The numbers in which no digit is next to an equal one.
+pub fn Base.no_repeated_neighbors(self) -> DigitSet fails TooManyStates {
+  @neighbors((left, right) => left != right)
+}
+
+// The numbers in which every two adjacent digits are allowed. The higher one is on the left.
+pub fn Base.neighbors(self, are_allowed: pure fn(Int, Int) -> Bool) -> DigitSet
+    fails TooManyStates {
+  @custom<Int?>(
+    none,
+    (previous, digit) => {
+      if previous is some(right) and not are_allowed(digit, right) { return none }
+      some(some(digit))
+    },
+    _ => true,
+  )
+}
+
+// The numbers in which every digit is allowed.
+pub fn Base.only_digits(self, is_allowed: pure fn(Int) -> Bool) -> DigitSet fails TooManyStates {
+  @custom((), (_, digit) => if is_allowed(digit) { some(()) } else { none }, _ => true)
+}
+
+// The numbers whose digits, each times its weight, add up to a sum with this remainder. The first
+// weight is for the lowest digit, and the weights repeat. So a bar code's are [1, 3], modulo 10.
+pub fn Base.checksum(self, weights: [Int], modulus: Modulus, remainder: Int) -> DigitSet
+    fails TooManyStates {
+  require not weights.is_empty(), 0 <= remainder < modulus
+
+  @custom(
+    (0, 0),
+    ((at, sum), digit) => {
+      weighted = i128(weights[at].floor_mod(modulus)) * digit
+      ((at + 1) % weights.size, Int((weighted + sum) % modulus))
+    },
+    ((_, sum)) => sum == remainder,
+  )
+}
+
+// The numbers that pass a rule of your own, which reads their digits from the lowest to the
+// highest.
+//
+// It remembers `start` at first. `step` returns what to remember after one more digit, or none to
+// reject the number, and `accepts` judges what's remembered at the end. Leading zeros don't count,
+// and the number 0 is the single digit 0. Each different memory takes one or two states, so a rule
+// that can remember endlessly many things is refused.
+pub fn Base.custom<Memory: Key + Copy + Owned>(
+  self,
+  start: Memory,
+  step: pure fn(Memory, Int) -> Memory?,
+  accepts: pure fn(Memory) -> Bool,
+) -> DigitSet fails TooManyStates {
+  @set_of(reader.machine_for(@radix, @max_states, start, step, accepts))
 }
 
 // Returns true if the number is a member. A negative one never is.
