@@ -13,6 +13,7 @@ import ./core/machine { Machine }
 import ./core/minimize { minimized }
 import ./core/reader
 import ./core/remainders
+import ./core/shifting
 
 pub type Radix = digits.Radix
 pub type Modulus = remainders.Modulus
@@ -64,6 +65,16 @@ pub fn Base.everything(self) -> DigitSet { @set_of(algebra.constant(@radix, true
 
 // The empty set.
 pub fn Base.nothing(self) -> DigitSet { @set_of(algebra.constant(@radix, false)) }
+
+// The numbers from `start` up.
+pub fn Base.at_least(self, start: any Numeric) -> DigitSet fails TooManyStates {
+  @everything().shift(start)
+}
+
+// The numbers from 0 up to `end`, without `end` itself.
+pub fn Base.below(self, end: any Numeric) -> DigitSet fails TooManyStates {
+  @at_least(end).complement()
+}
 
 // The numbers that leave this remainder when they're divided by `modulus`.
 pub fn Base.remainder(self, modulus: Modulus, remainder: Int) -> DigitSet fails TooManyStates {
@@ -182,6 +193,11 @@ fn DigitSet.combined(self, operator: Operator, other: DigitSet) -> DigitSet {
   check_same_radix(@base, other.base)
   base = Base { radix: @base.radix, max_states: min(@base.max_states, other.base.max_states) }
   base.set_of(algebra.combined(operator, @machine, other.machine, base.max_states))
+}
+
+// Adds `amount` to every member. If it's negative, the members that fall below 0 are dropped.
+pub fn DigitSet.shift(self, amount: any Numeric) -> DigitSet fails TooManyStates {
+  @base.set_of(shifting.shifted(@machine, amount.as_integer(), @base.max_states))
 }
 
 // Returns true if the sets have the same members, however each was built.
