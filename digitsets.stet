@@ -9,6 +9,7 @@ import big { Integer, Nat }
 import ./core/algebra { Operator }
 import ./core/comparison
 import ./core/digits { digits_of, number_of }
+import ./core/listed
 import ./core/machine { Machine }
 import ./core/minimize { minimized }
 import ./core/reader
@@ -65,6 +66,14 @@ pub fn Base.everything(self) -> DigitSet { @set_of(algebra.constant(@radix, true
 
 // The empty set.
 pub fn Base.nothing(self) -> DigitSet { @set_of(algebra.constant(@radix, false)) }
+
+// Just these numbers, which may be in any order and may repeat. None of them may be negative.
+pub fn Base.exactly(self, numbers: [any Numeric]) -> DigitSet fails TooManyStates {
+  require numbers.all(number => not number.as_integer().negative)
+
+  members = numbers.map(number => number.as_integer().magnitude)
+  @set_of(listed.machine_for(@radix, @max_states, members))
+}
 
 // The numbers from `start` up.
 pub fn Base.at_least(self, start: any Numeric) -> DigitSet fails TooManyStates {

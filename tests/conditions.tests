@@ -60,3 +60,20 @@ test "a condition that needs too many states is refused" {
   expect base.checksum([1, 3], Int.max_value(), 0) fails TooManyStates { limit: 50 }
   expect base.custom(0, (length, _) => length + 1, _ => true) fails TooManyStates { limit: 50 }
 }
+
+test "a list's set has just its numbers" (numbers: List<u8>) {
+  for radix in [2, 10] {
+    set = Base(radix).exactly(numbers.map(number => Int(number)))
+    for number in 0..1100 {
+      expect set.has(number) == numbers.any(each => Int(each) == number)
+    }
+  }
+}
+
+test "a list may have 0, repeats, and numbers that end with one another" {
+  set = Base(10).exactly([1005, 5, 0, 5, 500])
+  for number in 0..11_000 { expect set.has(number) == (number is 0 | 5 | 500 | 1005) }
+  expect Base(10).exactly([2, 0, 1]).equals(Base(10).below(3))
+}
+
+expect Base(10, max_states: 5).exactly([1_234_567]) fails TooManyStates { limit: 5 }
