@@ -8,6 +8,7 @@ pub module
 import big { Integer, Nat }
 import ./core/algebra { Operator }
 import ./core/comparison
+import ./core/counting
 import ./core/digits { digits_of, number_of }
 import ./core/listed
 import ./core/machine { Machine }
@@ -226,4 +227,22 @@ pub fn DigitSet.is_empty(self) -> Bool { @machine.accepts == [false] }
 
 fn check_same_radix(left: Base, right: Base) {
   if left.radix != right.radix { fail DifferentBases { left: left.radix, right: right.radix } }
+}
+
+// Counts the members from `start` up to `end`, without `end` itself.
+pub fn DigitSet.count(self, start: any Numeric, end: any Numeric) -> Nat {
+  range = Range.of(start.as_integer(), end.as_integer())
+  excess(counting.count_below(@machine, range.end), counting.count_below(@machine, range.start))
+}
+
+// The part of a caller's range that can have members. It never ends before it starts.
+type Range { start: Nat, end: Nat }
+
+fn Range.of(start: Integer, end: Integer) -> Range {
+  if end.negative or end.compare(start) <= 0 { return Range { start: Nat.zero(), end: Nat.zero() } }
+  Range { start: if start.negative { Nat.zero() } else { start.magnitude }, end: end.magnitude }
+}
+
+fn excess(below_end: Nat, below_start: Nat) -> Nat {
+  below_end.checked_sub(below_start) else panic("a total can't shrink as its bound rises")
 }
