@@ -235,6 +235,12 @@ pub fn DigitSet.count(self, start: any Numeric, end: any Numeric) -> Nat {
   excess(counting.count_below(@machine, range.end), counting.count_below(@machine, range.start))
 }
 
+// Adds up the members from `start` up to `end`, without `end` itself.
+pub fn DigitSet.sum(self, start: any Numeric, end: any Numeric) -> Nat {
+  range = Range.of(start.as_integer(), end.as_integer())
+  excess(counting.sum_below(@machine, range.end), counting.sum_below(@machine, range.start))
+}
+
 // The part of a caller's range that can have members. It never ends before it starts.
 type Range { start: Nat, end: Nat }
 

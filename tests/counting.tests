@@ -32,3 +32,14 @@ test "a set with a long bound is counted quickly" {
   bound = nat(7).pow(3000)
   expect Base(10).below(bound).count(0, bound.mul(nat(1000))) == bound
 }
+
+test "a sum is over the same range as a count" {
+  sevens = Base(10).remainder(7, 0)
+  expect sevens.sum(7, 21) == nat(21) and sevens.sum(8, 22) == nat(35)
+  expect sevens.sum(-20, 8) == nat(7) and sevens.sum(22, 7).is_zero()
+}
+
+test "the first n odd numbers add up to n squared" {
+  n = nat(13).pow(200)
+  expect Base(each(2, 3, 10, 65_536)).remainder(2, 1).sum(0, n.add(n)) == n.mul(n)
+}
