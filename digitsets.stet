@@ -10,6 +10,7 @@ import ./core/algebra { Operator }
 import ./core/comparison
 import ./core/counting
 import ./core/digits { digits_of, number_of }
+import ./core/indexing
 import ./core/listed
 import ./core/machine { Machine }
 import ./core/minimize { minimized }
@@ -239,6 +240,28 @@ pub fn DigitSet.count(self, start: any Numeric, end: any Numeric) -> Nat {
 pub fn DigitSet.sum(self, start: any Numeric, end: any Numeric) -> Nat {
   range = Range.of(start.as_integer(), end.as_integer())
   excess(counting.sum_below(@machine, range.end), counting.sum_below(@machine, range.start))
+}
+
+// Returns the member that has `index` members below it, so the millionth is at 999_999. Returns
+// none if there's no such member.
+//
+// The time grows with the length of the answer, which in a sparse set can be vast: the power of ten
+// at index i has i zeros. If an index comes from outside, use `member_in`, which has a bound.
+pub fn DigitSet.member_at(self, index: any Numeric) -> Nat? {
+  wanted = index.as_integer()
+  if wanted.negative { return none }
+  indexing.member_at(@machine, wanted.magnitude)
+}
+
+// Like `member_at`, but among only the members from `start` up to `end`, without `end` itself.
+pub fn DigitSet.member_in(self, start: any Numeric, end: any Numeric, index: any Numeric) -> Nat? {
+  wanted = index.as_integer()
+  if wanted.negative { return none }
+
+  range = Range.of(start.as_integer(), end.as_integer())
+  overall = counting.count_below(@machine, range.start).add(wanted.magnitude)
+  if overall.compare(counting.count_below(@machine, range.end)) >= 0 { return none }
+  indexing.member_at(@machine, overall)
 }
 
 // The part of a caller's range that can have members. It never ends before it starts.
