@@ -1,0 +1,78 @@
+// Times each operation on the largest machines that the default limit allows, and on very long
+// numbers. Each answer is checked against a formula or against another operation.
+
+import big { Nat }
+import digitsets { Base }
+
+fn nat(value: u64) -> Nat { Nat.from_u64(value) }
+
+fn timed<T: Owned, E>(name: Str, work: fn() -> T fails E) -> T fails E {
+  start = Clock.monotonic()
+  result = work()
+  Console.print("{name.pad_end(56)} {(Clock.monotonic() - start).ms()} ms")
+  result
+}
+
+fn confirm(is_right: Bool) {
+  if not is_right { panic("a wrong answer") }
+}
+
+fn large_machines() {
+  base = Base(10)
+  left = base.remainder(997, 0)
+  right = base.remainder(1003, 0)
+  both = timed("intersect, to 999,991 states", () => left.intersection(right))
+  confirm(timed("compare them", () => both.first_difference(both)) is none)
+
+  count = nat(10).pow(94)
+  end = count.mul(nat(999_991))
+  confirm(timed("count them, to 100 digits", () => both.count(0, end)) == count)
+
+  sum = timed("sum them, to 100 digits", () => both.sum(1, end.add(nat(1))))
+  confirm(sum.mul(nat(2)) == end.mul(count.add(nat(1))))
+  confirm(timed("find a member of 100 digits", () => both.member_at(count)) == end)
+  timed("refuse a larger machine", () => {
+    _ = both.union(base.remainder(7, 0)) catch digitsets.TooManyStates(_) { return }
+    confirm(false)
+  })
+}
+
+fn typical_scheme() {
+  base = Base(10)
+  ids = timed("build a scheme from three conditions", () => {
+    base.no_repeated_neighbors()
+      .intersection(base.digit_sum(50))
+      .intersection(base.remainder(97, 1))
+  })
+
+  _ = timed(
+    "count its {ids.state_count()} states, to 18 digits",
+    () => ids.count(0, nat(10).pow(18)),
+  )
+  member =
+    timed("find its millionth member", () => ids.member_at(999_999)) else panic("it's infinite")
+  confirm(ids.count(0, member) == nat(999_999))
+
+  moved = timed("shift it by 123,456", () => ids.shift(123_456))
+  confirm(moved.member_at(999_999) == member.add(nat(123_456)))
+}
+
+fn long_numbers() {
+  base = Base(10)
+  bound = nat(7).pow(100_000)
+  low = timed("make a bound of 84,510 digits", () => base.below(bound))
+  confirm(timed("count below it", () => low.count(0, bound.add(bound))) == bound)
+  confirm(timed("find where it ends", () => low.first_difference(base.everything())) == bound)
+
+  power = timed("find the millionth power of ten", () => base.digit_sum(1).member_at(999_999))
+  confirm(power == nat(10).pow(999_999))
+  confirm(
+    timed("test a number of a million digits", () => base.digit_sum(1).has(power else nat(0)))
+  )
+}
+
+fn main() {
+  typical_scheme()
+  large_machines()
+  long_numbers()
+}
