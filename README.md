@@ -1,3 +1,88 @@
 # digitsets
 
-Sets of whole numbers that are described by their digits and remainders. SPEC.md has the brief.
+A Stet package for sets of whole numbers that are described by their digits and remainders, in any
+base. You can combine, shift and compare such sets, and count, sum or index their members over
+ranges of any size. Each set is kept as the smallest machine that reads a number's digits, so the
+answers are exact and no number is ever visited.
+
+Add it to your program with `stet add DIR local/digitsets`, where DIR is this folder.
+
+```stet
+import local/digitsets { Base }
+
+fn main() {
+  decimal = Base(10)
+  ids = decimal.no_repeated_neighbors()
+    .intersection(decimal.digit_sum(40))
+    .intersection(decimal.remainder(97, 1))
+
+  Console.print("{ids.count(0, 1_000_000_000_000)}")  // 45360358
+  if ids.member_at(999_999) is some(id) { Console.print("{id}") }  // 5172067840
+}
+```
+
+demo/main.stet does more. Build it with `stet build demo/main.stet -o tmp/demo`.
+
+A number that you pass may be an `Int`, a `big.Nat` or a `big.Integer`, and one that you get back
+is a `big.Nat`. Sets hold only numbers from 0 up. A range has its `start` and not its `end`.
+
+## Making sets
+`Base(radix)` takes a radix from 2 to 2^24. Leading zeros never count, and 0 is the one digit 0.
+
+| On a Base | The numbers |
+|-|-|
+| `everything()`, `nothing()`, `exactly(numbers)` | All of them, none, or those in a list |
+| `at_least(start)`, `below(end)` | On one side of a bound |
+| `remainder(modulus, remainder)` | That leave this remainder |
+| `digit_sum(total)`, `digit_sum_at_most(total)` | Whose digits add up to this, or to no more |
+| `no_repeated_neighbors()` | With no digit next to an equal one |
+| `neighbors((left, right) => …)` | In which every two adjacent digits pass your test |
+| `only_digits(digit => …)` | In which every digit passes your test |
+| `checksum(weights, modulus, remainder)` | Whose weighted digit sum leaves this remainder. The weights start at the lowest digit, and repeat |
+| `custom(start, step, accepts)` | That pass a rule of your own, which reads the lowest digit first |
+
+For example, these are the valid card numbers, by Luhn's rule:
+
+```stet
+cards = Base(10).custom(
+  (false, 0),
+  ((is_doubled, sum), digit) => {
+    worth = if is_doubled { digit * 2 % 10 + digit / 5 } else { digit }
+    (not is_doubled, (sum + worth) % 10)
+  },
+  ((_, sum)) => sum == 0,
+)
+```
+
+## Using them
+| On a DigitSet | Gives |
+|-|-|
+| `union`, `intersection`, `difference`, `symmetric_difference`, `complement()` | A new set |
+| `shift(amount)` | The set with `amount` added to each member. Any that fall below 0 are dropped |
+| `has(number)`, `is_empty()` | A Bool |
+| `count(start, end)`, `sum(start, end)` | How many members are in the range, or their total |
+| `member_at(index)` | The member with `index` members below it, or none |
+| `member_in(start, end, index)` | The same, among the members in the range |
+| `equals(other)` | Whether the sets have the same members |
+| `first_difference(other)` | The smallest number that's in just one of them, or none |
+| `state_count()` | The size of the set's machine |
+
+## Refusals
+- `TooManyStates`: an operation needed more states than the limit, counted before its result is
+  minimized. The limit is a million, or 64,000,000 / radix above base 64. Choose another with
+  `Base(10, max_states: 5000)`. A combination of two sets keeps to the lower of their limits.
+  Complements, comparisons, counts, sums and indexes are never refused for their size.
+- `DifferentBases`: two sets in different bases can't be combined or compared.
+
+It's a caller's mistake, and a panic, to give a remainder outside `0..modulus`, a checksum with no
+weights, or a negative number to `exactly`.
+
+## Speed
+A count, a sum or an index takes a big addition for each state, each digit of the base and each digit
+of the range. The example above runs in about a tenth of a second. At the default limit of a million
+states, an intersection takes 4 s, and a count, a sum or an index to 100 digits takes 20 to 40 s.
+slow/largest.stet measures these.
+
+## What's proved and what's tested
+Everything is tested against plain versions that visit each number, and against formulas for
+enormous ranges.

@@ -50,7 +50,7 @@ fn typical_scheme() {
     () => ids.count(0, nat(10).pow(18)),
   )
   member =
-    timed("find its millionth member", () => ids.member_at(999_999)) else panic("it's infinite")
+    timed("find its millionth member", () => ids.member_at(999_999)) else panic("it has that many")
   confirm(ids.count(0, member) == nat(999_999))
 
   moved = timed("shift it by 123,456", () => ids.shift(123_456))
