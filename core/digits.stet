@@ -2,7 +2,7 @@
 //
 // Both directions split a long number in half, so that a million digits take seconds and not hours.
 
-import big { Nat }
+import big { Nat, power }
 
 // A machine has a table entry for each digit in each state, so the largest radix already takes
 // 64 MB for a single state.
@@ -11,22 +11,56 @@ pub const max_radix = 1 << 24
 pub type Radix = Int where 2 <= it <= max_radix
 pub type Digit = u32
 
+// The number that these digits spell.
+pub spec fn spelled(digits: [Digit], radix: Radix) -> Int {
+  claim result >= 0
+
+  if digits.is_empty() { 0 } else { digits[0] + radix * spelled(digits[1..], radix) }
+}
+
+pub spec fn are_digits(digits: [Digit], radix: Radix) -> Bool {
+  every digit in digits { digit < radix }
+}
+
+spec fn are_digits_of(digits: [Digit], number: Int, radix: Radix) -> Bool {
+  are_digits(digits, radix)
+    and spelled(digits, radix) == number
+    and (digits.is_empty() or digits[digits.size - 1] > 0)
+}
+
 // Returns the digits of a number, with no leading zeros. So 0 has none.
 pub fn digits_of(number: Nat, radix: Radix) -> List<Digit> {
+  claim are_digits_of(result, number.value(), radix)
+
   if number.to_u64() is some(small) { return digits_of_small(small, radix) }
 
   half = Size(number.bit_length() / u64(radix).bit_width() / 2)
   parts = number.div_rem(place(radix, half)) else panic("a power of the radix isn't zero")
+
+  // allow(may-not-terminate): each part has about half of the number's bits.
   var digits = digits_of(parts.remainder, radix)
+  spec low = digits
+  proof length_is_bounded(low, radix, half)
   digits.grow_to(half, 0)
+  proof zeros_spell_nothing(digits[low.size..], radix)
+  proof spelled_in_parts(digits, low.size, radix)
+  spec padded = digits
   digits.append(digits_of(parts.quotient, radix))
+  proof spelled_in_parts(digits, half, radix)
   digits
 }
 
 fn digits_of_small(number: u64, radix: Radix) -> List<Digit> {
+  claim are_digits_of(result, number, radix)
+
   var digits = List<Digit>(), rest = number
   while rest > 0 {
+    invariant are_digits(digits, radix)
+    invariant spelled(digits, radix) + power(radix, digits.size) * rest == number
+    invariant rest > 0 or digits.is_empty() or digits[digits.size - 1] > 0
+
     digits.push(Digit(rest % u64(radix)))
+    proof spelled_in_parts(digits, digits.size - 1, radix)
     rest /= u64(radix)
   }
 
@@ -35,13 +69,41 @@ fn digits_of_small(number: u64, radix: Radix) -> List<Digit> {
 
 // Returns the number that has these digits.
 pub fn number_of(digits: [Digit], radix: Radix) -> Nat {
+  claim result.value() == spelled(digits, radix)
+  claim terminates
+
   if digits.is_empty() { return Nat.zero() }
   if digits.size == 1 { return Nat.from_u64(digits[0]) }
 
   half = digits.size / 2
+  proof spelled_in_parts(digits, half, radix)
+
+  // allow(deep-input): each call has half of the digits.
   high = number_of(digits[half..], radix)
   high.mul(place(radix, half)).add(number_of(digits[..half], radix))
 }
 
 // What a 1 is worth at this position.
 fn place(radix: Radix, position: Size) -> Nat { Nat.from_u64(u64(radix)).pow(position) }
+
+proof fn spelled_in_parts(digits: [Digit], at: Int, radix: Radix) {
+  require 0 <= at <= digits.size
+  claim spelled(digits, radix)
+    == spelled(digits[..at], radix) + power(radix, at) * spelled(digits[at..], radix)
+
+  if at > 0 { spelled_in_parts(digits[1..], at - 1, radix) }
+}
+
+proof fn zeros_spell_nothing(digits: [Digit], radix: Radix) {
+  require every digit in digits { digit == 0 }
+  claim spelled(digits, radix) == 0
+}
+
+// A number that's below a power of the radix has no more digits than the exponent.
+proof fn length_is_bounded(digits: [Digit], radix: Radix, length: Int) {
+  require digits.is_empty() or digits[digits.size - 1] > 0
+  require 0 <= length, spelled(digits, radix) < power(radix, length)
+  claim digits.size <= length
+
+  if digits.size > 0 and length > 0 { length_is_bounded(digits[1..], radix, length - 1) }
+}
