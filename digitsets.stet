@@ -12,7 +12,7 @@ import ./core/counting
 import ./core/digits { digits_of, number_of }
 import ./core/indexing
 import ./core/listed
-import ./core/machine { Machine }
+import ./core/machine { AnyNumber, Machine }
 import ./core/minimize { minimized }
 import ./core/reader
 import ./core/remainders
@@ -34,18 +34,33 @@ DifferentBases is Shown {
 }
 
 // A number that's given to a set may be an Int, a big.Nat or a big.Integer.
-pub trait Numeric { as_integer(self) -> Integer uses nothing }
+pub trait Numeric {
+  spec exact(self) -> Int
+  as_integer(self) -> Integer uses nothing
+    claim result.value() == @exact()
+}
 
 Int is Numeric {
+  spec fn exact(self) -> Int { self }
   fn as_integer(self) -> Integer { Integer.from_int(self) }
 }
 
 Nat is Numeric {
+  spec fn exact(self) -> Int { @value() }
   fn as_integer(self) -> Integer { @to_integer() }
 }
 
 Integer is Numeric {
+  spec fn exact(self) -> Int { @value() }
   fn as_integer(self) -> Integer { self }
+}
+
+// Returns none for a negative number.
+fn natural(number: any Numeric) -> Nat? {
+  claim if result is some(found) { found.value() == number.exact() } else { number.exact() < 0 }
+
+  integer = number.as_integer()
+  if integer.sign() < 0 { none } else { integer.magnitude }
 }
 
 // A way of writing numbers, and the most states that a machine for its sets may have.
@@ -58,22 +73,40 @@ pub fn Base.new(radix: Radix, max_states: StateLimit? = none) -> Base {
 
 // A set of the numbers from 0 up, which may be infinite.
 pub type DigitSet { pub readonly base: Base, machine: Machine }
+  claim @machine.radix == @base.radix
+  // No set has more states than its limit.
+  claim @machine.accepts.size <= @base.max_states
+
+// Whether a number is a member, for claims. It's what `has` returns.
+pub spec fn DigitSet.contains(self, number: Int) -> Bool { @machine.holds(0, number) }
 
 fn Base.set_of(self, machine: Machine) -> DigitSet {
+  proved require machine.radix == @radix, machine.size() <= @max_states
+  claim result.base == self
+  claim every number: AnyNumber {
+    result.contains(number.value) == machine.holds(0, number.value)
+  }
+
   DigitSet { base: self, machine: minimized(machine) }
 }
 
 // All of the numbers from 0 up.
-pub fn Base.everything(self) -> DigitSet { @set_of(algebra.constant(@radix, true)) }
+pub fn Base.everything(self) -> DigitSet {
+  claim every number: AnyNumber { result.contains(number.value) == (number.value >= 0) }
+
+  @set_of(algebra.constant(@radix, true))
+}
 
 // The empty set.
-pub fn Base.nothing(self) -> DigitSet { @set_of(algebra.constant(@radix, false)) }
+pub fn Base.nothing(self) -> DigitSet {
+  claim every number: AnyNumber { not result.contains(number.value) }
+
+  @set_of(algebra.constant(@radix, false))
+}
 
 // Just these numbers, which may be in any order and may repeat. None of them may be negative.
 pub fn Base.exactly(self, numbers: [any Numeric]) -> DigitSet fails TooManyStates {
-  require numbers.all(number => not number.as_integer().negative)
-
-  members = numbers.map(number => number.as_integer().magnitude)
+  members = numbers.map(number => natural(number) else panic("a set can't have a negative number"))
   @set_of(listed.machine_for(@radix, @max_states, members))
 }
 
@@ -165,8 +198,9 @@ pub fn Base.custom<Memory: Key + Copy + Owned>(
 
 // Returns true if the number is a member. A negative one never is.
 pub fn DigitSet.has(self, number: any Numeric) -> Bool {
-  value = number.as_integer()
-  not value.negative and @machine.accepts_digits(digits_of(value.magnitude, @base.radix))
+  claim result == @contains(number.exact())
+
+  natural(number) is some(value) and @machine.accepts_digits(digits_of(value, @base.radix))
 }
 
 // The number of states in the set's machine, which is the fewest that could read it.
@@ -174,28 +208,57 @@ pub fn DigitSet.state_count(self) -> Size { @machine.size() }
 
 // The numbers from 0 up that aren't in this set.
 pub fn DigitSet.complement(self) -> DigitSet {
+  claim every number: AnyNumber {
+    result.contains(number.value) == (number.value >= 0 and not @contains(number.value))
+  }
+
   DigitSet { base: @base, machine: algebra.complement(@machine) }
 }
 
 // The numbers that are in either set.
 pub fn DigitSet.union(self, other: DigitSet) -> DigitSet fails TooManyStates | DifferentBases {
+  claim if succeeds {
+    every number: AnyNumber {
+      result.contains(number.value) == (@contains(number.value) or other.contains(number.value))
+    }
+  }
+
   @combined(:union, other)
 }
 
 // The numbers that are in both sets.
 pub fn DigitSet.intersection(self, other: DigitSet) -> DigitSet
     fails TooManyStates | DifferentBases {
+  claim if succeeds {
+    every number: AnyNumber {
+      result.contains(number.value) == (@contains(number.value) and other.contains(number.value))
+    }
+  }
+
   @combined(:intersection, other)
 }
 
 // The numbers that are in this set, and not in the other.
 pub fn DigitSet.difference(self, other: DigitSet) -> DigitSet fails TooManyStates | DifferentBases {
+  claim if succeeds {
+    every number: AnyNumber {
+      result.contains(number.value)
+        == (@contains(number.value) and not other.contains(number.value))
+    }
+  }
+
   @combined(:difference, other)
 }
 
 // The numbers that are in just one of the sets.
 pub fn DigitSet.symmetric_difference(self, other: DigitSet) -> DigitSet
     fails TooManyStates | DifferentBases {
+  claim if succeeds {
+    every number: AnyNumber {
+      result.contains(number.value) == (@contains(number.value) != other.contains(number.value))
+    }
+  }
+
   @combined(:symmetric_difference, other)
 }
 
@@ -248,18 +311,14 @@ pub fn DigitSet.sum(self, start: any Numeric, end: any Numeric) -> Nat {
 // The time grows with the length of the answer, which in a sparse set can be vast: the power of ten
 // at index i has i zeros. If an index comes from outside, use `member_in`, which has a bound.
 pub fn DigitSet.member_at(self, index: any Numeric) -> Nat? {
-  wanted = index.as_integer()
-  if wanted.negative { return none }
-  indexing.member_at(@machine, wanted.magnitude)
+  indexing.member_at(@machine, try natural(index))
 }
 
 // Like `member_at`, but among only the members from `start` up to `end`, without `end` itself.
 pub fn DigitSet.member_in(self, start: any Numeric, end: any Numeric, index: any Numeric) -> Nat? {
-  wanted = index.as_integer()
-  if wanted.negative { return none }
-
+  wanted = try natural(index)
   range = Range.of(start.as_integer(), end.as_integer())
-  overall = counting.count_below(@machine, range.start).add(wanted.magnitude)
+  overall = counting.count_below(@machine, range.start).add(wanted)
   if overall.compare(counting.count_below(@machine, range.end)) >= 0 { return none }
   indexing.member_at(@machine, overall)
 }

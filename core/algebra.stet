@@ -1,7 +1,7 @@
 // Complements of machines, and combinations of two.
 
 import ./digits { Radix }
-import ./machine { Machine, State, StateLimit, TooManyStates, explore }
+import ./machine { AnyNumber, Machine, State, StateLimit, TooManyStates, explore }
 
 pub type Operator = union | intersection | difference | symmetric_difference
 
@@ -17,23 +17,129 @@ pub fn Operator.keeps(self, in_left: Bool, in_right: Bool) -> Bool {
 
 // The machine that gives every number the same verdict.
 pub fn constant(radix: Radix, verdict: Bool) -> Machine {
-  Machine { radix, targets: List<State>.filled(radix, 0), accepts: [verdict] }
+  claim result.radix == radix and result.size() == 1
+  claim every number: AnyNumber {
+    result.holds(0, number.value) == (number.value >= 0 and verdict)
+  }
+
+  machine = Machine { radix, targets: List<State>.filled(radix, 0), accepts: [verdict] }
+  prove every number: AnyNumber {
+    machine.holds(0, number.value) == (number.value >= 0 and verdict)
+  } by {
+    one_state_holds(machine, number.value)
+  }
+
+  machine
 }
 
 // The complement of a minimal machine is minimal too.
 pub fn complement(machine: Machine) -> Machine {
-  Machine { ..machine, accepts: machine.accepts.map(is_accepted => not is_accepted) }
+  claim result.radix == machine.radix and result.size() == machine.size()
+  claim every number: AnyNumber {
+    result.holds(0, number.value) == (number.value >= 0 and not machine.holds(0, number.value))
+  }
+
+  flipped = Machine { ..machine, accepts: machine.accepts.map(is_accepted => not is_accepted) }
+  prove every number: AnyNumber {
+    flipped.holds(0, number.value) == (number.value >= 0 and not machine.holds(0, number.value))
+  } by {
+    flipped_holds(machine, flipped, 0, number.value)
+  }
+
+  flipped
 }
 
 // Runs two machines side by side.
 pub fn combined(operator: Operator, left: Machine, right: Machine, limit: StateLimit) -> Machine
     fails TooManyStates {
   require left.radix == right.radix
+  claim if succeeds { result.radix == left.radix and result.size() <= limit }
+  claim if succeeds {
+    every number: AnyNumber {
+      result.holds(0, number.value)
+        == operator.keeps(left.holds(0, number.value), right.holds(0, number.value))
+    }
+  }
 
   found = explore(left.radix, limit, (State(0), State(0)), (pair, digit) => {
     (left.next(pair.0, digit), right.next(pair.1, digit))
   })
 
   accepts = found.keys.map(pair => operator.keeps(left.accepts[pair.0], right.accepts[pair.1]))
-  Machine { radix: left.radix, targets: found.targets, accepts }
+  spec pairs = found.keys
+  both = Machine { radix: left.radix, targets: found.targets, accepts }
+  prove every number: AnyNumber {
+    both.holds(0, number.value)
+      == operator.keeps(left.holds(0, number.value), right.holds(0, number.value))
+  } by {
+    pairs_hold(operator, left, right, both, pairs, 0, number.value)
+  }
+
+  both
+}
+
+proof fn one_state_holds(machine: Machine, number: Int) {
+  require machine.accepts.size == 1
+  claim machine.holds(0, number) == (number >= 0 and machine.accepts[0])
+  decreases number
+
+  if number > 0 { one_state_holds(machine, number / machine.radix) }
+}
+
+proof fn flipped_holds(machine: Machine, flipped: Machine, state: Int, number: Int) {
+  require flipped.radix == machine.radix, flipped.targets == machine.targets
+  require flipped.accepts.size == machine.accepts.size, 0 <= state < machine.accepts.size
+  require every at, is_accepted in machine.accepts { flipped.accepts[at] != is_accepted }
+  claim flipped.holds(state, number) == (number >= 0 and not machine.holds(state, number))
+  decreases number
+
+  if number > 0 {
+    flipped_holds(
+      machine,
+      flipped,
+      machine.target(state, number % machine.radix),
+      number / machine.radix,
+    )
+  }
+}
+
+proof fn pairs_hold(
+  operator: Operator,
+  left: Machine,
+  right: Machine,
+  both: Machine,
+  pairs: [(State, State)],
+  state: Int,
+  number: Int,
+) {
+  require left.radix == both.radix, right.radix == both.radix, pairs.size == both.accepts.size
+  require every at, pair in pairs {
+    pair.0 < left.accepts.size
+      and pair.1 < right.accepts.size
+      and both.accepts[at] == operator.keeps(left.accepts[pair.0], right.accepts[pair.1])
+  }
+
+  require every at, pair in pairs {
+    every digit in 0..both.radix {
+      pairs[both.target(at, digit)].0 == left.target(pair.0, digit)
+        and pairs[both.target(at, digit)].1 == right.target(pair.1, digit)
+    }
+  }
+
+  require 0 <= state < pairs.size
+  claim both.holds(state, number)
+    == operator.keeps(left.holds(pairs[state].0, number), right.holds(pairs[state].1, number))
+  decreases number
+
+  if number > 0 {
+    pairs_hold(
+      operator,
+      left,
+      right,
+      both,
+      pairs,
+      both.target(state, number % both.radix),
+      number / both.radix,
+    )
+  }
 }

@@ -3,7 +3,8 @@
 // Each state stands for a set of its own: the values that the unread digits may have. Reading from
 // the low end keeps shifts and check digits small, since a digit's position is known as it's read.
 
-import ./digits { Digit, Radix }
+import big
+import ./digits { Digit, Radix, are_digits, spelled }
 
 pub type State = u32
 pub type StateLimit = Int where 1 <= it <= 0xffff_ffff
@@ -28,10 +29,57 @@ pub fn Machine.size(self) -> Size { @accepts.size }
 
 pub fn Machine.next(self, state: Int, digit: Int) -> State { @targets[state * @radix + digit] }
 
+// A number of any size, for claims. An `every` over Int would only cover 64 bits.
+pub spec data AnyNumber { value: Int }
+
+// The entry of a table for a state and a digit.
+pub spec fn entry(targets: [State], radix: Radix, state: Int, digit: Int) -> Int {
+  targets.get(state * radix + digit) else 0
+}
+
+pub spec fn Machine.target(self, state: Int, digit: Int) -> Int {
+  claim 0 <= result < @accepts.size
+
+  entry(@targets, @radix, state, digit)
+}
+
+// What a machine means: whether a number is in the set that a state stands for.
+pub spec fn Machine.holds(self, state: Int, number: Int) -> Bool {
+  decreases number
+
+  if number <= 0 { return number == 0 and (@accepts.get(state) else false) }
+  @holds(@target(state, number % @radix), number / @radix)
+}
+
+// Reading a digit works the same way if it's a leading zero.
+pub proof fn reads_digit(machine: Machine, state: Int, digit: Int, rest: Int) {
+  require 0 <= state < machine.accepts.size, 0 <= digit < machine.radix
+  claim machine.holds(state, digit + machine.radix * rest)
+    == machine.holds(machine.target(state, digit), rest)
+
+  if rest >= 0 {
+    big.division_is_unique(digit + machine.radix * rest, machine.radix, rest, digit)
+  }
+}
+
 // Returns true if the number with these digits is a member.
 pub fn Machine.accepts_digits(self, digits: [Digit]) -> Bool {
+  claim if are_digits(digits, @radix) { result == @holds(0, spelled(digits, @radix)) }
+
   var state: State = 0
-  for digit in digits { state = @next(state, digit) }
+  for at, digit in digits {
+    invariant state < @size()
+    invariant if are_digits(digits, @radix) {
+      @holds(state, spelled(digits[at..], @radix)) == @holds(0, spelled(digits, @radix))
+    }
+
+    proof if digit < @radix {
+      reads_digit(self, state, digit, spelled(digits[at + 1..], @radix))
+    }
+
+    state = @next(state, digit)
+  }
+
   @accepts[state]
 }
 
@@ -46,10 +94,43 @@ pub fn explore<K: Key + Copy + Owned>(
   start: K,
   step: fn(K, Int) -> K,
 ) -> Explored<K> fails TooManyStates {
+  claim if fails TooManyStates(refusal) { refusal.limit == limit }
+  claim if succeeds {
+    1 <= result.keys.size <= limit and identical(result.keys[0], start)
+  }
+
+  claim if succeeds {
+    every state in 0..result.keys.size {
+      every digit in 0..radix {
+        result.keys.get(entry(result.targets, radix, state, digit)) is some(key)
+          and key == step(result.keys[state], digit)
+      }
+    }
+  }
+
   var keys: List<K> = [start], states = Map<K, State>(), targets = List<State>(), done = 0
   states[start] = 0
   while done < keys.size {
+    invariant 1 <= keys.size <= limit and identical(keys[0], start)
+    invariant 0 <= done <= keys.size and targets.size == done * radix
+    invariant every key, state in states { state < keys.size and keys[state] == key }
+    invariant every at, target in targets {
+      at / radix < keys.size
+        and target < keys.size
+        and keys[target] == step(keys[at / radix], at % radix)
+    }
+
     for digit in 0..radix {
+      invariant 1 <= keys.size <= limit and identical(keys[0], start)
+      invariant 0 <= done < keys.size and targets.size == done * radix + digit
+      invariant every key, state in states { state < keys.size and keys[state] == key }
+      invariant every at, target in targets {
+        at / radix < keys.size
+          and target < keys.size
+          and keys[target] == step(keys[at / radix], at % radix)
+      }
+
+      proof big.division_is_unique(targets.size, radix, done, digit)
       key = step(keys[done], digit)
       if states.get(key) is some(known) {
         targets.push(known)
