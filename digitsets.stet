@@ -112,11 +112,23 @@ pub fn Base.exactly(self, numbers: [any Numeric]) -> DigitSet fails TooManyState
 
 // The numbers from `start` up.
 pub fn Base.at_least(self, start: any Numeric) -> DigitSet fails TooManyStates {
+  claim if succeeds {
+    every number: AnyNumber {
+      result.contains(number.value) == (number.value >= max(start.exact(), 0))
+    }
+  }
+
   @everything().shift(start)
 }
 
 // The numbers from 0 up to `end`, without `end` itself.
 pub fn Base.below(self, end: any Numeric) -> DigitSet fails TooManyStates {
+  claim if succeeds {
+    every number: AnyNumber {
+      result.contains(number.value) == (0 <= number.value < end.exact())
+    }
+  }
+
   @at_least(end).complement()
 }
 
@@ -271,6 +283,13 @@ fn DigitSet.combined(self, operator: Operator, other: DigitSet) -> DigitSet {
 
 // Adds `amount` to every member. If it's negative, the members that fall below 0 are dropped.
 pub fn DigitSet.shift(self, amount: any Numeric) -> DigitSet fails TooManyStates {
+  claim if succeeds {
+    every number: AnyNumber {
+      result.contains(number.value)
+        == (number.value >= 0 and @contains(number.value - amount.exact()))
+    }
+  }
+
   @base.set_of(shifting.shifted(@machine, amount.as_integer(), @base.max_states))
 }
 

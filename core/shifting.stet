@@ -1,17 +1,26 @@
 // Adds a constant to every member of a set.
 
 import big { Integer }
-import ./digits { Digit, digits_of }
-import ./machine { Machine, State, StateLimit, TooManyStates, explore }
+import ./digits { Digit, are_digits, digits_of, spelled }
+import ./machine { AnyNumber, Machine, State, StateLimit, TooManyStates, explore, reads_digit }
 
 // How far a subtraction has got. `state` is the old machine's, after the digits of the difference
 // so far. `position` stops at the end of the amount's digits. A borrow is a `carry` of -1.
-type Progress { state: State, position: Int, carry: Int }
+type Progress { state: State, position: Size, carry: Carry }
+type Carry = Int where -1 <= it <= 1
 
 // The new machine subtracts the amount from a number as it reads it, and gives the digits of the
 // difference to the old one. If the difference is negative, a borrow is left over for ever.
 pub fn shifted(machine: Machine, amount: Integer, limit: StateLimit) -> Machine
     fails TooManyStates {
+  claim if succeeds { result.radix == machine.radix and result.size() <= limit }
+  claim if succeeds {
+    every number: AnyNumber {
+      result.holds(0, number.value)
+        == (number.value >= 0 and machine.holds(0, number.value - amount.value()))
+    }
+  }
+
   digits = digits_of(amount.magnitude, machine.radix)
   start = Progress { state: 0, position: 0, carry: 0 }
   found = explore(machine.radix, limit, start, (progress, digit) => {
@@ -22,6 +31,13 @@ pub fn shifted(machine: Machine, amount: Integer, limit: StateLimit) -> Machine
   // next position, and so to a later state, which this loop has already decided.
   var accepts = List.filled(found.keys.size, false)
   for state, progress in reverse found.keys {
+    invariant accepts.size == found.keys.size
+    invariant every later in state..accepts.size {
+      if found.keys[later].position >= digits.size {
+        accepts[later] == final_verdict(machine, found.keys[later])
+      }
+    }
+
     accepts[state] = if progress.position < digits.size {
       accepts[found.targets[state * machine.radix]]
     } else {
@@ -29,7 +45,16 @@ pub fn shifted(machine: Machine, amount: Integer, limit: StateLimit) -> Machine
     }
   }
 
-  Machine { radix: machine.radix, targets: found.targets, accepts }
+  spec keys = found.keys
+  moved = Machine { radix: machine.radix, targets: found.targets, accepts }
+  prove every number: AnyNumber {
+    moved.holds(0, number.value)
+      == (number.value >= 0 and machine.holds(0, number.value - amount.value()))
+  } by {
+    progress_holds(machine, moved, keys, digits, amount.negative, 0, number.value)
+  }
+
+  moved
 }
 
 fn Progress.after(
@@ -39,6 +64,11 @@ fn Progress.after(
   amount: [Digit],
   is_negative: Bool,
 ) -> Progress {
+  require @state < machine.size(), 0 <= digit < machine.radix
+  proved require are_digits(amount, machine.radix)
+  claim never panics
+  claim is_step(self, digit, result, machine, amount, is_negative)
+
   part = if @position < amount.size { Int(amount[@position]) } else { 0 }
   total = digit + @carry + if is_negative { part } else { -part }
   carry = if total < 0 { -1 } else if total < machine.radix { 0 } else { 1 }
@@ -46,5 +76,78 @@ fn Progress.after(
     state: machine.next(@state, total - carry * machine.radix),
     position: min(@position + 1, amount.size),
     carry,
+  }
+}
+
+spec fn final_verdict(machine: Machine, progress: Progress) -> Bool {
+  progress.carry >= 0 and machine.accepts[machine.target(progress.state, progress.carry)]
+}
+
+// What still has to be added to the unread digits.
+spec fn Progress.offset(self, machine: Machine, amount: [Digit], is_negative: Bool) -> Int {
+  rest = spelled(amount[min(@position, amount.size)..], machine.radix)
+  @carry + if is_negative { rest } else { -rest }
+}
+
+// A step gives the old machine one digit, and the rest of the total stays in the offset.
+spec fn is_step(
+  before: Progress,
+  digit: Int,
+  after: Progress,
+  machine: Machine,
+  amount: [Digit],
+  is_negative: Bool,
+) -> Bool {
+  given = digit
+    + before.offset(machine, amount, is_negative)
+    - machine.radix * after.offset(machine, amount, is_negative)
+  0 <= given < machine.radix
+    and after.state == machine.target(before.state, given)
+    and after.position == min(before.position + 1, amount.size)
+}
+
+proof fn progress_holds(
+  machine: Machine,
+  moved: Machine,
+  keys: [Progress],
+  amount: [Digit],
+  is_negative: Bool,
+  state: Int,
+  number: Int,
+) {
+  require moved.radix == machine.radix, keys.size == moved.accepts.size
+  require every at, key in keys {
+    if key.position >= amount.size { moved.accepts[at] == final_verdict(machine, key) }
+  }
+
+  require every at, key in keys {
+    every digit in 0..moved.radix {
+      if key.state < machine.accepts.size {
+        is_step(key, digit, keys[moved.target(at, digit)], machine, amount, is_negative)
+      }
+    }
+  }
+
+  require 0 <= state < keys.size, keys[state].state < machine.accepts.size
+  claim moved.holds(state, number)
+    == (number >= 0
+      and machine.holds(
+        keys[state].state,
+        number + keys[state].offset(machine, amount, is_negative),
+      ))
+  decreases (max(number, 0), max(amount.size - keys[state].position, 0))
+
+  key = keys[state]
+  if number == 0 and key.position >= amount.size {
+    if key.carry >= 0 { reads_digit(machine, key.state, key.carry, 0) }
+  } else if number >= 0 {
+    (digit, rest) = (number % moved.radix, number / moved.radix)
+    next = moved.target(state, digit)
+    prove is_step(key, digit, keys[next], machine, amount, is_negative)
+    offset = keys[next].offset(machine, amount, is_negative)
+    given = digit + key.offset(machine, amount, is_negative) - machine.radix * offset
+    reads_digit(moved, state, digit, rest)
+    reads_digit(machine, key.state, given, rest + offset)
+    progress_holds(machine, moved, keys, amount, is_negative, next, rest)
   }
 }
