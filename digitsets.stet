@@ -314,13 +314,21 @@ fn check_same_radix(left: Base, right: Base) {
 
 // Counts the members from `start` up to `end`, without `end` itself.
 pub fn DigitSet.count(self, start: any Numeric, end: any Numeric) -> Nat {
+  claim result.value() == range_list(start.exact(), end.exact()).count(number => @contains(number))
+
   range = Range.of(start.as_integer(), end.as_integer())
+  proof counting.totals_in_range(@machine, start.exact(), end.exact())
   excess(counting.count_below(@machine, range.end), counting.count_below(@machine, range.start))
 }
 
 // Adds up the members from `start` up to `end`, without `end` itself.
 pub fn DigitSet.sum(self, start: any Numeric, end: any Numeric) -> Nat {
+  claim result.value()
+    == range_list(start.exact(), end.exact())
+      .sum(number => if @contains(number) { number } else { 0 })
+
   range = Range.of(start.as_integer(), end.as_integer())
+  proof counting.totals_in_range(@machine, start.exact(), end.exact())
   excess(counting.sum_below(@machine, range.end), counting.sum_below(@machine, range.start))
 }
 
@@ -346,8 +354,11 @@ pub fn DigitSet.member_in(self, start: any Numeric, end: any Numeric, index: any
 type Range { start: Nat, end: Nat }
 
 fn Range.of(start: Integer, end: Integer) -> Range {
-  if end.negative or end.compare(start) <= 0 { return Range { start: Nat.zero(), end: Nat.zero() } }
-  Range { start: if start.negative { Nat.zero() } else { start.magnitude }, end: end.magnitude }
+  if end.sign() < 0 or end.compare(start) <= 0 {
+    return Range { start: Nat.zero(), end: Nat.zero() }
+  }
+
+  Range { start: if start.sign() < 0 { Nat.zero() } else { start.magnitude }, end: end.magnitude }
 }
 
 fn excess(below_end: Nat, below_start: Nat) -> Nat {

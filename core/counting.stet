@@ -3,24 +3,55 @@
 // Each state stands for a set. A pass knows how many members each of those has below a *prefix* of
 // the bound, which is its highest few digits, and works that out for a prefix with one more digit.
 
+part proofs/counting
+
 import big { Nat }
 import ./counter { Counter }
-import ./digits { Digit, Radix, digits_of }
-import ./machine { Machine, State }
+import ./digits { Digit, Radix, digits_of, spelled }
+import ./machine { Machine, State, reads_digit }
+
+// How many members of a state's set are below a bound, found by visiting each number.
+pub spec fn plain_count(machine: Machine, state: Int, bound: Int) -> Int {
+  if bound <= 0 { return 0 }
+  plain_count(machine, state, bound - 1) + if machine.holds(state, bound - 1) { 1 } else { 0 }
+}
+
+// Their sum, found in the same way.
+pub spec fn plain_sum(machine: Machine, state: Int, bound: Int) -> Int {
+  if bound <= 0 { return 0 }
+  plain_sum(machine, state, bound - 1) + if machine.holds(state, bound - 1) { bound - 1 } else { 0 }
+}
+
+// A range's totals are the differences between those below its two ends.
+pub proof fn totals_in_range(machine: Machine, start: Int, end: Int) {
+  claim range_list(start, end).count(number => machine.holds(0, number))
+    == plain_count(machine, 0, max(start, end)) - plain_count(machine, 0, start)
+  claim range_list(start, end).sum(number => if machine.holds(0, number) { number } else { 0 })
+    == plain_sum(machine, 0, max(start, end)) - plain_sum(machine, 0, start)
+  decreases end - start
+
+  if start < end { totals_in_range(machine, start, end - 1) }
+}
 
 // What's known of one state's set: whether it has the prefix, and its members below that.
 type Tally { has_prefix: Bool, count: Counter = Counter.zero(), sum: Counter = Counter.zero() }
 
 pub fn count_below(machine: Machine, bound: Nat) -> Nat {
+  claim result.value() == plain_count(machine, 0, bound.value())
+
   tally_below(machine, bound, with_sum: false).count.to_nat()
 }
 
 pub fn sum_below(machine: Machine, bound: Nat) -> Nat {
+  claim result.value() == plain_sum(machine, 0, bound.value())
+
   tally_below(machine, bound, with_sum: true).sum.to_nat()
 }
 
 // A sum takes several times as long as a count, so it's left at 0 unless it's asked for.
 fn tally_below(machine: Machine, bound: Nat, with_sum: Bool) -> Tally {
+  claim result.is_right(machine, 0, bound.value(), with_sum)
+
   digits = digits_of(bound, machine.radix)
   layers = layers_of(machine, digits.size)
 
@@ -28,9 +59,31 @@ fn tally_below(machine: Machine, bound: Nat, with_sum: Bool) -> Tally {
   var tallies = machine.accepts.map(has_zero => Tally { has_prefix: has_zero })
   var spare = copy tallies, prefix = Counter.zero()
   for position, digit in reverse digits {
-    for state in layers[position] {
+    invariant tallies.size == machine.size() and spare.size == machine.size()
+    invariant if with_sum { prefix.value() == spelled(digits[position..], machine.radix) }
+    invariant every state in layers[position] {
+      state < tallies.size
+        and tallies[state].is_right(
+          machine,
+          state,
+          spelled(digits[position..], machine.radix),
+          with_sum,
+        )
+    }
+
+    spec shorter = spelled(digits[position + 1..], machine.radix)
+    spec longer = spelled(digits[position..], machine.radix)
+    prove longer == digit + machine.radix * shorter
+    for at, state in layers[position] {
+      invariant spare.size == machine.size()
+      invariant every done in layers[position][..at] {
+        done < spare.size and spare[done].is_right(machine, done, longer, with_sum)
+      }
+
+      prove row_is_right(machine, state, tallies, shorter, with_sum)
       spare[state].recount(machine, state, digit, tallies)
       if with_sum { spare[state].resum(machine, state, digit, tallies, prefix) }
+      proof tally_follows(spare[state], machine, state, digit, tallies, shorter, with_sum)
     }
 
     swap(edit tallies, edit spare)
@@ -41,6 +94,8 @@ fn tally_below(machine: Machine, bound: Nat, with_sum: Bool) -> Tally {
 }
 
 fn with_digit(prefix: Counter, radix: Radix, digit: Digit) -> Counter {
+  claim result.value() == digit + radix * prefix.value()
+
   var longer = Counter.zero()
   longer.reset(digit)
   longer.add(prefix, radix)
@@ -49,13 +104,27 @@ fn with_digit(prefix: Counter, radix: Radix, digit: Digit) -> Counter {
 
 // A number is below the longer prefix if the rest of it is below the shorter one, or if the rest
 // equals that and its lowest digit is below `last_digit`.
-fn Tally.recount(edit self, machine: Machine, state: State, last_digit: Int, shorter: [Tally]) {
+fn Tally.recount(edit self, machine: Machine, state: State, last_digit: Digit, shorter: [Tally]) {
+  require shorter.size == machine.size()
+  claim @has_prefix == shorter[machine.target(state, last_digit)].has_prefix
+  claim @count.value()
+    == tied_count(machine, state, shorter, last_digit)
+      + lower_count(machine, state, shorter, machine.radix)
+
   var ties = 0
-  for digit in 0..last_digit { ties += Int(shorter[machine.next(state, digit)].has_prefix) }
+  for digit in 0..Int(last_digit) {
+    invariant ties == tied_count(machine, state, shorter, digit)
+
+    ties += Int(shorter[machine.next(state, digit)].has_prefix)
+  }
 
   @has_prefix = shorter[machine.next(state, last_digit)].has_prefix
   @count.reset(ties)
-  for digit in 0..machine.radix { @count.add(shorter[machine.next(state, digit)].count) }
+  for digit in 0..machine.radix {
+    invariant @count.value() == ties + lower_count(machine, state, shorter, digit)
+
+    @count.add(shorter[machine.next(state, digit)].count)
+  }
 }
 
 // Adds up the numbers that `recount` counts. Each is its lowest digit, plus radix times the rest.
@@ -63,12 +132,21 @@ fn Tally.resum(
   edit self,
   machine: Machine,
   state: State,
-  last_digit: Int,
+  last_digit: Digit,
   shorter: [Tally],
   prefix: Counter,
 ) {
+  require shorter.size == machine.size()
+  claim @has_prefix == old @has_prefix and @count.value() == (old @count).value()
+  claim @sum.value()
+    == tied_sum(machine, state, shorter, last_digit, prefix.value())
+      + lower_sum(machine, state, shorter, machine.radix)
+
   var ties = 0, tied_digits = 0
-  for digit in 0..last_digit {
+  for digit in 0..Int(last_digit) {
+    invariant tied_digits + ties * machine.radix * prefix.value()
+      == tied_sum(machine, state, shorter, digit, prefix.value())
+
     if not shorter[machine.next(state, digit)].has_prefix { continue }
     ties += 1
     tied_digits += digit
@@ -77,29 +155,88 @@ fn Tally.resum(
   @sum.reset(tied_digits)
   @sum.add(prefix, ties * machine.radix)
   for digit in 0..machine.radix {
+    invariant @sum.value()
+      == tied_sum(machine, state, shorter, last_digit, prefix.value())
+        + lower_sum(machine, state, shorter, digit)
+
     rest = shorter[machine.next(state, digit)]
     @sum.add(rest.count, digit)
     @sum.add(rest.sum, machine.radix)
   }
 }
 
-// Returns the states that the machine can be in after 0 digits, after 1, and so on. A pass skips
-// the others, which are nearly all of them in a set that has a long bound or shift.
-fn layers_of(machine: Machine, count: Size) -> List<List<State>> {
-  var layers = List<List<State>>(), layer: List<State> = [0]
-  var last_seen = List.filled(machine.size(), -1)
-  for depth in 0..count {
-    var next = List<State>()
-    for state in layer {
-      for digit in 0..machine.radix {
-        target = machine.next(state, digit)
-        if last_seen[target] != depth { next.push(target) }
-        last_seen[target] = depth
-      }
+// Returns the states that the machine can be in after 0 digits, after 1, and so on up to `length`.
+// A pass skips the others, which are nearly all of them in a set that has a long bound or shift.
+fn layers_of(machine: Machine, length: Size) -> List<List<State>> {
+  claim result.size == length + 1 and result[0] == [0]
+  claim every depth in 0..length { leads_into(machine, result[depth], result[depth + 1]) }
+  claim every layer in result {
+    every state in layer { state < machine.size() }
+  }
+
+  var layers: List<List<State>> = [[0]], is_seen = List.filled(machine.size(), false)
+  for depth in 0..length {
+    invariant layers.size == depth + 1 and layers[0] == [0]
+    invariant every earlier in 0..depth {
+      leads_into(machine, layers[earlier], layers[earlier + 1])
     }
 
-    layers.push(replace(edit layer, next))
+    invariant every layer in layers {
+      every state in layer { state < machine.size() }
+    }
+
+    invariant every seen in is_seen { not seen }
+
+    layers.push(next_layer(machine, layers[depth], edit is_seen))
   }
 
   layers
+}
+
+// `is_seen` is scratch space, which is all false before and after.
+fn next_layer(machine: Machine, layer: [State], edit is_seen: [Bool]) -> List<State> {
+  proved require every seen in is_seen { not seen }
+  claim every seen in is_seen { not seen }
+  claim leads_into(machine, layer, result) and every state in result { state < machine.size() }
+
+  var next = List<State>()
+  for at, state in layer {
+    invariant leads_into(machine, layer[..at], next)
+    invariant every target in next { target < machine.size() }
+    invariant every target, seen in is_seen {
+      if seen {
+        any found in next { found == target }
+      }
+    }
+
+    for digit in 0..machine.radix {
+      invariant leads_into(machine, layer[..at], next)
+      invariant every lower in 0..digit {
+        any found in next { found == machine.target(state, lower) }
+      }
+
+      invariant every target in next { target < machine.size() }
+      invariant every target, seen in is_seen {
+        if seen {
+          any found in next { found == target }
+        }
+      }
+
+      target = machine.next(state, digit)
+      if not is_seen[target] { next.push(target) }
+      is_seen[target] = true
+    }
+  }
+
+  for at, state in next {
+    invariant every target, seen in is_seen {
+      if seen {
+        any later in at..next.size { next[later] == target }
+      }
+    }
+
+    is_seen[state] = false
+  }
+
+  next
 }

@@ -1,0 +1,182 @@
+// Why the passes of counting.stet give what visiting each number would.
+
+part of counting
+
+spec fn Tally.is_right(self, machine: Machine, state: Int, prefix: Int, with_sum: Bool) -> Bool {
+  @has_prefix == machine.holds(state, prefix)
+    and @count.value() == plain_count(machine, state, prefix)
+    and (not with_sum or @sum.value() == plain_sum(machine, state, prefix))
+}
+
+// The tallies are right for each state that this one leads to.
+spec fn row_is_right(
+  machine: Machine,
+  state: Int,
+  tallies: [Tally],
+  prefix: Int,
+  with_sum: Bool,
+) -> Bool {
+  tallies.size == machine.accepts.size and every digit in 0..machine.radix {
+    tallies[machine.target(state, digit)].is_right(
+      machine,
+      machine.target(state, digit),
+      prefix,
+      with_sum,
+    )
+  }
+}
+
+spec fn leads_into(machine: Machine, layer: [State], next: [State]) -> Bool {
+  every state in layer {
+    every digit in 0..machine.radix {
+      any found in next { found == machine.target(state, digit) }
+    }
+  }
+}
+
+// These four are about the members whose lowest digit is below `end`. The rest of a "tied" one
+// equals the prefix, and the rest of a "lower" one is below it.
+spec fn tied_count(machine: Machine, state: Int, tallies: [Tally], end: Int) -> Int {
+  require tallies.size == machine.accepts.size
+
+  if end <= 0 { return 0 }
+  rest = tallies[machine.target(state, end - 1)]
+  tied_count(machine, state, tallies, end - 1) + if rest.has_prefix { 1 } else { 0 }
+}
+
+spec fn lower_count(machine: Machine, state: Int, tallies: [Tally], end: Int) -> Int {
+  require tallies.size == machine.accepts.size
+
+  if end <= 0 { return 0 }
+  rest = tallies[machine.target(state, end - 1)]
+  lower_count(machine, state, tallies, end - 1) + rest.count.value()
+}
+
+spec fn tied_sum(machine: Machine, state: Int, tallies: [Tally], end: Int, prefix: Int) -> Int {
+  require tallies.size == machine.accepts.size
+
+  if end <= 0 { return 0 }
+  rest = tallies[machine.target(state, end - 1)]
+  tied_sum(machine, state, tallies, end - 1, prefix)
+    + if rest.has_prefix { end - 1 + machine.radix * prefix } else { 0 }
+}
+
+spec fn lower_sum(machine: Machine, state: Int, tallies: [Tally], end: Int) -> Int {
+  require tallies.size == machine.accepts.size
+
+  if end <= 0 { return 0 }
+  rest = tallies[machine.target(state, end - 1)]
+  lower_sum(machine, state, tallies, end - 1)
+    + (end - 1) * rest.count.value()
+    + machine.radix * rest.sum.value()
+}
+
+// The "lower" count and sum again, in terms of the machine alone.
+spec fn plain_lower_count(machine: Machine, state: Int, prefix: Int, end: Int) -> Int {
+  if end <= 0 { return 0 }
+  plain_lower_count(machine, state, prefix, end - 1)
+    + plain_count(machine, machine.target(state, end - 1), prefix)
+}
+
+spec fn plain_lower_sum(machine: Machine, state: Int, prefix: Int, end: Int) -> Int {
+  if end <= 0 { return 0 }
+  target = machine.target(state, end - 1)
+  plain_lower_sum(machine, state, prefix, end - 1)
+    + (end - 1) * plain_count(machine, target, prefix)
+    + machine.radix * plain_sum(machine, target, prefix)
+}
+
+proof fn nothing_is_lower_than_zero(machine: Machine, state: Int, end: Int) {
+  claim plain_lower_count(machine, state, 0, end) == 0
+    and plain_lower_sum(machine, state, 0, end) == 0
+
+  if end > 0 { nothing_is_lower_than_zero(machine, state, end - 1) }
+}
+
+// Raising the prefix by 1 takes in the numbers that were tied with it.
+proof fn raising_prefix(machine: Machine, state: Int, prefix: Int, end: Int) {
+  require 0 <= state < machine.accepts.size, 0 <= prefix, 0 <= end <= machine.radix
+
+  spec first = machine.radix * prefix
+  claim plain_lower_count(machine, state, prefix + 1, end)
+      - plain_lower_count(machine, state, prefix, end)
+    == plain_count(machine, state, first + end) - plain_count(machine, state, first)
+  claim plain_lower_sum(machine, state, prefix + 1, end)
+      - plain_lower_sum(machine, state, prefix, end)
+    == plain_sum(machine, state, first + end) - plain_sum(machine, state, first)
+
+  if end > 0 {
+    raising_prefix(machine, state, prefix, end - 1)
+    reads_digit(machine, state, end - 1, prefix)
+  }
+}
+
+proof fn lower_is_below_multiple(machine: Machine, state: Int, prefix: Int) {
+  require 0 <= state < machine.accepts.size, 0 <= prefix
+  claim plain_lower_count(machine, state, prefix, machine.radix)
+    == plain_count(machine, state, machine.radix * prefix)
+  claim plain_lower_sum(machine, state, prefix, machine.radix)
+    == plain_sum(machine, state, machine.radix * prefix)
+
+  if prefix == 0 {
+    nothing_is_lower_than_zero(machine, state, machine.radix)
+  } else {
+    lower_is_below_multiple(machine, state, prefix - 1)
+    raising_prefix(machine, state, prefix - 1, machine.radix)
+  }
+}
+
+proof fn row_totals(
+  machine: Machine,
+  state: Int,
+  tallies: [Tally],
+  prefix: Int,
+  with_sum: Bool,
+  end: Int,
+) {
+  require 0 <= state < machine.accepts.size, 0 <= prefix, 0 <= end <= machine.radix
+  require row_is_right(machine, state, tallies, prefix, with_sum)
+
+  spec first = machine.radix * prefix
+  claim tied_count(machine, state, tallies, end)
+    == plain_count(machine, state, first + end) - plain_count(machine, state, first)
+  claim tied_sum(machine, state, tallies, end, prefix)
+    == plain_sum(machine, state, first + end) - plain_sum(machine, state, first)
+  claim lower_count(machine, state, tallies, end) == plain_lower_count(machine, state, prefix, end)
+  claim if with_sum {
+    lower_sum(machine, state, tallies, end) == plain_lower_sum(machine, state, prefix, end)
+  }
+
+  if end > 0 {
+    row_totals(machine, state, tallies, prefix, with_sum, end - 1)
+    reads_digit(machine, state, end - 1, prefix)
+  }
+}
+
+// What `recount` and `resum` work out is right for the longer prefix.
+proof fn tally_follows(
+  tally: Tally,
+  machine: Machine,
+  state: Int,
+  digit: Int,
+  tallies: [Tally],
+  prefix: Int,
+  with_sum: Bool,
+) {
+  require 0 <= state < machine.accepts.size, 0 <= prefix, 0 <= digit < machine.radix
+  require row_is_right(machine, state, tallies, prefix, with_sum)
+  require tally.has_prefix == tallies[machine.target(state, digit)].has_prefix
+  require tally.count.value()
+    == tied_count(machine, state, tallies, digit)
+      + lower_count(machine, state, tallies, machine.radix)
+  require not with_sum
+    or tally.sum.value()
+      == tied_sum(machine, state, tallies, digit, prefix)
+        + lower_sum(machine, state, tallies, machine.radix)
+  claim tally.is_right(machine, state, digit + machine.radix * prefix, with_sum)
+
+  reads_digit(machine, state, digit, prefix)
+  row_totals(machine, state, tallies, prefix, with_sum, digit)
+  row_totals(machine, state, tallies, prefix, with_sum, machine.radix)
+  lower_is_below_multiple(machine, state, prefix)
+}
