@@ -40,7 +40,6 @@ pub fn Counter.add(edit self, other: Counter, factor: Factor = 1) {
   prove @value() == (old self).value() by {
     big.value_of_concat(old @limbs, @limbs[old @limbs.size..])
     big.value_of_zeros(@limbs[old @limbs.size..])
-    prove @limbs == old @limbs + @limbs[old @limbs.size..]
   }
 
   var carry: u64 = 0
@@ -71,7 +70,6 @@ inline fn Counter.add_at(edit self, at: Size, amount: i128) -> u64 {
 
   total = amount + @limbs[at]
   proof big.value_after_store(@limbs, at, u64.wrap(total))
-  proof big.limb_and_carry_value(at, u64.wrap(total), total >> 64, total)
   @limbs[at] = u64.wrap(total)
   u64(total >> 64)
 }

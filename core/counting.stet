@@ -59,7 +59,6 @@ fn tally_below(machine: Machine, bound: Nat, with_sum: Bool) -> Tally {
   var tallies = machine.accepts.map(has_zero => Tally { has_prefix: has_zero })
   var spare = copy tallies, prefix = Counter.zero()
   for position, digit in reverse digits {
-    invariant tallies.size == machine.size() and spare.size == machine.size()
     invariant if with_sum { prefix.value() == spelled(digits[position..], machine.radix) }
     invariant every state in layers[position] {
       state < tallies.size
@@ -73,14 +72,15 @@ fn tally_below(machine: Machine, bound: Nat, with_sum: Bool) -> Tally {
 
     spec shorter = spelled(digits[position + 1..], machine.radix)
     spec longer = spelled(digits[position..], machine.radix)
+
+    // The longer prefix is the shorter one with this digit on its end.
     prove longer == digit + machine.radix * shorter
+
     for at, state in layers[position] {
-      invariant spare.size == machine.size()
       invariant every done in layers[position][..at] {
         done < spare.size and spare[done].is_right(machine, done, longer, with_sum)
       }
 
-      prove row_is_right(machine, state, tallies, shorter, with_sum)
       spare[state].recount(machine, state, digit, tallies)
       if with_sum { spare[state].resum(machine, state, digit, tallies, prefix) }
       proof tally_follows(spare[state], machine, state, digit, tallies, shorter, with_sum)
@@ -112,11 +112,7 @@ fn Tally.recount(edit self, machine: Machine, state: State, last_digit: Digit, s
       + lower_count(machine, state, shorter, machine.radix)
 
   var ties = 0
-  for digit in 0..Int(last_digit) {
-    invariant ties == tied_count(machine, state, shorter, digit)
-
-    ties += Int(shorter[machine.next(state, digit)].has_prefix)
-  }
+  for digit in 0..Int(last_digit) { ties += Int(shorter[machine.next(state, digit)].has_prefix) }
 
   @has_prefix = shorter[machine.next(state, last_digit)].has_prefix
   @count.reset(ties)
@@ -176,17 +172,6 @@ fn layers_of(machine: Machine, length: Size) -> List<List<State>> {
 
   var layers: List<List<State>> = [[0]], is_seen = List.filled(machine.size(), false)
   for depth in 0..length {
-    invariant layers.size == depth + 1 and layers[0] == [0]
-    invariant every earlier in 0..depth {
-      leads_into(machine, layers[earlier], layers[earlier + 1])
-    }
-
-    invariant every layer in layers {
-      every state in layer { state < machine.size() }
-    }
-
-    invariant every seen in is_seen { not seen }
-
     layers.push(next_layer(machine, layers[depth], edit is_seen))
   }
 
@@ -200,22 +185,12 @@ fn next_layer(machine: Machine, layer: [State], edit is_seen: [Bool]) -> List<St
   claim leads_into(machine, layer, result) and every state in result { state < machine.size() }
 
   var next = List<State>()
-  for at, state in layer {
-    invariant leads_into(machine, layer[..at], next)
-    invariant every target in next { target < machine.size() }
-    invariant every target, seen in is_seen {
-      if seen {
-        any found in next { found == target }
-      }
-    }
-
+  for state in layer {
     for digit in 0..machine.radix {
-      invariant leads_into(machine, layer[..at], next)
       invariant every lower in 0..digit {
         any found in next { found == machine.target(state, lower) }
       }
 
-      invariant every target in next { target < machine.size() }
       invariant every target, seen in is_seen {
         if seen {
           any found in next { found == target }

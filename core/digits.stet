@@ -55,7 +55,6 @@ fn digits_of_small(number: u64, radix: Radix) -> List<Digit> {
 
   var digits = List<Digit>(), rest = number
   while rest > 0 {
-    invariant are_digits(digits, radix)
     invariant spelled(digits, radix) + power(radix, digits.size) * rest == number
     invariant rest > 0 or digits.is_empty() or digits[digits.size - 1] > 0
 

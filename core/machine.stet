@@ -56,10 +56,6 @@ pub proof fn reads_digit(machine: Machine, state: Int, digit: Int, rest: Int) {
   require 0 <= state < machine.accepts.size, 0 <= digit < machine.radix
   claim machine.holds(state, digit + machine.radix * rest)
     == machine.holds(machine.target(state, digit), rest)
-
-  if rest >= 0 {
-    big.division_is_unique(digit + machine.radix * rest, machine.radix, rest, digit)
-  }
 }
 
 // Returns true if the number with these digits is a member.
@@ -71,10 +67,6 @@ pub fn Machine.accepts_digits(self, digits: [Digit]) -> Bool {
     invariant state < @size()
     invariant if are_digits(digits, @radix) {
       @holds(state, spelled(digits[at..], @radix)) == @holds(0, spelled(digits, @radix))
-    }
-
-    proof if digit < @radix {
-      reads_digit(self, state, digit, spelled(digits[at + 1..], @radix))
     }
 
     state = @next(state, digit)

@@ -31,13 +31,6 @@ pub fn shifted(machine: Machine, amount: Integer, limit: StateLimit) -> Machine
   // next position, and so to a later state, which this loop has already decided.
   var accepts = List.filled(found.keys.size, false)
   for state, progress in reverse found.keys {
-    invariant accepts.size == found.keys.size
-    invariant every later in state..accepts.size {
-      if found.keys[later].position >= digits.size {
-        accepts[later] == final_verdict(machine, found.keys[later])
-      }
-    }
-
     accepts[state] = if progress.position < digits.size {
       accepts[found.targets[state * machine.radix]]
     } else {
@@ -138,15 +131,11 @@ proof fn progress_holds(
   decreases (max(number, 0), max(amount.size - keys[state].position, 0))
 
   key = keys[state]
-  if number == 0 and key.position >= amount.size {
-    if key.carry >= 0 { reads_digit(machine, key.state, key.carry, 0) }
-  } else if number >= 0 {
+  if number > 0 or (number == 0 and key.position < amount.size) {
     (digit, rest) = (number % moved.radix, number / moved.radix)
     next = moved.target(state, digit)
-    prove is_step(key, digit, keys[next], machine, amount, is_negative)
     offset = keys[next].offset(machine, amount, is_negative)
     given = digit + key.offset(machine, amount, is_negative) - machine.radix * offset
-    reads_digit(moved, state, digit, rest)
     reads_digit(machine, key.state, given, rest + offset)
     progress_holds(machine, moved, keys, amount, is_negative, next, rest)
   }

@@ -105,10 +105,7 @@ proof fn raising_prefix(machine: Machine, state: Int, prefix: Int, end: Int) {
       - plain_lower_sum(machine, state, prefix, end)
     == plain_sum(machine, state, first + end) - plain_sum(machine, state, first)
 
-  if end > 0 {
-    raising_prefix(machine, state, prefix, end - 1)
-    reads_digit(machine, state, end - 1, prefix)
-  }
+  if end > 0 { raising_prefix(machine, state, prefix, end - 1) }
 }
 
 proof fn lower_is_below_multiple(machine: Machine, state: Int, prefix: Int) {
@@ -149,7 +146,6 @@ proof fn row_totals(
 
   if end > 0 {
     row_totals(machine, state, tallies, prefix, with_sum, end - 1)
-    reads_digit(machine, state, end - 1, prefix)
   }
 }
 
@@ -175,7 +171,6 @@ proof fn tally_follows(
         + lower_sum(machine, state, tallies, machine.radix)
   claim tally.is_right(machine, state, digit + machine.radix * prefix, with_sum)
 
-  reads_digit(machine, state, digit, prefix)
   row_totals(machine, state, tallies, prefix, with_sum, digit)
   row_totals(machine, state, tallies, prefix, with_sum, machine.radix)
   lower_is_below_multiple(machine, state, prefix)
