@@ -276,6 +276,10 @@ pub fn DigitSet.symmetric_difference(self, other: DigitSet) -> DigitSet
 
 // The result keeps to the lower of the two state limits.
 fn DigitSet.combined(self, operator: Operator, other: DigitSet) -> DigitSet {
+  claim if succeeds {
+    result.base.max_states == min(@base.max_states, other.base.max_states)
+  }
+
   check_same_radix(@base, other.base)
   base = Base { radix: @base.radix, max_states: min(@base.max_states, other.base.max_states) }
   base.set_of(algebra.combined(operator, @machine, other.machine, base.max_states))
@@ -295,6 +299,11 @@ pub fn DigitSet.shift(self, amount: any Numeric) -> DigitSet fails TooManyStates
 
 // Returns true if the sets have the same members, however each was built.
 pub fn DigitSet.equals(self, other: DigitSet) -> Bool fails DifferentBases {
+  claim fails == (@base.radix != other.base.radix)
+  claim if succeeds and result {
+    every number: AnyNumber { @contains(number.value) == other.contains(number.value) }
+  }
+
   check_same_radix(@base, other.base)
   @machine == other.machine
 }
