@@ -107,8 +107,12 @@ test "a set answers as its list of members does" (
 }
 
 test "two sets first differ where their lists do" (radix: Radix, left: Recipe, right: Recipe) {
-  (left_set, right_set) = (left.set(Base(radix)), right.set(Base(radix)))
-  (left_members, right_members) = (left.members(radix), right.members(radix))
+  // Shifting both sets moves their first difference, perhaps past the numbers that are listed.
+  offset = each(0, 290)
+  (left_set, right_set) =
+    (left.set(Base(radix)).shift(offset), right.set(Base(radix)).shift(offset))
+  left_members = left.members(radix).map(member => member + offset)
+  right_members = right.members(radix).map(member => member + offset)
   found = left_set.first_difference(right_set)
   expect left_set.equals(right_set) == (found is none)
 
