@@ -71,8 +71,15 @@ fn long_numbers() {
   )
 }
 
+fn largest_base() {
+  odd = timed("make the odd numbers in base 2^24", () => Base(1 << 24).remainder(2, 1))
+  count = nat(10).pow(50)
+  confirm(timed("sum them, to 50 digits", () => odd.sum(0, count.add(count))) == count.mul(count))
+}
+
 fn main() {
   typical_scheme()
   large_machines()
   long_numbers()
+  largest_base()
 }
