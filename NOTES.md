@@ -20,3 +20,10 @@
 6. Every set is kept as the smallest machine that reads its digits.
 7. No set has more states than my limit. An operation that needs more is refused, and never gives
    me a wrong or partial set.
+
+## Other rules that a user would notice
+- A range that ends at or before its start is empty, and any part of one below 0 has no members.
+- A negative index has no member, and a negative digit sum gives the empty set.
+- The state limit isn't part of a set's identity, so sets with different limits can be equal.
+- `at_least` and `below` take up to two states for each digit of the bound, and `exactly` takes one
+  for each different ending of its numbers, so these can be refused too.

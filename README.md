@@ -78,11 +78,27 @@ It's a caller's mistake, and a panic, to give a remainder outside `0..modulus`, 
 weights, or a negative number to `exactly`.
 
 ## Speed
-A count, a sum or an index takes a big addition for each state, each digit of the base and each digit
-of the range. The example above runs in about a tenth of a second. At the default limit of a million
-states, an intersection takes 4 s, and a count, a sum or an index to 100 digits takes 20 to 40 s.
-slow/largest.stet measures these.
+A count, a sum or an index takes a few big additions for each state, each digit of the base and each
+digit of the range. The first example runs in under 0.1 s. At the default limit of a million states,
+an intersection takes about 3 s. A count, a sum or an index to 100 digits then takes 15 to 40 s, and
+up to 3 GB. slow/largest.stet times these.
+
+The time for `member_at` grows with the length of its answer, which in a sparse set can be vast: the
+millionth power of ten has a million digits. For an index that you don't control, use `member_in`.
 
 ## What's proved and what's tested
-Everything is tested against plain versions that visit each number, and against formulas for
-enormous ranges.
+These are proved for numbers of any size, whenever the call returns an answer:
+- `count` and `sum` give what you'd get by trying `has` on each number in the range.
+- A union, an intersection, either difference, a complement and a shift have exactly the members
+  that they should. So do `everything`, `nothing`, `at_least` and `below`.
+- Sets that `equals` calls equal have the same members.
+- No set has more states than its limit.
+
+The second relies on minimizing a machine not changing its members, which is checked on every call.
+
+The rest is only tested, against plain versions that visit each number, on random machines and
+recipes, and against formulas for enormous ranges:
+- the members of `exactly`, `remainder` and the conditions on digits
+- `member_at`, `member_in`, `first_difference` and `is_empty`
+- that each machine is the smallest, and so that sets with the same members are called equal
+- that an operation which fits the limit isn't refused, and that valid calls end without a panic
