@@ -1,24 +1,36 @@
 // Builds sets from generated recipes, and compares them with a plain reading of each recipe.
 
-import big { Nat }
+import big { Integer, Nat }
 import digitsets { Base, DigitSet }
+import random
 import ./written { has_repeated_neighbors, written }
 
 type Radix = Int where 2 <= it <= 12
 type Small = Int where 0 <= it <= 8
 type Amount = Int where -150 <= it <= 150
+type Weights = List<Amount> where 1 <= it.size <= 3
+type Numbers = List<u8> where it.size <= 6
 
 type Condition =
   | remainder(Small, Small)
   | digit_sum(Small)
+  | digit_sum_at_most(Small)
   | unrepeated
+  | rising_by_at_most(Small)
   | without_digit(Small)
+  | checksum(Weights, Small, Small)
+  | highest_digit(Small)
+  | exactly(Numbers)
   | below(Amount)
+  | at_least(Amount)
+  | everything
+  | nothing
 
 type Step =
   | union(Condition)
   | intersection(Condition)
   | difference(Condition)
+  | symmetric_difference(Condition)
   | complement
   | shift(Amount)
 
@@ -28,18 +40,30 @@ data Recipe { first: Condition, steps: Steps }
 
 const checked = 300
 
-fn Condition.holds(self, number: Int, radix: Int) -> Bool {
+fn Condition.holds(self, number: i128, radix: Int) -> Bool {
   digits = written(number, radix)
   match self {
     :remainder(remainder, more) => number % (remainder + more + 1) == remainder
     :digit_sum(total) => digits.sum() == total
+    :digit_sum_at_most(total) => digits.sum() <= total
     :unrepeated => not has_repeated_neighbors(digits)
+    :rising_by_at_most(most) => every at in 1..digits.size { digits[at] - digits[at - 1] <= most }
     :without_digit(digit) => not digits.has(digit)
+    :checksum(weights, remainder, more) => {
+      var sum = 0
+      for at, digit in digits.reversed() { sum += digit * weights[at % weights.size] }
+      (sum - remainder) % (remainder + more + 1) == 0
+    }
+    :highest_digit(digit) => digits[0] == digit
+    :exactly(numbers) => numbers.any(listed => Int(listed) == number)
     :below(end) => number < end
+    :at_least(start) => number >= start
+    :everything => true
+    :nothing => false
   }
 }
 
-fn holds(first: Condition, steps: [Step], number: Int, radix: Int) -> Bool {
+fn holds(first: Condition, steps: [Step], number: i128, radix: Int) -> Bool {
   if number < 0 { return false }
   last = steps.last() else return first.holds(number, radix)
   earlier = holds(
@@ -52,6 +76,7 @@ fn holds(first: Condition, steps: [Step], number: Int, radix: Int) -> Bool {
     :union(other) => earlier or other.holds(number, radix)
     :intersection(other) => earlier and other.holds(number, radix)
     :difference(other) => earlier and not other.holds(number, radix)
+    :symmetric_difference(other) => earlier != other.holds(number, radix)
     :complement => not earlier
     :shift(_) => earlier
   }
@@ -65,9 +90,19 @@ fn Condition.set(self, base: Base) -> DigitSet {
   match self {
     :remainder(remainder, more) => base.remainder(remainder + more + 1, remainder)
     :digit_sum(total) => base.digit_sum(total)
+    :digit_sum_at_most(total) => base.digit_sum_at_most(total)
     :unrepeated => base.no_repeated_neighbors()
+    :rising_by_at_most(most) => base.neighbors((left, right) => right - left <= most)
     :without_digit(banned) => base.only_digits(digit => digit != banned)
+    :checksum(weights, remainder, more) => {
+      base.checksum(weights.map(weight => Int(weight)), remainder + more + 1, remainder)
+    }
+    :highest_digit(wanted) => base.custom(0, (_, digit) => digit, highest => highest == wanted)
+    :exactly(numbers) => base.exactly(numbers.map(listed => Int(listed)))
     :below(end) => base.below(end)
+    :at_least(start) => base.at_least(start)
+    :everything => base.everything()
+    :nothing => base.nothing()
   }
 }
 
@@ -78,6 +113,7 @@ fn Recipe.set(self, base: Base) -> DigitSet {
       :union(other) => set.union(other.set(base))
       :intersection(other) => set.intersection(other.set(base))
       :difference(other) => set.difference(other.set(base))
+      :symmetric_difference(other) => set.symmetric_difference(other.set(base))
       :complement => set.complement()
       :shift(amount) => set.shift(amount)
     }
@@ -86,7 +122,7 @@ fn Recipe.set(self, base: Base) -> DigitSet {
   set
 }
 
-fn nat(value: Int) -> Nat { Nat.from_u64(u64(value)) }
+fn nat(value: i128) -> Nat { Integer.from_i128(value).magnitude }
 
 test "a set answers as its list of members does" (
   radix: Radix,
@@ -98,12 +134,52 @@ test "a set answers as its list of members does" (
   members = recipe.members(radix)
   for number in 0..checked { expect set.has(number) == members.has(number) }
 
+  expect set.is_empty() == (set.member_at(0) is none)
+
   in_range = members.filter(member => start <= member < end + 150)
   expect set.count(start, end + 150) == nat(in_range.size)
   expect set.sum(start, end + 150) == nat(in_range.sum())
   for index in [0, in_range.size / 2, in_range.size - 1, in_range.size] {
     expect set.member_in(start, end + 150, index) == in_range.get(index).map(member => nat(member))
   }
+}
+
+// Judges the 40 numbers around `middle`.
+fn expect_window(set: DigitSet, recipe: Recipe, middle: i128) {
+  var members = List<i128>()
+  for offset in -20..20 {
+    number = middle + offset
+    is_member = holds(recipe.first, recipe.steps, number, set.base.radix)
+    expect set.has(Integer.from_i128(number)) == is_member
+    if is_member { members.push(number) }
+  }
+
+  (start, end) = (Integer.from_i128(middle - 20), Integer.from_i128(middle + 20))
+  expect set.count(start, end) == nat(members.size)
+  expect set.sum(start, end) == nat(members.sum())
+  for index in [members.size / 2, members.size] {
+    expect set.member_in(start, end, index) == members.get(index).map(member => nat(member))
+  }
+}
+
+test "a set is right far from 0" (radix: Radix, recipe: Recipe, seed: u64) {
+  set = recipe.set(Base(radix))
+  var rng = random.new(seed)
+
+  // At a power of the radix, a shift's carry runs through every digit.
+  var power: i128 = 1
+  for _ in 0..rng.below(30) { power *= radix }
+  expect_window(set, recipe, power)
+
+  // This is nearly always past 64 bits.
+  far = i128(rng.below(1 << 40)) * rng.below(1 << 40)
+  expect_window(set, recipe, far)
+
+  // A window that's picked blindly would miss all of a sparse set's members.
+  below = set.count(0, nat(far)).to_integer()
+  member = set.member_at(below.sub_int(1)) else return
+  expect member.compare(nat(far)) < 0 and set.count(member, nat(far)) == nat(1)
+  expect_window(set, recipe, try member.to_integer().to_i128())
 }
 
 test "two sets first differ where their lists do" (radix: Radix, left: Recipe, right: Recipe) {
@@ -125,6 +201,7 @@ test "two sets first differ where their lists do" (radix: Radix, left: Recipe, r
 
   if found is some(number) {
     expect number.compare(nat(checked)) >= 0 and left_set.has(number) != right_set.has(number)
+    expect left_set.symmetric_difference(right_set).count(0, number).is_zero()
   }
 }
 

@@ -1,7 +1,7 @@
 // Returns a number's digits as a person would write them, with the highest first.
-pub fn written(number: Int, radix: Int) -> List<Int> {
-  if number < radix { return [number] }
-  written(number / radix, radix) + [number % radix]
+pub fn written(number: i128, radix: Int) -> List<Int> {
+  if number < radix { return [Int(number)] }
+  written(number / radix, radix) + [Int(number % radix)]
 }
 
 pub fn has_repeated_neighbors(digits: [Int]) -> Bool {
