@@ -1,0 +1,36 @@
+// The caller's mistakes that README.md lists. Each has to panic, and not give some set.
+
+import big { Integer }
+import digitsets { Base, DigitSet, TooManyStates }
+import runtime
+import sim
+import tasks
+
+// Says how the call panicked, so that a stray index or overflow isn't taken for the right panic.
+fn panic_of(make: concurrent fn() -> DigitSet fails TooManyStates) -> Text? {
+  sim.allow_panics(1)
+  _ = tasks.isolated(() => make().state_count()) catch tasks.StopReport(_) {
+    stop = try runtime.last_stop()
+    return if stop.message.is_empty() { stop.kind } else { stop.message }
+  }
+
+  none
+}
+
+test "a remainder outside 0..modulus is a panic" {
+  remainder = each(Int.min_value(), -1, 0, 6, 7, Int.max_value())
+  expected: Text? = if 0 <= remainder < 7 { none } else { "Requires" }
+  expect panic_of(() => Base(10).remainder(7, remainder)) == expected
+  expect panic_of(() => Base(10).checksum([1, 3], 7, remainder)) == expected
+}
+
+test "a checksum with no weights is a panic" {
+  expect panic_of(() => Base(10).checksum([], 7, 0)) == "Requires"
+}
+
+test "a negative number in a list is a panic, even if the list is also too large" {
+  base = Base(10, max_states: each(1, 1000))
+  message = "a set can't have a negative number"
+  expect panic_of(() => base.exactly([123, -1])) == message
+  expect panic_of(() => base.exactly([Integer.from_int(-10).pow(41)])) == message
+}
