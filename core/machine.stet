@@ -75,6 +75,51 @@ pub fn Machine.accepts_digits(self, digits: [Digit]) -> Bool {
   @accepts[state]
 }
 
+// A state first appears at this position of a table, which is in the row of an earlier state. No
+// later state appears before it.
+pub spec fn is_found_at(targets: [State], radix: Radix, state: Int, at: Int) -> Bool {
+  0 <= at < targets.size
+    and at < state * radix
+    and targets[at] == state
+    and every earlier in 0..at { targets[earlier] < state }
+}
+
+// Each state can be reached, and they're numbered in the order in which the table first names them.
+pub spec fn is_in_order(targets: [State], radix: Radix, size: Int) -> Bool {
+  opaque
+
+  every state in 1..size {
+    any at in 0..targets.size { is_found_at(targets, radix, state, at) }
+  }
+}
+
+pub spec fn Machine.is_breadth_first(self) -> Bool { is_in_order(@targets, @radix, @accepts.size) }
+
+pub spec fn Machine.found_at(self, state: Int) -> Int {
+  opaque
+
+  claim if @is_breadth_first() and 1 <= state < @accepts.size {
+    is_found_at(@targets, @radix, state, result)
+  }
+
+  @targets.find_where(target => target == state) else 0
+}
+
+// A table stays in that order if its next entry is a known state, or the next new one.
+proof fn stays_in_order(targets: [State], radix: Radix, size: Int, next: State) {
+  require is_in_order(targets, radix, size), targets.size < size * radix, next <= size
+  require every target in targets { target < size }
+  claim is_in_order(targets + [next], radix, max(size, next + 1))
+
+  prove every state in 1..size {
+    every at in 0..targets.size {
+      if is_found_at(targets, radix, state, at) { is_found_at(targets + [next], radix, state, at) }
+    }
+  }
+
+  prove if next == size { is_found_at(targets + [next], radix, size, targets.size) }
+}
+
 // The states that `explore` found, and their rows. Each state's key says what it remembers.
 pub data Explored<K: Key> { keys: List<K>, targets: List<State> }
 
@@ -100,11 +145,14 @@ pub fn explore<K: Key + Copy + Owned>(
     }
   }
 
+  claim if succeeds { is_in_order(result.targets, radix, result.keys.size) }
+
   var keys: List<K> = [start], states = Map<K, State>(), targets = List<State>(), done = 0
   states[start] = 0
   while done < keys.size {
     invariant 1 <= keys.size <= limit and identical(keys[0], start)
     invariant 0 <= done <= keys.size and targets.size == done * radix
+    invariant is_in_order(targets, radix, keys.size)
     invariant every key, state in states { state < keys.size and keys[state] == key }
     invariant every at, target in targets {
       at / radix < keys.size
@@ -115,6 +163,7 @@ pub fn explore<K: Key + Copy + Owned>(
     for digit in 0..radix {
       invariant 1 <= keys.size <= limit and identical(keys[0], start)
       invariant 0 <= done < keys.size and targets.size == done * radix + digit
+      invariant is_in_order(targets, radix, keys.size)
       invariant every key, state in states { state < keys.size and keys[state] == key }
       invariant every at, target in targets {
         at / radix < keys.size
@@ -125,11 +174,13 @@ pub fn explore<K: Key + Copy + Owned>(
       proof big.division_is_unique(targets.size, radix, done, digit)
       key = step(keys[done], digit)
       if states.get(key) is some(known) {
+        proof stays_in_order(targets, radix, keys.size, known)
         targets.push(known)
         continue
       }
 
       if keys.size == limit { fail TooManyStates { limit } }
+      proof stays_in_order(targets, radix, keys.size, State(keys.size))
       states[key] = State(keys.size)
       targets.push(State(keys.size))
       keys.push(key)

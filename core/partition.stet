@@ -1,14 +1,32 @@
 // Finds the states of a machine that accept the same numbers, by Hopcroft's algorithm.
 
+import ./canonical { alike_both_ways, alike_on, alike_step, are_alike }
 import ./machine { Machine, State }
+import ./sources { Sources, lists_sources }
 
 // Returns a block for each state. Two states share a block exactly when they accept the same
 // numbers. It takes time in proportion to radix * states * log(states).
 pub fn equivalent_states(machine: Machine) -> List<u32> {
+  claim keeps_alike_together(machine, result)
+
   sources = Sources.of(machine)
   var partition = Partition.new(machine.size()), splitter = List<State>()
   for state, is_accepted in machine.accepts {
+    invariant partition.is_valid() and partition.block_of.size == machine.accepts.size
+    invariant every block in partition.block_of { block == 0 }
+    invariant every other in 0..machine.accepts.size {
+      partition.is_marked(other) == (other < state and machine.accepts[other])
+    }
+
     if is_accepted { partition.mark(State(state)) }
+  }
+
+  prove every one in 0..machine.accepts.size {
+    every other in 0..machine.accepts.size {
+      if are_alike(machine, one, machine, other) { machine.accepts[one] == machine.accepts[other] }
+    }
+  } by {
+    if are_alike(machine, one, machine, other) { alike_on(machine, one, machine, other, 0) }
   }
 
   partition.split_marked()
@@ -17,15 +35,16 @@ pub fn equivalent_states(machine: Machine) -> List<u32> {
   // Block 0 is never needed, since it splits nothing that all of the others leave whole.
   var done = 1
   while done < partition.blocks.size {
+    invariant partition.is_settled(machine)
+
     block = partition.blocks[done]
     splitter.clear()
     splitter.extend(partition.order[block.start..block.end])
+    proof block_is_splitter(machine, partition, done, splitter)
     for digit in 0..machine.radix {
-      for target in splitter {
-        for source in sources.leading_to(target, digit) { partition.mark(source) }
-      }
+      invariant partition.is_settled(machine)
 
-      partition.split_marked()
+      partition.split_by(machine, sources, splitter, digit)
     }
 
     done += 1
@@ -34,32 +53,46 @@ pub fn equivalent_states(machine: Machine) -> List<u32> {
   partition.block_of
 }
 
-// A machine's table, reversed. Each digit has its own part of both lists, with an entry per state.
-// In that part, `states` is sorted by target, and `starts` says where each target's sources begin.
-type Sources { size: Size, starts: List<u32>, states: List<State> }
-
-fn Sources.of(machine: Machine) -> Sources {
-  size = machine.size()
-  var starts = List<u32>.filled(machine.targets.size, 0)
-  var states = List<State>.filled(machine.targets.size, 0)
-  for digit in 0..machine.radix {
-    part = digit * size
-    for state in 0..size { starts[part + machine.next(state, digit)] += 1 }
-    for target in 1..size { starts[part + target] += starts[part + target - 1] }
-    for state in 0..size {
-      edit start = starts[part + machine.next(state, digit)]
-      start -= 1
-      states[part + start] = State(state)
+// States that stand for the same set are in the same block.
+pub spec fn keeps_alike_together(machine: Machine, block_of: [u32]) -> Bool {
+  block_of.size == machine.accepts.size and every one in 0..block_of.size {
+    every other in 0..block_of.size {
+      if are_alike(machine, one, machine, other) { block_of[one] == block_of[other] }
     }
   }
-
-  Sources { size, starts, states }
 }
 
-fn Sources.leading_to(self, target: Int, digit: Int) -> [State] {
-  part = digit * @size
-  end = if target + 1 < @size { Int(@starts[part + target + 1]) } else { @size }
-  @states[part + @starts[part + target]..part + end]
+// It lists different states, and doesn't have one without those that are like it.
+spec fn is_splitter(machine: Machine, states: [State]) -> Bool {
+  opaque
+
+  states.all_distinct(state => state) and every state in states {
+    state < machine.accepts.size and every other in 0..machine.accepts.size {
+      if are_alike(machine, state, machine, other) {
+        any listed in states { listed == other }
+      }
+    }
+  }
+}
+
+proof fn block_is_splitter(machine: Machine, partition: Partition, index: Int, states: [State]) {
+  require partition.is_settled(machine), 0 <= index < partition.blocks.size
+  require partition.blocks[index].start <= partition.blocks[index].end <= partition.order.size
+  require states == partition.order[partition.blocks[index].start..partition.blocks[index].end]
+  claim is_splitter(machine, states)
+
+  start = partition.blocks[index].start
+  prove every at, state in states { partition.order[start + at] == state }
+  prove every at, state in states {
+    state < machine.accepts.size and partition.position_of[state] == start + at
+  }
+
+  prove every state in states { partition.block_of[state] == index }
+  prove every state in 0..machine.accepts.size {
+    if partition.block_of[state] == index {
+      states.get(partition.position_of[state] - start) is some(found) and found == state
+    }
+  }
 }
 
 // A range of a Partition's `order`. Its marked states come first, and end at `marked_end`.
@@ -73,15 +106,115 @@ type Partition {
   marked_blocks: List<u32> = [],
 }
 
+spec fn Partition.is_valid(self) -> Bool {
+  @position_of.size == @order.size
+    and @block_of.size == @order.size
+    and (every at, state in @order { state < @order.size and @position_of[state] == at })
+    and (every state, at in @position_of { at < @order.size and @order[at] == state })
+    and (every index in @block_of { index < @blocks.size })
+    and (every block in @blocks { block.start <= block.marked_end <= block.end <= @order.size })
+    and (every index, block in @blocks {
+      every state, at in @position_of {
+        (@block_of[state] == index) == (block.start <= at < block.end)
+      }
+    })
+    and every index, block in @blocks {
+      block.marked_end == block.start or any marked in @marked_blocks { marked == index }
+    }
+}
+
+spec fn Partition.is_marked(self, state: Int) -> Bool {
+  @position_of.get(state) is some(at)
+    and @block_of.get(state) is some(index)
+    and @blocks.get(index) is some(block)
+    and at < block.marked_end
+}
+
+// Two states are in one block, and either both are marked or neither is.
+spec fn Partition.treats_alike(self, one: Int, other: Int) -> Bool {
+  @block_of.get(one) == @block_of.get(other) and @is_marked(one) == @is_marked(other)
+}
+
+// What holds between one split and the next.
+spec fn Partition.is_settled(self, machine: Machine) -> Bool {
+  @is_valid()
+    and keeps_alike_together(machine, @block_of)
+    and every state in 0..@order.size { not @is_marked(state) }
+}
+
 // Starts with all of the states in one block.
 fn Partition.new(size: Size) -> Partition {
+  claim result.is_valid() and result.order.size == size
+  claim every state in 0..size { result.block_of[state] == 0 and not result.is_marked(state) }
+
   order = List.filled_by(size, state => State(state))
   blocks: List<Block> = [Block { start: 0, marked_end: 0, end: u32(size) }]
   Partition { order, position_of: order, block_of: List<u32>.filled(size, 0), blocks }
 }
 
+// Separates the states that this digit takes into the splitter from those that it doesn't.
+inline fn Partition.split_by(
+  edit self,
+  machine: Machine,
+  sources: Sources,
+  splitter: [State],
+  digit: Int,
+) {
+  proved require @is_settled(machine), is_splitter(machine, splitter)
+  proved require sources.is_for(machine), 0 <= digit < machine.radix
+  claim @is_settled(machine)
+
+  for done, target in splitter {
+    invariant @is_valid() and @block_of == old @block_of
+    invariant every state in 0..machine.accepts.size {
+      @is_marked(state) == any at in 0..done { splitter[at] == machine.target(state, digit) }
+    }
+
+    proof lists_sources(sources, machine, target, digit)
+    @mark_all(sources.leading_to(target, digit))
+  }
+
+  prove every one in 0..machine.accepts.size {
+    every other in 0..machine.accepts.size {
+      if are_alike(machine, one, machine, other) { @treats_alike(one, other) }
+    }
+  } by {
+    if are_alike(machine, one, machine, other) {
+      alike_step(machine, one, machine, other, digit)
+      alike_both_ways(machine, machine.target(one, digit), machine, machine.target(other, digit))
+    }
+  }
+
+  @split_marked()
+}
+
+inline fn Partition.mark_all(edit self, states: [State]) {
+  proved require @is_valid(), states.all_distinct(state => state)
+  proved require every state in states { not @is_marked(state) }
+  claim @is_valid() and @block_of == old @block_of
+  claim every state in 0..@order.size {
+    @is_marked(state) == ((old self).is_marked(state) or any listed in states { listed == state })
+  }
+
+  for done, source in states {
+    invariant @is_valid() and @block_of == old @block_of
+    invariant every state in 0..@order.size {
+      @is_marked(state)
+        == ((old self).is_marked(state) or any at in 0..done { states[at] == state })
+    }
+
+    @mark(source)
+  }
+}
+
 // Marks a state that isn't marked yet.
 fn Partition.mark(edit self, state: State) {
+  proved require @is_valid(), not @is_marked(state)
+  claim @is_valid() and @block_of == old @block_of
+  claim every other in 0..@order.size {
+    @is_marked(other) == (other == state or (old self).is_marked(other))
+  }
+
   edit block = @blocks[@block_of[state]]
   if block.marked_end == block.start { @marked_blocks.push(@block_of[state]) }
 
@@ -94,19 +227,57 @@ fn Partition.mark(edit self, state: State) {
 
 // Separates the marked states from the others in each block, and clears the marks.
 fn Partition.split_marked(edit self) {
-  while @marked_blocks.pop() is some(index) {
-    Block { start, marked_end, end } = @blocks[index]
-    marked = Block { start, marked_end: start, end: marked_end }
-    unmarked = Block { start: marked_end, marked_end, end }
-    (smaller, larger) = if marked_end - start < end - marked_end {
-      (marked, unmarked)
-    } else {
-      (unmarked, marked)
+  proved require @is_valid()
+  claim @is_valid() and @order.size == old @order.size
+  claim every state in 0..@order.size { not @is_marked(state) }
+  claim @keeps_together(old self)
+
+  while not @marked_blocks.is_empty() {
+    invariant @is_valid() and @order.size == old @order.size
+    invariant @keeps_together(old self)
+
+    @split_last_marked()
+  }
+}
+
+spec fn Partition.keeps_together(self, before: Partition) -> Bool {
+  every one in 0..@order.size {
+    every other in 0..@order.size {
+      if before.treats_alike(one, other) { @treats_alike(one, other) }
+    }
+  }
+}
+
+inline fn Partition.split_last_marked(edit self) {
+  proved require @is_valid()
+  claim @is_valid() and @order.size == old @order.size
+  claim @keeps_together(old self)
+
+  index = @marked_blocks.pop() else return
+  Block { start, marked_end, end } = @blocks[index]
+  marked = Block { start, marked_end: start, end: marked_end }
+  unmarked = Block { start: marked_end, marked_end, end }
+  (smaller, larger) = if marked_end - start < end - marked_end {
+    (marked, unmarked)
+  } else {
+    (unmarked, marked)
+  }
+
+  @blocks[index] = larger
+  if smaller.start == smaller.end { return }
+  for done, state in @order[smaller.start..smaller.end] {
+    invariant @block_of.size == old @block_of.size
+    invariant every other, at in @position_of {
+      @block_of[other]
+        == if smaller.start <= at < smaller.start + done {
+          @blocks.size
+        } else {
+          Int((old @block_of)[other])
+        }
     }
 
-    @blocks[index] = larger
-    if smaller.start == smaller.end { continue }
-    for state in @order[smaller.start..smaller.end] { @block_of[state] = u32(@blocks.size) }
-    @blocks.push(smaller)
+    @block_of[state] = u32(@blocks.size)
   }
+
+  @blocks.push(smaller)
 }

@@ -1,0 +1,139 @@
+// What it means for a machine to be the one machine for its set, and why there's only one.
+
+import ./machine { AnyNumber, Machine, is_found_at, reads_digit }
+
+// A state of one machine and a state of another stand for the same set.
+pub spec fn are_alike(left: Machine, left_state: Int, right: Machine, right_state: Int) -> Bool {
+  opaque
+
+  every number: AnyNumber {
+    left.holds(left_state, number.value) == right.holds(right_state, number.value)
+  }
+}
+
+// No two states stand for the same set.
+pub spec fn is_reduced(machine: Machine) -> Bool {
+  every one in 0..machine.accepts.size {
+    every other in 0..machine.accepts.size {
+      if are_alike(machine, one, machine, other) { one == other }
+    }
+  }
+}
+
+// States that are alike give the same verdict, and lead to states that are alike.
+pub proof fn alike_step(
+  left: Machine,
+  left_state: Int,
+  right: Machine,
+  right_state: Int,
+  digit: Int,
+) {
+  require left.radix == right.radix, 0 <= digit < left.radix
+  require 0 <= left_state < left.accepts.size, 0 <= right_state < right.accepts.size
+  require are_alike(left, left_state, right, right_state)
+  claim are_alike(left, left.target(left_state, digit), right, right.target(right_state, digit))
+
+  prove every rest: AnyNumber {
+    left.holds(left.target(left_state, digit), rest.value)
+      == right.holds(right.target(right_state, digit), rest.value)
+  } by {
+    reads_digit(left, left_state, digit, rest.value)
+    reads_digit(right, right_state, digit, rest.value)
+    alike_on(left, left_state, right, right_state, digit + left.radix * rest.value)
+  }
+}
+
+pub proof fn alike_on(
+  left: Machine,
+  left_state: Int,
+  right: Machine,
+  right_state: Int,
+  number: Int,
+) {
+  require are_alike(left, left_state, right, right_state)
+  claim left.holds(left_state, number) == right.holds(right_state, number)
+
+  spec wrapped = AnyNumber { value: number }
+  prove left.holds(left_state, wrapped.value) == right.holds(right_state, wrapped.value)
+}
+
+// Two states that are each like a third are like one another.
+proof fn alike_through(left: Machine, state: Int, right: Machine, one: Int, other: Int) {
+  claim if are_alike(left, state, right, one) and are_alike(left, state, right, other) {
+    are_alike(right, one, right, other)
+  }
+}
+
+pub proof fn alike_both_ways(left: Machine, left_state: Int, right: Machine, right_state: Int) {
+  claim are_alike(left, left_state, right, right_state)
+    == are_alike(right, right_state, left, left_state)
+}
+
+pub spec fn is_canonical(machine: Machine) -> Bool {
+  is_reduced(machine) and machine.is_breadth_first()
+}
+
+spec fn are_alike_below(left: Machine, right: Machine, end: Int) -> Bool {
+  end <= left.accepts.size
+    and end <= right.accepts.size
+    and every state in 0..end { are_alike(left, state, right, state) }
+}
+
+// Where the left machine finds its next state, the right one has a state that's new too.
+proof fn finds_new_state(left: Machine, right: Machine, state: Int, at: Int) {
+  require left.radix == right.radix, is_reduced(left), are_alike_below(left, right, state)
+  require is_found_at(left.targets, left.radix, state, at)
+  claim at < right.targets.size and right.targets[at] >= state
+  claim are_alike(left, state, right, right.targets[at])
+
+  (row, digit) = (at / left.radix, at % left.radix)
+  alike_step(left, row, right, row, digit)
+  other = right.target(row, digit)
+  prove other == right.targets[at] and left.target(row, digit) == state
+  alike_both_ways(left, state, right, other)
+  alike_both_ways(left, other, right, other)
+  alike_through(right, other, left, state, other)
+}
+
+proof fn states_line_up(left: Machine, right: Machine, end: Int) {
+  require left.radix == right.radix, is_canonical(left), is_canonical(right)
+  require are_alike(left, 0, right, 0), 1 <= end <= left.accepts.size
+  claim are_alike_below(left, right, end)
+  decreases end
+
+  if end > 1 {
+    state = end - 1
+    states_line_up(left, right, state)
+    prove every each in 0..state { are_alike(right, each, left, each) } by {
+      alike_both_ways(left, each, right, each)
+    }
+
+    left_at = left.found_at(state)
+    finds_new_state(left, right, state, left_at)
+    right_at = right.found_at(state)
+    finds_new_state(right, left, state, right_at)
+    prove left_at == right_at
+  }
+}
+
+// A set has just one machine that's reduced and numbered breadth first.
+pub proof fn is_unique(left: Machine, right: Machine) {
+  require left.radix == right.radix, is_canonical(left), is_canonical(right)
+  require are_alike(left, 0, right, 0)
+  claim left == right
+
+  alike_both_ways(left, 0, right, 0)
+  states_line_up(left, right, left.accepts.size)
+  states_line_up(right, left, right.accepts.size)
+  prove every state in 0..left.accepts.size { left.accepts[state] == right.accepts[state] } by {
+    alike_on(left, state, right, state, 0)
+  }
+
+  prove every at in 0..left.targets.size { left.targets[at] == right.targets[at] } by {
+    (row, digit) = (at / left.radix, at % left.radix)
+    alike_step(left, row, right, row, digit)
+    prove left.target(row, digit) == left.targets[at]
+      and right.target(row, digit) == right.targets[at]
+    alike_through(left, left.targets[at], right, left.targets[at], right.targets[at])
+  }
+}
