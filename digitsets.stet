@@ -7,6 +7,7 @@ pub module
 
 import big { Integer, Nat }
 import ./core/algebra { Operator }
+import ./core/canonical { are_alike, is_canonical }
 import ./core/comparison
 import ./core/counting
 import ./core/digits { digits_of, number_of }
@@ -76,12 +77,14 @@ pub type DigitSet { pub readonly base: Base, machine: Machine }
   claim @machine.radix == @base.radix
   // No set has more states than its limit.
   claim @machine.accepts.size <= @base.max_states
+  // Its machine is the smallest one, and is numbered in the one standard way.
+  claim is_canonical(@machine)
 
 // Whether a number is a member, for claims. It's what `has` returns.
 pub spec fn DigitSet.contains(self, number: Int) -> Bool { @machine.holds(0, number) }
 
 fn Base.set_of(self, machine: Machine) -> DigitSet {
-  proved require machine.radix == @radix, machine.size() <= @max_states
+  proved require machine.radix == @radix, machine.size() <= @max_states, machine.is_breadth_first()
   claim result.base == self
   claim every number: AnyNumber {
     result.contains(number.value) == machine.holds(0, number.value)
@@ -216,7 +219,20 @@ pub fn DigitSet.has(self, number: any Numeric) -> Bool {
 }
 
 // The number of states in the set's machine, which is the fewest that could read it.
-pub fn DigitSet.state_count(self) -> Size { @machine.size() }
+pub fn DigitSet.state_count(self) -> Size {
+  claim result == @machine.accepts.size
+  claim every other: Machine {
+    if other.radix == @base.radix and are_alike(@machine, 0, other, 0) {
+      result <= other.accepts.size
+    }
+  } by {
+    if other.radix == @base.radix and are_alike(@machine, 0, other, 0) {
+      canonical.is_smallest(@machine, other)
+    }
+  }
+
+  @machine.size()
+}
 
 // The numbers from 0 up that aren't in this set.
 pub fn DigitSet.complement(self) -> DigitSet {
@@ -300,11 +316,12 @@ pub fn DigitSet.shift(self, amount: any Numeric) -> DigitSet fails TooManyStates
 // Returns true if the sets have the same members, however each was built.
 pub fn DigitSet.equals(self, other: DigitSet) -> Bool fails DifferentBases {
   claim fails == (@base.radix != other.base.radix)
-  claim if succeeds and result {
-    every number: AnyNumber { @contains(number.value) == other.contains(number.value) }
+  claim if succeeds {
+    result == every number: AnyNumber { @contains(number.value) == other.contains(number.value) }
   }
 
   check_same_radix(@base, other.base)
+  proof if are_alike(@machine, 0, other.machine, 0) { canonical.is_unique(@machine, other.machine) }
   @machine == other.machine
 }
 
@@ -315,7 +332,12 @@ pub fn DigitSet.first_difference(self, other: DigitSet) -> Nat? fails DifferentB
 }
 
 // Returns true if the set has no members.
-pub fn DigitSet.is_empty(self) -> Bool { @machine.accepts == [false] }
+pub fn DigitSet.is_empty(self) -> Bool {
+  claim result == every number: AnyNumber { not @contains(number.value) }
+
+  proof canonical.empty_has_one_state(@machine)
+  @machine.accepts == [false]
+}
 
 fn check_same_radix(left: Base, right: Base) {
   if left.radix != right.radix { fail DifferentBases { left: left.radix, right: right.radix } }

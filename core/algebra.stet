@@ -1,5 +1,6 @@
 // Complements of machines, and combinations of two.
 
+import ./canonical { are_alike, is_canonical }
 import ./digits { Radix }
 import ./machine { AnyNumber, Machine, State, StateLimit, TooManyStates, explore }
 
@@ -17,7 +18,7 @@ pub fn Operator.keeps(self, in_left: Bool, in_right: Bool) -> Bool {
 
 // The machine that gives every number the same verdict.
 pub fn constant(radix: Radix, verdict: Bool) -> Machine {
-  claim result.radix == radix and result.size() == 1
+  claim result.radix == radix and result.size() == 1 and result.is_breadth_first()
   claim every number: AnyNumber {
     result.holds(0, number.value) == (number.value >= 0 and verdict)
   }
@@ -26,7 +27,7 @@ pub fn constant(radix: Radix, verdict: Bool) -> Machine {
   prove every number: AnyNumber {
     machine.holds(0, number.value) == (number.value >= 0 and verdict)
   } by {
-    one_state_holds(machine, number.value)
+    canonical.one_state_holds(machine, number.value)
   }
 
   machine
@@ -35,6 +36,7 @@ pub fn constant(radix: Radix, verdict: Bool) -> Machine {
 // The complement of a minimal machine is minimal too.
 pub fn complement(machine: Machine) -> Machine {
   claim result.radix == machine.radix and result.size() == machine.size()
+  claim if is_canonical(machine) { is_canonical(result) }
   claim every number: AnyNumber {
     result.holds(0, number.value) == (number.value >= 0 and not machine.holds(0, number.value))
   }
@@ -46,6 +48,22 @@ pub fn complement(machine: Machine) -> Machine {
     flipped_holds(machine, flipped, 0, number.value)
   }
 
+  prove every one in 0..machine.accepts.size {
+    every other in 0..machine.accepts.size {
+      if are_alike(flipped, one, flipped, other) { are_alike(machine, one, machine, other) }
+    }
+  } by {
+    if are_alike(flipped, one, flipped, other) {
+      prove every number: AnyNumber {
+        machine.holds(one, number.value) == machine.holds(other, number.value)
+      } by {
+        flipped_holds(machine, flipped, one, number.value)
+        flipped_holds(machine, flipped, other, number.value)
+        canonical.alike_on(flipped, one, flipped, other, number.value)
+      }
+    }
+  }
+
   flipped
 }
 
@@ -53,7 +71,10 @@ pub fn complement(machine: Machine) -> Machine {
 pub fn combined(operator: Operator, left: Machine, right: Machine, limit: StateLimit) -> Machine
     fails TooManyStates {
   require left.radix == right.radix
-  claim if succeeds { result.radix == left.radix and result.size() <= limit }
+  claim if succeeds {
+    result.radix == left.radix and result.size() <= limit and result.is_breadth_first()
+  }
+
   claim if succeeds {
     every number: AnyNumber {
       result.holds(0, number.value)
@@ -76,14 +97,6 @@ pub fn combined(operator: Operator, left: Machine, right: Machine, limit: StateL
   }
 
   both
-}
-
-proof fn one_state_holds(machine: Machine, number: Int) {
-  require machine.accepts.size == 1
-  claim machine.holds(0, number) == (number >= 0 and machine.accepts[0])
-  decreases number
-
-  if number > 0 { one_state_holds(machine, number / machine.radix) }
 }
 
 proof fn flipped_holds(machine: Machine, flipped: Machine, state: Int, number: Int) {

@@ -137,3 +137,92 @@ pub proof fn is_unique(left: Machine, right: Machine) {
     alike_through(left, left.targets[at], right, left.targets[at], right.targets[at])
   }
 }
+
+// The state that another machine is in, after the digits that first lead to this one.
+spec fn counterpart(machine: Machine, state: Int, other: Machine) -> Int {
+  claim 0 <= result < other.accepts.size
+  decreases state
+
+  at = machine.found_at(state)
+  row = at / machine.radix
+  if not 0 <= row < state { return 0 }
+  other.target(counterpart(machine, row, other), at % machine.radix)
+}
+
+proof fn counterpart_is_alike(machine: Machine, state: Int, other: Machine) {
+  require machine.radix == other.radix, machine.is_breadth_first(), are_alike(machine, 0, other, 0)
+  require 0 <= state < machine.accepts.size
+  claim are_alike(machine, state, other, counterpart(machine, state, other))
+  decreases state
+
+  if state > 0 {
+    at = machine.found_at(state)
+    (row, digit) = (at / machine.radix, at % machine.radix)
+    prove 0 <= row < state and machine.target(row, digit) == state
+    counterpart_is_alike(machine, row, other)
+    alike_step(machine, row, other, counterpart(machine, row, other), digit)
+  }
+}
+
+// No machine for the same set has fewer states, since it needs a different one for each of these.
+pub proof fn is_smallest(machine: Machine, other: Machine) {
+  require machine.radix == other.radix, is_canonical(machine), are_alike(machine, 0, other, 0)
+  claim machine.accepts.size <= other.accepts.size
+
+  prove every one in 0..machine.accepts.size {
+    every earlier in 0..one {
+      counterpart(machine, one, other) != counterpart(machine, earlier, other)
+    }
+  } by {
+    counterpart_is_alike(machine, one, other)
+    counterpart_is_alike(machine, earlier, other)
+    shared = counterpart(machine, one, other)
+    alike_both_ways(machine, one, other, shared)
+    alike_both_ways(machine, earlier, other, shared)
+    alike_through(other, shared, machine, one, earlier)
+  }
+
+  pigeonhole_in_range(
+    range_list(0, machine.accepts.size),
+    state => counterpart(machine, state, other),
+    0,
+    other.accepts.size,
+  )
+}
+
+// A machine with one state gives every number the same verdict.
+pub proof fn one_state_holds(machine: Machine, number: Int) {
+  require machine.accepts.size == 1
+  claim machine.holds(0, number) == (number >= 0 and machine.accepts[0])
+  decreases number
+
+  if number > 0 { one_state_holds(machine, number / machine.radix) }
+}
+
+// In the empty set's machine, the start is like every state that it leads to. So it leads to no
+// other.
+pub proof fn empty_has_one_state(machine: Machine) {
+  require is_canonical(machine)
+
+  spec is_empty = every number: AnyNumber { not machine.holds(0, number.value) }
+  claim is_empty == (machine.accepts == [false])
+
+  if machine.accepts.size == 1 {
+    prove every number: AnyNumber {
+      machine.holds(0, number.value) == (number.value >= 0 and machine.accepts[0])
+    } by {
+      one_state_holds(machine, number.value)
+    }
+
+    prove machine.holds(0, AnyNumber { value: 0 }.value) == machine.accepts[0]
+  } else if is_empty {
+    digit = machine.found_at(1)
+    prove machine.target(0, digit) == 1
+    prove every rest: AnyNumber { not machine.holds(1, rest.value) } by {
+      reads_digit(machine, 0, digit, rest.value)
+      prove not machine.holds(0, AnyNumber { value: digit + machine.radix * rest.value }.value)
+    }
+
+    prove are_alike(machine, 0, machine, 1)
+  }
+}

@@ -1,27 +1,20 @@
 // Reduces a machine to the one smallest machine for its set.
 
-import ./machine { AnyNumber, Machine, State }
-import ./partition
+import ./canonical { are_alike, is_canonical, is_reduced }
+import ./machine { AnyNumber, Machine, State, is_found_at }
+import ./partition { keeps_alike_together }
 
 // Merges the states that accept the same numbers. If the states were numbered breadth first, as
 // `explore` does, then so are the result's, and machines for the same set come out equal.
 pub fn minimized(machine: Machine) -> Machine {
   claim result.radix == machine.radix and result.size() <= machine.size()
+  claim if machine.is_breadth_first() { is_canonical(result) }
   claim every number: AnyNumber {
     result.holds(0, number.value) == machine.holds(0, number.value)
   }
 
   blocks = partition.equivalent_states(machine)
-
-  // Each block becomes a state, in the order in which the blocks first appear.
-  var state_of_block = List<State?>.filled(machine.size(), none)
-  var kept = List<State>(), image = List<State>()
-  for state, block in blocks {
-    merged = state_of_block[block] else State(kept.size)
-    if merged == kept.size { kept.push(State(state)) }
-    state_of_block[block] = merged
-    image.push(merged)
-  }
+  Numbering { kept, image } = number_blocks(blocks)
 
   var targets = List<State>()
   for state in kept {
@@ -37,7 +30,53 @@ pub fn minimized(machine: Machine) -> Machine {
     image_holds(machine, smallest, image, 0, number.value)
   }
 
+  proof merged_is_reduced(machine, smallest, blocks, kept, image)
+  proof if machine.is_breadth_first() {
+    merged_is_breadth_first(machine, smallest, blocks, kept, image)
+  }
+
   smallest
+}
+
+// The states that are kept, and the position among those of the one that stands for each state.
+data Numbering { kept: List<State>, image: List<State> }
+
+// Each block becomes a state, in the order in which the blocks first appear.
+fn number_blocks(blocks: [u32]) -> Numbering {
+  claim is_numbering(blocks, result.kept, result.image)
+
+  var state_of_block = List<State?>.filled(blocks.size, none)
+  var kept = List<State>(), image = List<State>()
+  for state, block in blocks {
+    invariant is_numbering(blocks[..state], kept, image)
+    invariant every each, known in state_of_block {
+      if known is some(merged) { merged < kept.size and blocks[kept[merged]] == each }
+    }
+
+    invariant every merged, first in kept {
+      state_of_block.get(blocks[first]) is some(some(known)) and known == merged
+    }
+
+    merged = state_of_block[block] else State(kept.size)
+    if merged == kept.size { kept.push(State(state)) }
+    state_of_block[block] = merged
+    image.push(merged)
+  }
+
+  Numbering { kept, image }
+}
+
+// The first state of each block is kept, in order, and is the image of the others.
+spec fn is_numbering(blocks: [u32], kept: [State], image: [State]) -> Bool {
+  image.size == blocks.size
+    and kept.size <= image.size
+    and (every state, merged in image { merged < kept.size and kept[merged] <= state })
+    and (every merged, first in kept { first < image.size and image[first] == merged })
+    and every merged, first in kept {
+      every earlier in 0..merged {
+        kept[earlier] < first and blocks[kept[earlier]] != blocks[first]
+      }
+    }
 }
 
 // Whenever `machine` is in some state, `merged` is in its image, and gives the same verdict.
@@ -54,7 +93,8 @@ spec fn is_image_at(machine: Machine, merged: Machine, image: [State], state: In
   }
 }
 
-// The partition isn't proved, so one more pass confirms that merging changed no verdict.
+// It isn't proved that the partition separates all states that differ, so one more pass confirms
+// that merging changed no verdict.
 fn confirm_image(machine: Machine, merged: Machine, image: [State]) {
   require merged.radix == machine.radix, merged.size() <= machine.size()
   require image.size == machine.size(), image[0] == 0
@@ -90,4 +130,93 @@ proof fn image_holds(machine: Machine, merged: Machine, image: [State], state: I
       number / machine.radix,
     )
   }
+}
+
+// Two merged states that were alike would come from states that are, and so from one block.
+proof fn merged_is_reduced(
+  machine: Machine,
+  merged: Machine,
+  blocks: [u32],
+  kept: [State],
+  image: [State],
+) {
+  require merged.radix == machine.radix, is_image(machine, merged, image)
+  require keeps_alike_together(machine, blocks), is_numbering(blocks, kept, image)
+  require kept.size == merged.accepts.size
+  claim is_reduced(merged)
+
+  prove every one in 0..kept.size {
+    every other in 0..kept.size {
+      if are_alike(merged, one, merged, other) {
+        are_alike(machine, kept[one], machine, kept[other])
+      }
+    }
+  } by {
+    if are_alike(merged, one, merged, other) {
+      prove every number: AnyNumber {
+        machine.holds(kept[one], number.value) == machine.holds(kept[other], number.value)
+      } by {
+        image_holds(machine, merged, image, kept[one], number.value)
+        image_holds(machine, merged, image, kept[other], number.value)
+        canonical.alike_on(merged, one, merged, other, number.value)
+      }
+    }
+  }
+}
+
+proof fn merged_is_breadth_first(
+  machine: Machine,
+  merged: Machine,
+  blocks: [u32],
+  kept: [State],
+  image: [State],
+) {
+  require merged.radix == machine.radix, is_image(machine, merged, image)
+  require machine.is_breadth_first(), is_numbering(blocks, kept, image)
+  require kept.size == merged.accepts.size
+  claim merged.is_breadth_first()
+
+  prove every state in 1..kept.size {
+    any at in 0..merged.targets.size { is_found_at(merged.targets, merged.radix, state, at) }
+  } by {
+    merged_is_found(machine, merged, blocks, kept, image, state, machine.found_at(kept[state]))
+  }
+}
+
+// A merged state is found in the image of the row in which its first state was.
+proof fn merged_is_found(
+  machine: Machine,
+  merged: Machine,
+  blocks: [u32],
+  kept: [State],
+  image: [State],
+  state: Int,
+  at: Int,
+) {
+  require merged.radix == machine.radix, is_image(machine, merged, image)
+  require is_numbering(blocks, kept, image), kept.size == merged.accepts.size
+  require 1 <= state < kept.size, is_found_at(machine.targets, machine.radix, kept[state], at)
+  claim any found in 0..merged.targets.size {
+    is_found_at(merged.targets, merged.radix, state, found)
+  }
+
+  radix = machine.radix
+  (row, digit) = (at / radix, at % radix)
+  prove row < kept[state] and machine.target(row, digit) == kept[state]
+  prove image[row] < state and merged.target(image[row], digit) == state
+  merged_at = image[row] * radix + digit
+  prove merged_at < state * radix and merged_at < merged.targets.size
+  prove every earlier in 0..merged_at { merged.targets[earlier] < state } by {
+    (earlier_row, earlier_digit) = (earlier / radix, earlier % radix)
+    prove earlier_row < image[row] or (earlier_row == image[row] and earlier_digit < digit)
+    prove kept[earlier_row] < row
+      or (kept[earlier_row] == row and earlier_digit < digit)
+      or (earlier_row == image[row] and kept[earlier_row] <= row and earlier_digit < digit)
+    prove kept[earlier_row] * radix + earlier_digit < at
+    prove machine.target(kept[earlier_row], earlier_digit) < kept[state]
+    prove merged.targets[earlier] == merged.target(earlier_row, earlier_digit)
+    prove merged.targets[earlier] == image[machine.target(kept[earlier_row], earlier_digit)]
+  }
+
+  prove is_found_at(merged.targets, radix, state, merged_at)
 }

@@ -13,7 +13,10 @@ type Carry = Int where -1 <= it <= 1
 // difference to the old one. If the difference is negative, a borrow is left over for ever.
 pub fn shifted(machine: Machine, amount: Integer, limit: StateLimit) -> Machine
     fails TooManyStates {
-  claim if succeeds { result.radix == machine.radix and result.size() <= limit }
+  claim if succeeds {
+    result.radix == machine.radix and result.size() <= limit and result.is_breadth_first()
+  }
+
   claim if succeeds {
     every number: AnyNumber {
       result.holds(0, number.value)
