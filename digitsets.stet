@@ -327,6 +327,16 @@ pub fn DigitSet.equals(self, other: DigitSet) -> Bool fails DifferentBases {
 
 // Returns the smallest number that's in just one of the sets, or none if they're equal.
 pub fn DigitSet.first_difference(self, other: DigitSet) -> Nat? fails DifferentBases {
+  claim fails == (@base.radix != other.base.radix)
+  claim if succeeds and result is some(first) {
+    @contains(first.value()) != other.contains(first.value())
+      and every lower in 0..first.value() { @contains(lower) == other.contains(lower) }
+  }
+
+  claim if succeeds and result is none {
+    every number: AnyNumber { @contains(number.value) == other.contains(number.value) }
+  }
+
   check_same_radix(@base, other.base)
   number_of(try comparison.first_difference(@machine, other.machine), @base.radix)
 }
