@@ -83,6 +83,11 @@ pub type DigitSet { pub readonly base: Base, machine: Machine }
 // Whether a number is a member, for claims. It's what `has` returns.
 pub spec fn DigitSet.contains(self, number: Int) -> Bool { @machine.holds(0, number) }
 
+// How many members a range has, for claims, found by trying each number. It's what `count` returns.
+pub spec fn DigitSet.plain_count(self, start: Int, end: Int) -> Int {
+  range_list(start, end).count(number => @contains(number))
+}
+
 fn Base.set_of(self, machine: Machine) -> DigitSet {
   proved require machine.radix == @radix, machine.size() <= @max_states, machine.is_breadth_first()
   claim result.base == self
@@ -355,7 +360,7 @@ fn check_same_radix(left: Base, right: Base) {
 
 // Counts the members from `start` up to `end`, without `end` itself.
 pub fn DigitSet.count(self, start: any Numeric, end: any Numeric) -> Nat {
-  claim result.value() == range_list(start.exact(), end.exact()).count(number => @contains(number))
+  claim result.value() == @plain_count(start.exact(), end.exact())
 
   range = Range.of(start.as_integer(), end.as_integer())
   proof counting.totals_in_range(@machine, start.exact(), end.exact())
@@ -379,16 +384,52 @@ pub fn DigitSet.sum(self, start: any Numeric, end: any Numeric) -> Nat {
 // The time grows with the length of the answer, which in a sparse set can be vast: the power of ten
 // at index i has i zeros. If an index comes from outside, use `member_in`, which has a bound.
 pub fn DigitSet.member_at(self, index: any Numeric) -> Nat? {
-  indexing.member_at(@machine, try natural(index))
+  claim if result is some(member) {
+    @contains(member.value()) and @plain_count(0, member.value()) == index.exact()
+  } else {
+    index.exact() < 0 or every end: AnyNumber { @plain_count(0, end.value) <= index.exact() }
+  }
+
+  prove every end: AnyNumber {
+    @plain_count(0, end.value) == counting.plain_count(@machine, 0, end.value)
+  } by {
+    counting.totals_in_range(@machine, 0, end.value)
+  }
+
+  member = try indexing.member_at(@machine, try natural(index))
+  proof counting.totals_in_range(@machine, 0, member.value())
+  member
 }
 
 // Like `member_at`, but among only the members from `start` up to `end`, without `end` itself.
 pub fn DigitSet.member_in(self, start: any Numeric, end: any Numeric, index: any Numeric) -> Nat? {
+  claim if result is some(member) {
+    start.exact() <= member.value() < end.exact()
+      and @contains(member.value())
+      and @plain_count(start.exact(), member.value()) == index.exact()
+  } else {
+    not 0 <= index.exact() < @plain_count(start.exact(), end.exact())
+  }
+
+  proof counting.totals_in_range(@machine, start.exact(), end.exact())
   wanted = try natural(index)
   range = Range.of(start.as_integer(), end.as_integer())
   overall = counting.count_below(@machine, range.start).add(wanted)
   if overall.compare(counting.count_below(@machine, range.end)) >= 0 { return none }
-  indexing.member_at(@machine, overall)
+  prove counting.plain_count(@machine, 0, AnyNumber { value: end.exact() }.value) > overall.value()
+  member = try indexing.member_at(@machine, overall)
+  proof {
+    counting.totals_in_range(@machine, start.exact(), member.value())
+    if member.value() < start.exact() {
+      counting.count_grows(@machine, 0, member.value() + 1, start.exact())
+    }
+
+    if member.value() >= end.exact() {
+      counting.count_grows(@machine, 0, end.exact(), member.value())
+    }
+  }
+
+  member
 }
 
 // The part of a caller's range that can have members. It never ends before it starts.

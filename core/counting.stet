@@ -22,6 +22,11 @@ pub spec fn plain_sum(machine: Machine, state: Int, bound: Int) -> Int {
   plain_sum(machine, state, bound - 1) + if machine.holds(state, bound - 1) { bound - 1 } else { 0 }
 }
 
+pub proof fn count_grows(machine: Machine, state: Int, low: Int, high: Int) {
+  require low <= high
+  claim 0 <= plain_count(machine, state, low) <= plain_count(machine, state, high)
+}
+
 // A range's totals are the differences between those below its two ends.
 pub proof fn totals_in_range(machine: Machine, start: Int, end: Int) {
   claim range_list(start, end).count(number => machine.holds(0, number))

@@ -3,10 +3,13 @@
 // It counts the strings of low digits that lead to each state, for longer and longer strings, until
 // they hold enough members. Those counts then pick the member's digits, from the highest down.
 
-import big { Nat }
+part proofs/indexing
+
+import big { Nat, power }
 import ./counter { Counter }
-import ./digits { Digit, number_of }
-import ./machine { Machine, State }
+import ./counting { plain_count }
+import ./digits { Digit, number_of, spelled }
+import ./machine { AnyNumber, Machine, State, reads_digit }
 
 // How many strings of digits, all of one length, lead to each state. States that accept nothing
 // are left out, so that a sparse set's counts stay small however long its members are.
@@ -15,27 +18,67 @@ type Paths { state: State, count: Counter }
 
 // Returns none if the set has no more than `index` members. The machine has to be minimal.
 pub fn member_at(machine: Machine, index: Nat) -> Nat? {
+  claim if result is some(member) {
+    machine.holds(0, member.value()) and plain_count(machine, 0, member.value()) == index.value()
+  } else {
+    every bound: AnyNumber { plain_count(machine, 0, bound.value) <= index.value() }
+  }
+
   var walker = Walker.new(machine), layer = first_layer(), length = 0
 
   // Only the layers at 0, 1, 4, 9 and so on are kept, and the rest are worked out again later. That
   // takes twice the time, and about the square root of the memory.
   var checkpoints = List<Layer>()
+  proof first_is_layer(machine, layer)
+  proof members_with_prefix(machine, layer, length, 0)
   while members_among(layer, state => machine.accepts[state]).compare(index) <= 0 {
-    if layer.all(paths => walker.is_exhausted(paths.state)) { return none }
+    invariant walker.is_ready(machine) and length >= 0 and is_layer(machine, layer, length)
+    invariant members_with(machine, layer, 0)
+      == plain_count(machine, 0, power(machine.radix, length))
+    invariant length <= checkpoints.size * checkpoints.size
+    invariant every at, checkpoint in checkpoints {
+      at * at < length and is_layer(machine, checkpoint, at * at)
+    }
+
+    if layer.all(paths => walker.is_exhausted(paths.state)) {
+      proof nothing_is_longer(machine, layer, length)
+      return none
+    }
+
     if length == checkpoints.size * checkpoints.size { checkpoints.push(layer) }
-    layer = walker.next_layer(layer)
+    layer = walker.next_layer(layer, proof_only(length))
     length += 1
+    proof members_with_prefix(machine, layer, length, 0)
   }
 
   var search = Search { index, has_prefix: machine.accepts }
   while checkpoints.pop() is some(checkpoint) {
+    spec unpicked = length - search.prefix.size
+
+    invariant walker.is_ready(machine) and search.is_on_track(machine, unpicked, index.value())
+    invariant 0 <= unpicked <= checkpoints.size * checkpoints.size
+    invariant every at, earlier in checkpoints {
+      at * at < unpicked and is_layer(machine, earlier, at * at)
+    }
+
     first_position = checkpoints.size * checkpoints.size
     var layers: List<Layer> = [checkpoint]
     while first_position + layers.size < length - search.prefix.size {
-      layers.push(walker.next_layer(layers[layers.size - 1]))
+      invariant walker.is_ready(machine)
+        and 1 <= layers.size <= length - search.prefix.size - first_position
+      invariant every at, each in layers { is_layer(machine, each, first_position + at) }
+
+      layers.push(
+        walker.next_layer(layers[layers.size - 1], proof_only(first_position + layers.size - 1))
+      )
     }
 
-    for low_digits in reverse layers { search.pick_digit(machine, low_digits) }
+    for at, low_digits in reverse layers {
+      invariant length - search.prefix.size == first_position + at
+      invariant search.is_on_track(machine, first_position + at, index.value())
+
+      search.pick_digit(machine, low_digits, proof_only(first_position + at), proof_only(index))
+    }
   }
 
   number_of(search.prefix.reversed(), machine.radix)
@@ -43,6 +86,8 @@ pub fn member_at(machine: Machine, index: Nat) -> Nat? {
 
 // The empty string leads to the start.
 fn first_layer() -> Layer {
+  claim result.size == 1 and result[0].state == 0 and result[0].count.value() == 1
+
   var count = Counter.zero()
   count.reset(1)
   [Paths { state: 0, count }]
@@ -50,8 +95,14 @@ fn first_layer() -> Layer {
 
 // Counts the layer's strings that lead to a state which passes the test.
 fn members_among(layer: Layer, is_member: fn(State) -> Bool) -> Nat {
+  claim result.value()
+    == layer.sum(paths => if is_member(paths.state) { paths.count.value() } else { 0 })
+
   var total = Counter.zero()
-  for paths in layer {
+  for at, paths in layer {
+    invariant total.value()
+      == layer[..at].sum(each => if is_member(each.state) { each.count.value() } else { 0 })
+
     if is_member(paths.state) { total.add(paths.count) }
   }
 
@@ -62,6 +113,8 @@ fn members_among(layer: Layer, is_member: fn(State) -> Bool) -> Nat {
 type Walker { machine: read Machine, is_dead: List<Bool>, slots: List<u32?> }
 
 fn Walker.new(machine: Machine) -> Walker {
+  claim result.is_ready(machine)
+
   is_dead = List.filled_by(machine.size(), state => {
     not machine.accepts[state]
       and every digit in 0..machine.radix { machine.next(state, digit) == state }
@@ -72,26 +125,57 @@ fn Walker.new(machine: Machine) -> Walker {
 
 // Returns true if the state accepts no number but 0. A minimal machine has at most two such states.
 fn Walker.is_exhausted(self, state: State) -> Bool {
+  claim if @is_ready(@machine) and state < @machine.accepts.size {
+    result == is_exhausted(@machine, state)
+  }
+
   @machine.next(state, 0) == state
     and every digit in 1..@machine.radix { @is_dead[@machine.next(state, digit)] }
 }
 
-fn Walker.next_layer(edit self, layer: Layer) -> Layer {
+fn Walker.next_layer(edit self, layer: Layer, length: ProofOnly<Int>) -> Layer {
+  proved require @is_ready(@machine), length >= 0, is_layer(@machine, layer, length)
+  claim @is_ready(old @machine) and is_layer(@machine, result, length + 1)
+
   var next = List<Paths>()
-  for paths in layer {
+  for done, paths in layer {
+    invariant @is_filling(next) and @machine == old @machine
+    invariant is_partly_next(@machine, layer, length, next, done, 0)
+
     for digit in 0..@machine.radix {
+      invariant @is_filling(next) and @machine == old @machine
+      invariant is_partly_next(@machine, layer, length, next, done, digit)
+
+      spec before = next
       target = @machine.next(paths.state, digit)
-      if @is_dead[target] { continue }
+      if @is_dead[target] {
+        proof skipping(@machine, layer, length, next, done, digit)
+        continue
+      }
+
       if @slots[target] is some(slot) {
         next[slot].count.add(paths.count)
+        proof adding(@machine, layer, length, before, next, done, digit, slot)
       } else {
         @slots[target] = u32(next.size)
         next.push(Paths { state: target, count: paths.count })
+        proof adding(@machine, layer, length, before, next, done, digit, before.size)
       }
     }
+
+    proof row_is_done(@machine, layer, length, next, done)
   }
 
-  for paths in next { @slots[paths.state] = none }
+  for done, paths in next {
+    invariant @slots.size == @machine.accepts.size
+    invariant every state, known in @slots {
+      if known is some(slot) { done <= slot < next.size and next[slot].state == state }
+    }
+
+    @slots[paths.state] = none
+  }
+
+  proof next_is_layer(@machine, layer, length, next)
   next
 }
 
@@ -100,16 +184,60 @@ fn Walker.next_layer(edit self, layer: Layer) -> Layer {
 type Search { index: Nat, has_prefix: List<Bool>, prefix: List<Digit> = [] }
 
 // Picks the next digit, given the layer for all of the digits that are lower than it.
-fn Search.pick_digit(edit self, machine: Machine, layer: Layer) {
+fn Search.pick_digit(
+  edit self,
+  machine: Machine,
+  layer: Layer,
+  position: ProofOnly<Int>,
+  wanted: ProofOnly<Nat>,
+) {
+  proved require position >= 0, is_layer(machine, layer, position)
+  proved require @is_on_track(machine, position + 1, wanted.value())
+  claim @is_on_track(machine, position, wanted.value()) and @prefix.size == old @prefix.size + 1
+
+  spec first = machine.radix * @prefix_value(machine)
+  spec place = power(machine.radix, position)
+  prove @prefix_value(machine) * power(machine.radix, position + 1) == first * place
+  prove (@prefix_value(machine) + 1) * power(machine.radix, position + 1)
+    == (first + machine.radix) * place
   for digit in 0..machine.radix {
+    invariant @has_prefix == old @has_prefix and @prefix == old @prefix
+    invariant plain_count(machine, 0, (first + digit) * place) + @index.value() == wanted.value()
+
+    proof verdicts_follow(machine, layer, position, @has_prefix, @prefix_value(machine), digit)
+    proof members_with_prefix(machine, layer, position, first + digit)
     members = members_among(layer, state => @has_prefix[machine.next(state, digit)])
+    prove members.value() == members_with(machine, layer, first + digit)
     if @index.checked_sub(members) is some(rest) {
       @index = rest
       continue
     }
 
     verdicts = layer.map(paths => @has_prefix[machine.next(paths.state, digit)])
-    for at, paths in layer { @has_prefix[paths.state] = verdicts[at] }
+    for at, paths in layer {
+      invariant @has_prefix.size == machine.accepts.size
+      invariant every state, verdict in @has_prefix {
+        verdict
+          == if any done in 0..at { layer[done].state == state } {
+            machine.holds(state, first + digit)
+          } else {
+            (old @has_prefix)[state]
+          }
+      }
+
+      @has_prefix[paths.state] = verdicts[at]
+    }
+
+    proof verdicts_are_renewed(
+      machine,
+      layer,
+      position,
+      old @has_prefix,
+      @has_prefix,
+      @prefix_value(machine),
+      first + digit,
+    )
+    prove (@prefix + [Digit(digit)]).reversed()[1..] == @prefix.reversed()
     @prefix.push(Digit(digit))
     return
   }

@@ -72,7 +72,7 @@ spec fn lower_sum(machine: Machine, state: Int, tallies: [Tally], end: Int) -> I
 }
 
 // The "lower" count and sum again, in terms of the machine alone.
-spec fn plain_lower_count(machine: Machine, state: Int, prefix: Int, end: Int) -> Int {
+pub spec fn plain_lower_count(machine: Machine, state: Int, prefix: Int, end: Int) -> Int {
   if end <= 0 { return 0 }
   plain_lower_count(machine, state, prefix, end - 1)
     + plain_count(machine, machine.target(state, end - 1), prefix)
@@ -108,7 +108,7 @@ proof fn raising_prefix(machine: Machine, state: Int, prefix: Int, end: Int) {
   if end > 0 { raising_prefix(machine, state, prefix, end - 1) }
 }
 
-proof fn lower_is_below_multiple(machine: Machine, state: Int, prefix: Int) {
+pub proof fn lower_is_below_multiple(machine: Machine, state: Int, prefix: Int) {
   require 0 <= state < machine.accepts.size, 0 <= prefix
   claim plain_lower_count(machine, state, prefix, machine.radix)
     == plain_count(machine, state, machine.radix * prefix)
