@@ -6,18 +6,22 @@
 part proofs/indexing
 
 import big { Nat, power }
+import ./canonical { is_reduced }
 import ./counter { Counter }
 import ./counting { plain_count }
 import ./digits { Digit, number_of, spelled }
 import ./machine { AnyNumber, Machine, State, reads_digit }
+import ./pumping
 
 // How many strings of digits, all of one length, lead to each state. States that accept nothing
 // are left out, so that a sparse set's counts stay small however long its members are.
 type Layer = List<Paths>
 type Paths { state: State, count: Counter }
 
-// Returns none if the set has no more than `index` members. The machine has to be minimal.
+// Returns none if the set has no more than `index` members.
 pub fn member_at(machine: Machine, index: Nat) -> Nat? {
+  proved require is_reduced(machine)
+  claim terminates
   claim if result is some(member) {
     machine.holds(0, member.value()) and plain_count(machine, 0, member.value()) == index.value()
   } else {
@@ -29,12 +33,21 @@ pub fn member_at(machine: Machine, index: Nat) -> Nat? {
   // Only the layers at 0, 1, 4, 9 and so on are kept, and the rest are worked out again later. That
   // takes twice the time, and about the square root of the memory.
   var checkpoints = List<Layer>()
+
+  // The search ends, since each round of as many digits as there are states finds another member.
+  spec var round = 0
   proof first_is_layer(machine, layer)
   proof members_with_prefix(machine, layer, length, 0)
   while members_among(layer, state => machine.accepts[state]).compare(index) <= 0 {
     invariant walker.is_ready(machine) and length >= 0 and is_layer(machine, layer, length)
     invariant members_with(machine, layer, 0)
       == plain_count(machine, 0, power(machine.radix, length))
+    invariant 0 <= round <= length < round + machine.accepts.size
+    invariant length == round or round_finds_member(machine, round)
+    decreases (
+      max(index.value() + 1 - count_to_length(machine, round), 0),
+      round + machine.accepts.size - length,
+    )
     invariant length <= checkpoints.size * checkpoints.size
     invariant every at, checkpoint in checkpoints {
       at * at < length and is_layer(machine, checkpoint, at * at)
@@ -45,9 +58,13 @@ pub fn member_at(machine: Machine, index: Nat) -> Nat? {
       return none
     }
 
+    proof something_is_longer(machine, layer, length)
+    proof counts_grow_with_length(machine, round, length)
+    prove count_to_length(machine, round) <= index.value() and round_finds_member(machine, round)
     if length == checkpoints.size * checkpoints.size { checkpoints.push(layer) }
     layer = walker.next_layer(layer, proof_only(length))
     length += 1
+    spec round = if length == round + machine.accepts.size { length } else { round }
     proof members_with_prefix(machine, layer, length, 0)
   }
 

@@ -398,3 +398,111 @@ proof fn verdicts_are_renewed(
     if is_dead(machine, state) { dead_has_nothing(machine, state, longer) }
   }
 }
+
+// How many members have at most `length` digits.
+spec fn count_to_length(machine: Machine, length: Int) -> Int {
+  plain_count(machine, 0, power(machine.radix, length))
+}
+
+spec fn round_finds_member(machine: Machine, length: Int) -> Bool {
+  count_to_length(machine, length) < count_to_length(machine, length + machine.accepts.size)
+}
+
+proof fn counts_grow_with_length(machine: Machine, shorter: Int, longer: Int) {
+  require 0 <= shorter <= longer
+  claim count_to_length(machine, shorter) <= count_to_length(machine, longer)
+  decreases longer - shorter
+
+  if shorter < longer {
+    counts_grow_with_length(machine, shorter, longer - 1)
+    counting.count_grows(machine, 0, power(machine.radix, longer - 1), power(machine.radix, longer))
+  }
+}
+
+// In a reduced machine, a state with no member above 0 is like the one that a 0 leads to, and so
+// it's the same one.
+proof fn only_zero_loops(machine: Machine, state: Int) {
+  require is_reduced(machine), 0 <= state < machine.accepts.size
+  require plain_count(machine, state, power(machine.radix, machine.accepts.size))
+    <= plain_count(machine, state, 1)
+  claim machine.target(state, 0) == state
+
+  prove every rest: AnyNumber {
+    machine.holds(machine.target(state, 0), rest.value) == machine.holds(state, rest.value)
+  } by {
+    reads_digit(machine, state, 0, rest.value)
+    pumping.has_short_member(machine, state, rest.value)
+    pumping.has_short_member(machine, state, machine.radix * rest.value)
+  }
+
+  prove canonical.are_alike(machine, machine.target(state, 0), machine, state)
+}
+
+proof fn empty_is_dead(machine: Machine, state: Int) {
+  require is_reduced(machine), 0 <= state < machine.accepts.size
+  require every number: AnyNumber { not machine.holds(state, number.value) }
+  claim is_dead(machine, state)
+
+  prove not machine.holds(state, AnyNumber { value: 0 }.value)
+  prove every digit in 0..machine.radix {
+    canonical.are_alike(machine, machine.target(state, digit), machine, state)
+  } by {
+    prove every rest: AnyNumber { not machine.holds(machine.target(state, digit), rest.value) } by {
+      reads_digit(machine, state, digit, rest.value)
+      prove not machine.holds(state, AnyNumber { value: digit + machine.radix * rest.value }.value)
+    }
+  }
+}
+
+proof fn only_zero_is_exhausted(machine: Machine, state: Int) {
+  require is_reduced(machine), 0 <= state < machine.accepts.size
+  require plain_count(machine, state, power(machine.radix, machine.accepts.size))
+    <= plain_count(machine, state, 1)
+  claim is_exhausted(machine, state)
+
+  only_zero_loops(machine, state)
+  prove every digit in 1..machine.radix { is_dead(machine, machine.target(state, digit)) } by {
+    prove every rest: AnyNumber { not machine.holds(machine.target(state, digit), rest.value) } by {
+      reads_digit(machine, state, digit, rest.value)
+      pumping.has_short_member(machine, state, digit + machine.radix * rest.value)
+    }
+
+    empty_is_dead(machine, machine.target(state, digit))
+  }
+}
+
+proof fn some_entry_grows(machine: Machine, layer: [Paths], bound: Int) {
+  require bound >= 1, every paths in layer { paths.count.value() >= 1 }
+  claim members_below(machine, layer, 1) <= members_below(machine, layer, bound)
+  claim if members_below(machine, layer, 1) == members_below(machine, layer, bound) {
+    every paths in layer {
+      plain_count(machine, paths.state, bound) <= plain_count(machine, paths.state, 1)
+    }
+  }
+
+  decreases layer.size
+
+  if layer.last() is some(last) {
+    some_entry_grows(machine, layer[..layer.size - 1], bound)
+    counting.count_grows(machine, last.state, 1, bound)
+    gained = plain_count(machine, last.state, bound) - plain_count(machine, last.state, 1)
+    prove last.count.value() * gained >= gained
+  }
+}
+
+proof fn something_is_longer(machine: Machine, layer: [Paths], length: Int) {
+  require is_reduced(machine), length >= 0, is_layer(machine, layer, length)
+  require any paths in layer { not is_exhausted(machine, paths.state) }
+  claim round_finds_member(machine, length)
+
+  bound = power(machine.radix, machine.accepts.size)
+  layer_counts(machine, layer, length, 1)
+  layer_counts(machine, layer, length, bound)
+  some_entry_grows(machine, layer, bound)
+  big.exponents_add(machine.radix, length, machine.accepts.size)
+  if not round_finds_member(machine, length) {
+    prove every paths in layer { is_exhausted(machine, paths.state) } by {
+      only_zero_is_exhausted(machine, paths.state)
+    }
+  }
+}

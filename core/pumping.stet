@@ -1,0 +1,113 @@
+// The pumping lemma: a set that has a long member has a short one too.
+
+import big { power }
+import ./counting { count_grows, plain_count }
+import ./machine { Machine, reads_digit }
+
+// If a state's set has a member above 0, it has one with no more digits than there are states. A
+// longer one would pass through some state twice, and the digits between could be cut out.
+pub proof fn has_short_member(machine: Machine, state: Int, number: Int) {
+  spec (size, bound) = (machine.accepts.size, power(machine.radix, machine.accepts.size))
+
+  require 0 <= state < size
+
+  claim if number > 0 and machine.holds(state, number) {
+    plain_count(machine, state, 1) < plain_count(machine, state, bound)
+  }
+
+  decreases number
+
+  if number <= 0 or not machine.holds(state, number) { return }
+  if number < bound {
+    count_grows(machine, state, 1, number)
+    count_grows(machine, state, number + 1, bound)
+    return
+  }
+
+  lengths = range_list(0, size + 1)
+  if lengths.all_distinct(length => state_after(machine, state, number, length)) {
+    pigeonhole_in_range(lengths, length => state_after(machine, state, number, length), 0, size)
+  }
+
+  prove every longer in 0..=size {
+    every shorter in 0..longer {
+      if state_after(machine, state, number, shorter)
+          == state_after(machine, state, number, longer) {
+        plain_count(machine, state, 1) < plain_count(machine, state, bound)
+      }
+    }
+  } by {
+    (kept, cut) = (rest_after(machine, number, longer), rest_after(machine, number, shorter))
+    rests_shrink(machine, number, shorter, longer, size)
+    splicing(machine, state, number, longer, kept)
+    splicing(machine, state, number, shorter, kept)
+    prove 0 < kept < cut
+    has_short_member(machine, state, spliced(machine, number, shorter, kept))
+  }
+}
+
+// The state after a number's lowest `length` digits.
+spec fn state_after(machine: Machine, state: Int, number: Int, length: Int) -> Int {
+  claim if 0 <= state < machine.accepts.size { 0 <= result < machine.accepts.size }
+  decreases length
+
+  if length <= 0 { return state }
+  state_after(
+    machine,
+    machine.target(state, number % machine.radix),
+    number / machine.radix,
+    length - 1,
+  )
+}
+
+// The number without those digits.
+spec fn rest_after(machine: Machine, number: Int, length: Int) -> Int {
+  decreases length
+
+  if length <= 0 { number } else { rest_after(machine, number / machine.radix, length - 1) }
+}
+
+// Those digits, with another rest.
+spec fn spliced(machine: Machine, number: Int, length: Int, rest: Int) -> Int {
+  decreases length
+
+  if length <= 0 { return rest }
+  number % machine.radix
+    + machine.radix * spliced(machine, number / machine.radix, length - 1, rest)
+}
+
+proof fn splicing(machine: Machine, state: Int, number: Int, length: Int, rest: Int) {
+  spec (joined, own_rest) =
+    (spliced(machine, number, length, rest), rest_after(machine, number, length))
+
+  require 0 <= state < machine.accepts.size, number >= 0, rest > 0
+
+  claim machine.holds(state, joined)
+    == machine.holds(state_after(machine, state, number, length), rest)
+  claim joined > 0
+    and (if rest < own_rest { joined < number })
+    and if rest == own_rest { joined == number }
+
+  decreases length
+
+  if length > 0 {
+    (digit, higher) = (number % machine.radix, number / machine.radix)
+    splicing(machine, machine.target(state, digit), higher, length - 1, rest)
+    reads_digit(machine, state, digit, spliced(machine, higher, length - 1, rest))
+  }
+}
+
+proof fn rests_shrink(machine: Machine, number: Int, shorter: Int, longer: Int, size: Int) {
+  require 0 <= shorter <= longer <= size, number >= power(machine.radix, size)
+  claim 0 < rest_after(machine, number, longer) <= rest_after(machine, number, shorter)
+  claim if shorter < longer {
+    rest_after(machine, number, longer) < rest_after(machine, number, shorter)
+  }
+
+  decreases longer
+
+  if longer > 0 {
+    prove number / machine.radix >= power(machine.radix, size - 1)
+    rests_shrink(machine, number / machine.radix, max(shorter - 1, 0), longer - 1, size - 1)
+  }
+}
