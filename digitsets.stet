@@ -9,13 +9,14 @@ import big { Integer, Nat }
 import ./core/algebra { Operator }
 import ./core/canonical { are_alike, is_canonical }
 import ./core/comparison
+import ./core/conditions { Checksum }
 import ./core/counting
 import ./core/digits { digits_of, number_of }
 import ./core/indexing
 import ./core/listed
 import ./core/machine { AnyNumber, Machine }
 import ./core/minimize { minimized }
-import ./core/reader
+import ./core/reader { Trace }
 import ./core/remainders
 import ./core/shifting
 
@@ -71,6 +72,9 @@ pub type Base { pub readonly radix: Radix, pub readonly max_states: StateLimit }
 pub fn Base.new(radix: Radix, max_states: StateLimit? = none) -> Base {
   Base { radix, max_states: max_states else min(1_000_000, 64_000_000 / radix) }
 }
+
+// A number's digits, for claims. The lowest is first, and 0 is the one digit 0.
+pub spec fn Base.digits(self, number: Int) -> [u32] { digits.written(number, @radix) }
 
 // A set of the numbers from 0 up, which may be infinite.
 pub type DigitSet { pub readonly base: Base, machine: Machine }
@@ -149,26 +153,83 @@ pub fn Base.remainder(self, modulus: Modulus, remainder: Int) -> DigitSet fails 
 
 // The numbers whose digits add up to `total`.
 pub fn Base.digit_sum(self, total: Int) -> DigitSet fails TooManyStates {
-  @custom(0, (sum, digit) => sum_within(sum + digit, total), sum => sum == total)
+  claim every number: AnyNumber {
+    if succeeds {
+      result.contains(number.value) == (number.value >= 0 and @digits(number.value).sum() == total)
+    }
+  } by {
+    trace = Trace<Int> {
+      number: number.value,
+      memories: conditions.sum_trace(@digits(number.value), total),
+    }
+
+    prove trace.number == number.value
+  }
+
+  @custom(0, (sum, digit) => conditions.sum_after(sum, digit, total), sum => sum == total)
 }
 
 // The numbers whose digits add up to `total` or less.
 pub fn Base.digit_sum_at_most(self, total: Int) -> DigitSet fails TooManyStates {
-  @custom(0, (sum, digit) => sum_within(sum + digit, total), _ => true)
-}
+  claim every number: AnyNumber {
+    if succeeds {
+      result.contains(number.value) == (number.value >= 0 and @digits(number.value).sum() <= total)
+    }
+  } by {
+    trace = Trace<Int> {
+      number: number.value,
+      memories: conditions.sum_trace(@digits(number.value), total),
+    }
 
-fn sum_within(sum: Int, total: Int) -> Int? {
-  if sum <= total { sum } else { none }
+    prove trace.number == number.value
+  }
+
+  @custom(0, (sum, digit) => conditions.sum_after(sum, digit, total), _ => true)
 }
 
 // The numbers in which no digit is next to an equal one.
 pub fn Base.no_repeated_neighbors(self) -> DigitSet fails TooManyStates {
+  claim if succeeds {
+    every number: AnyNumber {
+      written = @digits(number.value)
+      result.contains(number.value)
+        == (number.value >= 0 and every at in 1..written.size { written[at] != written[at - 1] })
+    }
+  }
+
   @neighbors((left, right) => left != right)
 }
 
 // The numbers in which every two adjacent digits are allowed. The higher one is on the left.
 pub fn Base.neighbors(self, are_allowed: pure fn(Int, Int) -> Bool) -> DigitSet
     fails TooManyStates {
+  claim every number: AnyNumber {
+    if succeeds {
+      written = @digits(number.value)
+      result.contains(number.value)
+        == (number.value >= 0
+          and every at in 1..written.size { are_allowed(written[at], written[at - 1]) })
+    }
+  } by {
+    written = @digits(number.value)
+    banned = range_list(0, written.size)
+        .find_where(at => at > 0 and not are_allowed(written[at], written[at - 1]))
+      else written.size
+    prove every at in 1..banned { are_allowed(written[at], written[at - 1]) }
+    prove banned == written.size
+      or (banned > 0 and not are_allowed(written[banned], written[banned - 1]))
+    trace = Trace<Int?> {
+      number: number.value,
+      memories: conditions.neighbor_trace(@digits(number.value), banned),
+    }
+
+    prove every at in 1..written.size {
+      trace.memories[at] is none or trace.memories[at] == some(some(Int(written[at - 1])))
+    }
+
+    prove trace.number == number.value
+  }
+
   @custom<Int?>(
     none,
     (previous, digit) => {
@@ -181,6 +242,24 @@ pub fn Base.neighbors(self, are_allowed: pure fn(Int, Int) -> Bool) -> DigitSet
 
 // The numbers in which every digit is allowed.
 pub fn Base.only_digits(self, is_allowed: pure fn(Int) -> Bool) -> DigitSet fails TooManyStates {
+  claim every number: AnyNumber {
+    if succeeds {
+      result.contains(number.value)
+        == (number.value >= 0 and every digit in @digits(number.value) { is_allowed(digit) })
+    }
+  } by {
+    written = @digits(number.value)
+    trace = Trace<()> {
+      number: number.value,
+      memories: conditions.digit_trace(
+        @digits(number.value),
+        written.find_where(digit => not is_allowed(digit)) else written.size,
+      ),
+    }
+
+    prove trace.number == number.value
+  }
+
   @custom((), (_, digit) => if is_allowed(digit) { some(()) } else { none }, _ => true)
 }
 
@@ -189,14 +268,26 @@ pub fn Base.only_digits(self, is_allowed: pure fn(Int) -> Bool) -> DigitSet fail
 pub fn Base.checksum(self, weights: [Int], modulus: Modulus, remainder: Int) -> DigitSet
     fails TooManyStates {
   require not weights.is_empty(), 0 <= remainder < modulus
+  claim every number: AnyNumber {
+    if succeeds {
+      written = @digits(number.value)
+      sum = range_list(0, written.size).sum(at => written[at] * weights[at % weights.size])
+      result.contains(number.value) == (number.value >= 0 and sum.floor_mod(modulus) == remainder)
+    }
+  } by {
+    trace = Trace<Checksum> {
+      number: number.value,
+      memories: conditions.checksum_trace(@digits(number.value), weights, modulus),
+    }
+
+    conditions.checksum_follows(@digits(number.value), weights, modulus)
+    prove trace.number == number.value
+  }
 
   @custom(
-    (0, 0),
-    ((at, sum), digit) => {
-      weighted = i128(weights[at].floor_mod(modulus)) * digit
-      ((at + 1) % weights.size, Int((weighted + sum) % modulus))
-    },
-    ((_, sum)) => sum == remainder,
+    Checksum { at: 0, sum: 0 },
+    (checksum, digit) => checksum.after(digit, weights, modulus),
+    checksum => checksum.sum == remainder,
   )
 }
 
@@ -213,6 +304,20 @@ pub fn Base.custom<Memory: Key + Copy + Owned>(
   step: pure fn(Memory, Int) -> Memory?,
   accepts: pure fn(Memory) -> Bool,
 ) -> DigitSet fails TooManyStates {
+  // If a trace follows the rule, its number is a member just when its last memory is accepted.
+  claim every trace: Trace<Memory> {
+    (written, memories) = (@digits(trace.number), trace.memories)
+    if succeeds
+        and trace.number >= 0
+        and memories.size == written.size + 1
+        and memories[0] == some(start)
+        and every at, digit in written {
+          memories[at + 1] == if memories[at] is some(memory) { step(memory, digit) } else { none }
+        } {
+      result.contains(trace.number) == (memories[written.size] is some(last) and accepts(last))
+    }
+  }
+
   @set_of(reader.machine_for(@radix, @max_states, start, step, accepts))
 }
 

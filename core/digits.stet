@@ -18,6 +18,16 @@ pub spec fn spelled(digits: [Digit], radix: Radix) -> Int {
   if digits.is_empty() { 0 } else { digits[0] + radix * spelled(digits[1..], radix) }
 }
 
+// The digits that a number is written with. There are no leading zeros, but 0 is the one digit 0.
+pub spec fn written(number: Int, radix: Radix) -> [Digit] {
+  claim result.size >= 1 and are_digits(result, radix)
+  claim spelled(result, radix) == max(number, 0)
+  decreases number
+
+  if number < radix { return [Digit(max(number, 0))] }
+  [Digit(number % radix)] + written(number / radix, radix)
+}
+
 pub spec fn are_digits(digits: [Digit], radix: Radix) -> Bool {
   every digit in digits { digit < radix }
 }

@@ -1,7 +1,11 @@
 // Makes a machine from a rule that reads a number's digits as they're written.
 
-import ./digits { Radix }
-import ./machine { Machine, StateLimit, TooManyStates, explore }
+import ./digits { Digit, Radix, written }
+import ./machine { AnyNumber, Machine, StateLimit, TooManyStates, explore }
+
+// What a rule remembers at first, and after each of a number's digits. It's none once the number
+// has been rejected.
+pub spec data Trace<Memory> { number: Int, memories: List<Memory?> }
 
 // `step` gives what's remembered after one more digit, or none to reject the number, and `accepts`
 // judges what's remembered after the highest digit. The number 0 is read as the digit 0.
@@ -12,6 +16,24 @@ pub fn machine_for<Memory: Key + Copy + Owned>(
   step: fn(Memory, Int) -> Memory?,
   accepts: fn(Memory) -> Bool,
 ) -> Machine fails TooManyStates {
+  claim if succeeds {
+    result.radix == radix and result.size() <= limit and result.is_breadth_first()
+  }
+
+  // If a trace follows the rule, its number is a member just when its last memory is accepted.
+  claim every trace: Trace<Memory> {
+    (digits, memories) = (written(trace.number, radix), trace.memories)
+    if succeeds
+        and trace.number >= 0
+        and memories.size == digits.size + 1
+        and memories[0] == some(start)
+        and every at, digit in digits {
+          memories[at + 1] == if memories[at] is some(memory) { step(memory, digit) } else { none }
+        } {
+      result.holds(0, trace.number) == (memories[digits.size] is some(last) and accepts(last))
+    }
+  }
+
   has_zero = step(start, 0) is some(after_zero) and accepts(after_zero)
   first = Reading<Memory> { memory: start, verdict: has_zero }
   found = explore(radix, limit, first, (reading, digit) => {
@@ -20,8 +42,82 @@ pub fn machine_for<Memory: Key + Copy + Owned>(
     Reading { memory, verdict }
   })
 
-  Machine { radix, targets: found.targets, accepts: found.keys.map(reading => reading.verdict) }
+  spec readings = found.keys
+  machine = Machine {
+    radix,
+    targets: found.targets,
+    accepts: found.keys.map(reading => reading.verdict),
+  }
+
+  prove every trace: Trace<Memory> {
+    (digits, memories) = (written(trace.number, radix), trace.memories)
+    if trace.number > 0
+        and memories.size == digits.size + 1
+        and memories[0] == some(start)
+        and every at, digit in digits {
+          memories[at + 1] == if memories[at] is some(memory) { step(memory, digit) } else { none }
+        } {
+      machine.holds(0, trace.number) == (memories[digits.size] is some(last) and accepts(last))
+    }
+  } by {
+    is_accepted = trace.memories.last() is some(some(last)) and accepts(last)
+    trace_is_followed(machine, readings, trace.memories, is_accepted, 0, trace.number)
+  }
+
+  machine
 }
 
 // Zeros may turn out to be leading ones, so the verdict is as of the last digit that wasn't 0.
 type Reading<Memory: Key> { memory: Memory?, verdict: Bool }
+
+// The machine keeps in step with the memories, and ends with their verdict.
+spec fn keeps_step<Memory: Key + Copy + Owned>(
+  machine: Machine,
+  readings: [Reading<Memory>],
+  memories: [Memory?],
+  is_accepted: Bool,
+  digits: [Digit],
+) -> Bool {
+  readings.size == machine.accepts.size
+    and memories.size == digits.size + 1
+    and every at, digit in digits {
+      every state, reading in readings {
+        next = machine.target(state, digit)
+        if reading.memory == memories[at] {
+          readings[next].memory == memories[at + 1]
+            and if at + 1 == digits.size and digit > 0 { machine.accepts[next] == is_accepted }
+        }
+      }
+    }
+}
+
+proof fn trace_is_followed<Memory: Key + Copy + Owned>(
+  machine: Machine,
+  readings: [Reading<Memory>],
+  memories: [Memory?],
+  is_accepted: Bool,
+  state: Int,
+  number: Int,
+) {
+  require number > 0,
+    keeps_step(machine, readings, memories, is_accepted, written(number, machine.radix))
+  require 0 <= state < readings.size, readings[state].memory == memories[0]
+  claim machine.holds(state, number) == is_accepted
+  decreases number
+
+  if number >= machine.radix {
+    (digit, rest) = (number % machine.radix, number / machine.radix)
+    prove every at, higher in written(rest, machine.radix) {
+      written(number, machine.radix)[at + 1] == higher
+    }
+
+    trace_is_followed(
+      machine,
+      readings,
+      memories[1..],
+      is_accepted,
+      machine.target(state, digit),
+      rest,
+    )
+  }
+}
