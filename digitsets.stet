@@ -147,6 +147,11 @@ pub fn Base.below(self, end: any Numeric) -> DigitSet fails TooManyStates {
 // The numbers that leave this remainder when they're divided by `modulus`.
 pub fn Base.remainder(self, modulus: Modulus, remainder: Int) -> DigitSet fails TooManyStates {
   require 0 <= remainder < modulus
+  claim if succeeds {
+    every number: AnyNumber {
+      result.contains(number.value) == (number.value >= 0 and number.value % modulus == remainder)
+    }
+  }
 
   @set_of(remainders.with_remainder(@radix, @max_states, modulus, remainder))
 }

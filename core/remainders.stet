@@ -1,7 +1,9 @@
 // The machine for the numbers that leave a given remainder.
 
+part proofs/remainders
+
 import ./digits { Radix }
-import ./machine { Machine, StateLimit, TooManyStates, explore }
+import ./machine { AnyNumber, Machine, StateLimit, TooManyStates, explore }
 
 pub type Modulus = Int where it >= 1
 
@@ -11,12 +13,29 @@ pub type Modulus = Int where it >= 1
 pub fn with_remainder(radix: Radix, limit: StateLimit, modulus: Modulus, remainder: Int) -> Machine
     fails TooManyStates {
   require 0 <= remainder < modulus
+  claim if succeeds {
+    result.radix == radix and result.size() <= limit and result.is_breadth_first()
+  }
+
+  claim if succeeds {
+    every number: AnyNumber {
+      result.holds(0, number.value) == (number.value >= 0 and number.value % modulus == remainder)
+    }
+  }
 
   stages = stages_of(modulus, radix)
   start: Need? = Need { stage: 0, remainder }
   found = explore(radix, limit, start, (need, digit) => (try need).after(digit, stages))
   accepts = found.keys.map(key => key is some(need) and need.remainder == 0)
-  Machine { radix, targets: found.targets, accepts }
+  spec needs = found.keys
+  machine = Machine { radix, targets: found.targets, accepts }
+  prove every number: AnyNumber {
+    machine.holds(0, number.value) == (number.value >= 0 and number.value % modulus == remainder)
+  } by {
+    needs_hold(machine, needs, stages, 0, number.value)
+  }
+
+  machine
 }
 
 // How reading a digit changes a modulus. It loses the factor that it has in `common` with the
@@ -25,9 +44,21 @@ type Stage { common: Int, next_modulus: Int, inverse: Int }
 
 // The last stage has no common factor left, and serves for all further digits.
 fn stages_of(modulus: Modulus, radix: Radix) -> List<Stage> {
+  claim are_stages(result, radix) and result[0].modulus() == modulus
+
   var stages = List<Stage>(), rest: Int = modulus
   loop {
+    invariant rest >= 1 and every stage in stages { stage.is_sound(radix) }
+    invariant if stages.is_empty() {
+      rest == modulus
+    } else {
+      stages[0].modulus() == modulus and stages[stages.size - 1].next_modulus == rest
+    }
+
+    invariant every at in 1..stages.size { stages[at].modulus() == stages[at - 1].next_modulus }
+
     common = rest.gcd(radix)
+    proof quotients_are_coprime(radix, rest, common)
     rest /= common
     stages.push(Stage { common, next_modulus: rest, inverse: inverse_of(radix / common, rest) })
     if common == 1 { return stages }
@@ -50,12 +81,42 @@ fn Need.after(self, digit: Int, stages: [Stage]) -> Need? {
 // Returns the number whose product with `number` leaves 1, by Euclid's extended algorithm. The two
 // arguments must have no common factor.
 fn inverse_of(number: Int, modulus: Int) -> Int {
+  proved require number >= 0, modulus >= 1, are_coprime(number, modulus)
+  claim 0 <= result < modulus and (result * number - 1) % modulus == 0
+
   var larger = modulus, smaller = number % modulus
   var larger_factor: i128 = 0, smaller_factor: i128 = 1
+
+  // Each of the pair is its factor times `number`, plus some laps of the modulus. And both
+  // arguments are made of multiples of the pair, so the last `larger` divides them.
+  spec var laps = (1, -(number / modulus))
+  spec var number_parts = (number / modulus, 1)
+  spec var modulus_parts = (1, 0)
   while smaller > 0 {
+    invariant larger > 0 and smaller >= 0
+    invariant larger == larger_factor * number + laps.0 * modulus
+    invariant smaller == smaller_factor * number + laps.1 * modulus
+    invariant number == number_parts.0 * larger + number_parts.1 * smaller
+    invariant modulus == modulus_parts.0 * larger + modulus_parts.1 * smaller
+
     times = larger / smaller
+    spec laps = (laps.1, laps.0 - times * laps.1)
+    spec number_parts = (number_parts.0 * times + number_parts.1, number_parts.0)
+    spec modulus_parts = (modulus_parts.0 * times + modulus_parts.1, modulus_parts.0)
     (larger, smaller) = (smaller, larger % smaller)
     (larger_factor, smaller_factor) = (smaller_factor, larger_factor - times * smaller_factor)
+  }
+
+  proof {
+    is_multiple(number, number_parts.0, larger)
+    is_multiple(modulus, modulus_parts.0, larger)
+    prove larger == 1
+    factor = Int(larger_factor)
+    is_multiple(
+      factor.floor_mod(modulus) * number - 1,
+      -laps.0 - factor.floor_div(modulus) * number,
+      modulus,
+    )
   }
 
   Int(larger_factor).floor_mod(modulus)
