@@ -118,6 +118,12 @@ pub fn Base.nothing(self) -> DigitSet {
 
 // Just these numbers, which may be in any order and may repeat. None of them may be negative.
 pub fn Base.exactly(self, numbers: [any Numeric]) -> DigitSet fails TooManyStates {
+  claim if succeeds {
+    every number: AnyNumber {
+      result.contains(number.value) == any listed in numbers { listed.exact() == number.value }
+    }
+  }
+
   members = numbers.map(number => natural(number) else panic("a set can't have a negative number"))
   @set_of(listed.machine_for(@radix, @max_states, members))
 }

@@ -116,3 +116,14 @@ proof fn length_is_bounded(digits: [Digit], radix: Radix, length: Int) {
 
   if digits.size > 0 and length > 0 { length_is_bounded(digits[1..], radix, length - 1) }
 }
+
+// There's only one way to write a number with no leading zeros.
+pub proof fn written_as_spelled(digits: [Digit], radix: Radix) {
+  require are_digits(digits, radix), not digits.is_empty(), digits[digits.size - 1] > 0
+  claim spelled(digits, radix) > 0 and written(spelled(digits, radix), radix) == digits
+
+  if digits.size > 1 {
+    written_as_spelled(digits[1..], radix)
+    division_is_unique(spelled(digits, radix), radix, spelled(digits[1..], radix), digits[0])
+  }
+}
