@@ -364,8 +364,16 @@ pub fn DigitSet.complement(self) -> DigitSet {
   DigitSet { base: @base, machine: algebra.complement(@machine) }
 }
 
+// Two sets can always be combined if the product of their sizes is within both of their limits.
+pub spec fn DigitSet.fits_with(self, other: DigitSet) -> Bool {
+  @base.radix == other.base.radix
+    and @state_count() * other.state_count() <= min(@base.max_states, other.base.max_states)
+}
+
 // The numbers that are in either set.
 pub fn DigitSet.union(self, other: DigitSet) -> DigitSet fails TooManyStates | DifferentBases {
+  claim (fails DifferentBases(_)) == (@base.radix != other.base.radix)
+  claim if @fits_with(other) { succeeds }
   claim if succeeds {
     every number: AnyNumber {
       result.contains(number.value) == (@contains(number.value) or other.contains(number.value))
@@ -378,6 +386,8 @@ pub fn DigitSet.union(self, other: DigitSet) -> DigitSet fails TooManyStates | D
 // The numbers that are in both sets.
 pub fn DigitSet.intersection(self, other: DigitSet) -> DigitSet
     fails TooManyStates | DifferentBases {
+  claim (fails DifferentBases(_)) == (@base.radix != other.base.radix)
+  claim if @fits_with(other) { succeeds }
   claim if succeeds {
     every number: AnyNumber {
       result.contains(number.value) == (@contains(number.value) and other.contains(number.value))
@@ -389,6 +399,8 @@ pub fn DigitSet.intersection(self, other: DigitSet) -> DigitSet
 
 // The numbers that are in this set, and not in the other.
 pub fn DigitSet.difference(self, other: DigitSet) -> DigitSet fails TooManyStates | DifferentBases {
+  claim (fails DifferentBases(_)) == (@base.radix != other.base.radix)
+  claim if @fits_with(other) { succeeds }
   claim if succeeds {
     every number: AnyNumber {
       result.contains(number.value)
@@ -402,6 +414,8 @@ pub fn DigitSet.difference(self, other: DigitSet) -> DigitSet fails TooManyState
 // The numbers that are in just one of the sets.
 pub fn DigitSet.symmetric_difference(self, other: DigitSet) -> DigitSet
     fails TooManyStates | DifferentBases {
+  claim (fails DifferentBases(_)) == (@base.radix != other.base.radix)
+  claim if @fits_with(other) { succeeds }
   claim if succeeds {
     every number: AnyNumber {
       result.contains(number.value) == (@contains(number.value) != other.contains(number.value))

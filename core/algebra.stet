@@ -2,7 +2,9 @@
 
 import ./canonical { are_alike, is_canonical }
 import ./digits { Radix }
-import ./machine { AnyNumber, Machine, State, StateLimit, TooManyStates, explore }
+import ./machine {
+  AnyList, AnyNumber, Machine, State, StateLimit, TooManyStates, all_pairs, explore,
+}
 
 pub type Operator = union | intersection | difference | symmetric_difference
 
@@ -71,6 +73,7 @@ pub fn complement(machine: Machine) -> Machine {
 pub fn combined(operator: Operator, left: Machine, right: Machine, limit: StateLimit) -> Machine
     fails TooManyStates {
   require left.radix == right.radix
+  claim if left.accepts.size * right.accepts.size <= limit { succeeds }
   claim if succeeds {
     result.radix == left.radix and result.size() <= limit and result.is_breadth_first()
   }
@@ -79,6 +82,23 @@ pub fn combined(operator: Operator, left: Machine, right: Machine, limit: StateL
     every number: AnyNumber {
       result.holds(0, number.value)
         == operator.keeps(left.holds(0, number.value), right.holds(0, number.value))
+    }
+  }
+
+  spec closed = AnyList { items: all_pairs(left.states(), right.states()) }
+  prove closed.items.has((State(0), State(0))) and every pair in closed.items {
+    every digit in 0..left.radix {
+      closed.items.has((left.next(pair.0, digit), right.next(pair.1, digit)))
+    }
+  } by {
+    prove left.states()[0] == 0 and right.states()[0] == 0
+    prove every pair in closed.items {
+      every digit in 0..left.radix {
+        closed.items.has((left.next(pair.0, digit), right.next(pair.1, digit)))
+      }
+    } by {
+      prove left.states()[left.target(pair.0, digit)] == left.next(pair.0, digit)
+      prove right.states()[right.target(pair.1, digit)] == right.next(pair.1, digit)
     }
   }
 

@@ -43,6 +43,12 @@ pub spec fn Machine.target(self, state: Int, digit: Int) -> Int {
   entry(@targets, @radix, state, digit)
 }
 
+pub spec fn Machine.states(self) -> List<State> {
+  claim result.size == @accepts.size and every at, state in result { state == at }
+
+  range_list(0, @accepts.size).map(state => State(state))
+}
+
 // What a machine means: whether a number is in the set that a state stands for.
 pub spec fn Machine.holds(self, state: Int, number: Int) -> Bool {
   decreases number
@@ -120,6 +126,25 @@ proof fn stays_in_order(targets: [State], radix: Radix, size: Int, next: State) 
   prove if next == size { is_found_at(targets + [next], radix, size, targets.size) }
 }
 
+// A list of any size, for claims.
+pub spec data AnyList<T> { items: List<T> }
+
+spec fn AnyList.has_all<T: Key + Copy + Owned>(self, others: [T]) -> Bool {
+  every other in others { @items.has(other) }
+}
+
+// Each item of one list, with each item of the other.
+pub spec fn all_pairs<A: Exact, B: Exact>(firsts: [A], seconds: [B]) -> List<(A, B)> {
+  claim result.size == firsts.size * seconds.size
+  claim every pair in result { firsts.has(pair.0) and seconds.has(pair.1) }
+  claim every first in firsts {
+    every second in seconds { result.has((first, second)) }
+  }
+
+  last = firsts.last() else return []
+  all_pairs(firsts[..firsts.size - 1], seconds) + seconds.map(second => (last, second))
+}
+
 // The states that `explore` found, and their rows. Each state's key says what it remembers.
 pub data Explored<K: Key> { keys: List<K>, targets: List<State> }
 
@@ -145,6 +170,15 @@ pub fn explore<K: Key + Copy + Owned>(
     }
   }
 
+  // It's never refused if some list within the limit has the start, and all that its keys lead to.
+  claim every closed: AnyList<K> {
+    if closed.items.size <= limit and closed.items.has(start) and every key in closed.items {
+      every digit in 0..radix { step(key, digit) returns next and closed.items.has(next) }
+    } {
+      succeeds
+    }
+  }
+
   claim if succeeds { is_in_order(result.targets, radix, result.keys.size) }
 
   var keys: List<K> = [start], states = Map<K, State>(), targets = List<State>(), done = 0
@@ -154,10 +188,19 @@ pub fn explore<K: Key + Copy + Owned>(
     invariant 0 <= done <= keys.size and targets.size == done * radix
     invariant is_in_order(targets, radix, keys.size)
     invariant every key, state in states { state < keys.size and keys[state] == key }
+    invariant every state, key in keys { states.get(key) is some(known) and known == state }
     invariant every at, target in targets {
       at / radix < keys.size
         and target < keys.size
         and keys[target] == step(keys[at / radix], at % radix)
+    }
+
+    invariant every closed: AnyList<K> {
+      if closed.items.has(start) and every key in closed.items {
+        every each in 0..radix { step(key, each) returns next and closed.items.has(next) }
+      } {
+        closed.has_all(keys)
+      }
     }
 
     for digit in 0..radix {
@@ -165,10 +208,19 @@ pub fn explore<K: Key + Copy + Owned>(
       invariant 0 <= done < keys.size and targets.size == done * radix + digit
       invariant is_in_order(targets, radix, keys.size)
       invariant every key, state in states { state < keys.size and keys[state] == key }
+      invariant every state, key in keys { states.get(key) is some(known) and known == state }
       invariant every at, target in targets {
         at / radix < keys.size
           and target < keys.size
           and keys[target] == step(keys[at / radix], at % radix)
+      }
+
+      invariant every closed: AnyList<K> {
+        if closed.items.has(start) and every key in closed.items {
+          every each in 0..radix { step(key, each) returns next and closed.items.has(next) }
+        } {
+          closed.has_all(keys)
+        }
       }
 
       proof big.division_is_unique(targets.size, radix, done, digit)
@@ -179,6 +231,7 @@ pub fn explore<K: Key + Copy + Owned>(
         continue
       }
 
+      proof distinct_keys_fill(keys + [key])
       if keys.size == limit { fail TooManyStates { limit } }
       proof stays_in_order(targets, radix, keys.size, State(keys.size))
       states[key] = State(keys.size)
@@ -190,4 +243,13 @@ pub fn explore<K: Key + Copy + Owned>(
   }
 
   Explored { keys, targets }
+}
+
+proof fn distinct_keys_fill<K: Key + Copy + Owned>(keys: [K]) {
+  require keys.all_distinct(key => key)
+  claim every closed: AnyList<K> {
+    if closed.has_all(keys) { keys.size <= closed.items.size }
+  } by {
+    if closed.has_all(keys) { pigeonhole(keys, key => key, closed.items) }
+  }
 }
