@@ -94,7 +94,7 @@ pub spec fn DigitSet.plain_count(self, start: Int, end: Int) -> Int {
 
 fn Base.set_of(self, machine: Machine) -> DigitSet {
   proved require machine.radix == @radix, machine.size() <= @max_states, machine.is_breadth_first()
-  claim result.base == self
+  claim result.base == self and result.state_count() <= machine.size()
   claim every number: AnyNumber {
     result.contains(number.value) == machine.holds(0, number.value)
   }
@@ -104,6 +104,7 @@ fn Base.set_of(self, machine: Machine) -> DigitSet {
 
 // All of the numbers from 0 up.
 pub fn Base.everything(self) -> DigitSet {
+  claim result.base == self and result.state_count() == 1
   claim every number: AnyNumber { result.contains(number.value) == (number.value >= 0) }
 
   @set_of(algebra.constant(@radix, true))
@@ -130,6 +131,7 @@ pub fn Base.exactly(self, numbers: [any Numeric]) -> DigitSet fails TooManyState
 
 // The numbers from `start` up.
 pub fn Base.at_least(self, start: any Numeric) -> DigitSet fails TooManyStates {
+  claim if 2 * @digits(start.exact().abs()).size < @max_states { succeeds }
   claim if succeeds {
     every number: AnyNumber {
       result.contains(number.value) == (number.value >= max(start.exact(), 0))
@@ -141,6 +143,7 @@ pub fn Base.at_least(self, start: any Numeric) -> DigitSet fails TooManyStates {
 
 // The numbers from 0 up to `end`, without `end` itself.
 pub fn Base.below(self, end: any Numeric) -> DigitSet fails TooManyStates {
+  claim if 2 * @digits(end.exact().abs()).size < @max_states { succeeds }
   claim if succeeds {
     every number: AnyNumber {
       result.contains(number.value) == (0 <= number.value < end.exact())
@@ -153,6 +156,7 @@ pub fn Base.below(self, end: any Numeric) -> DigitSet fails TooManyStates {
 // The numbers that leave this remainder when they're divided by `modulus`.
 pub fn Base.remainder(self, modulus: Modulus, remainder: Int) -> DigitSet fails TooManyStates {
   require 0 <= remainder < modulus
+  claim if modulus < @max_states { succeeds }
   claim if succeeds {
     every number: AnyNumber {
       result.contains(number.value) == (number.value >= 0 and number.value % modulus == remainder)
@@ -438,6 +442,10 @@ fn DigitSet.combined(self, operator: Operator, other: DigitSet) -> DigitSet {
 
 // Adds `amount` to every member. If it's negative, the members that fall below 0 are dropped.
 pub fn DigitSet.shift(self, amount: any Numeric) -> DigitSet fails TooManyStates {
+  claim if 2 * @base.digits(amount.exact().abs()).size * @state_count() < @base.max_states {
+    succeeds
+  }
+
   claim if succeeds {
     every number: AnyNumber {
       result.contains(number.value)

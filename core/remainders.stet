@@ -3,7 +3,7 @@
 part proofs/remainders
 
 import ./digits { Radix }
-import ./machine { AnyNumber, Machine, StateLimit, TooManyStates, explore }
+import ./machine { AnyList, AnyNumber, Machine, StateLimit, TooManyStates, explore }
 
 pub type Modulus = Int where it >= 1
 
@@ -13,6 +13,7 @@ pub type Modulus = Int where it >= 1
 pub fn with_remainder(radix: Radix, limit: StateLimit, modulus: Modulus, remainder: Int) -> Machine
     fails TooManyStates {
   require 0 <= remainder < modulus
+  claim if modulus < limit { succeeds }
   claim if succeeds {
     result.radix == radix and result.size() <= limit and result.is_breadth_first()
   }
@@ -25,6 +26,22 @@ pub fn with_remainder(radix: Radix, limit: StateLimit, modulus: Modulus, remaind
 
   stages = stages_of(modulus, radix)
   start: Need? = Need { stage: 0, remainder }
+  spec closed = AnyList<Need?> { items: possible_needs(stages, remainder) }
+  proof needs_are_few(stages, radix, remainder)
+  prove every key in closed.items {
+    every digit in 0..radix {
+      if key is some(need) {
+        need.after(digit, stages) returns _ and closed.items.has(need.after(digit, stages))
+      }
+    }
+  } by {
+    if key is some(need) {
+      prove need.after(digit, stages) returns _
+      step_is_sound(need, digit, need.after(digit, stages), stages, radix)
+      if need.after(digit, stages) is some(next) { is_possible(stages, radix, remainder, next) }
+    }
+  }
+
   found = explore(radix, limit, start, (need, digit) => (try need).after(digit, stages))
   accepts = found.keys.map(key => key is some(need) and need.remainder == 0)
   spec needs = found.keys
@@ -48,7 +65,9 @@ fn stages_of(modulus: Modulus, radix: Radix) -> List<Stage> {
 
   var stages = List<Stage>(), rest: Int = modulus
   loop {
-    invariant rest >= 1 and every stage in stages { stage.is_sound(radix) }
+    invariant every stage in stages { stage.common >= 2 }
+    invariant 1 <= rest <= modulus
+      and every stage in stages { stage.is_sound(radix) and stage.modulus() <= modulus }
     invariant if stages.is_empty() {
       rest == modulus
     } else {

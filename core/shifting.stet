@@ -1,8 +1,10 @@
 // Adds a constant to every member of a set.
 
 import big { Integer }
-import ./digits { Digit, are_digits, digits_of, spelled }
-import ./machine { AnyNumber, Machine, State, StateLimit, TooManyStates, explore, reads_digit }
+import ./digits { Digit, are_digits, digits_of, spelled, written, written_as_spelled }
+import ./machine {
+  AnyList, AnyNumber, Machine, State, StateLimit, TooManyStates, explore, reads_digit,
+}
 
 // How far a subtraction has got. `state` is the old machine's, after the digits of the difference
 // so far. `position` stops at the end of the amount's digits. A borrow is a `carry` of -1.
@@ -13,6 +15,11 @@ type Carry = Int where -1 <= it <= 1
 // difference to the old one. If the difference is negative, a borrow is left over for ever.
 pub fn shifted(machine: Machine, amount: Integer, limit: StateLimit) -> Machine
     fails TooManyStates {
+  claim if 2 * written(amount.magnitude.value(), machine.radix).size * machine.accepts.size
+      < limit {
+    succeeds
+  }
+
   claim if succeeds {
     result.radix == machine.radix and result.size() <= limit and result.is_breadth_first()
   }
@@ -26,6 +33,18 @@ pub fn shifted(machine: Machine, amount: Integer, limit: StateLimit) -> Machine
 
   digits = digits_of(amount.magnitude, machine.radix)
   start = Progress { state: 0, position: 0, carry: 0 }
+  proof if not digits.is_empty() { written_as_spelled(digits, machine.radix) }
+  spec closed = AnyList<Progress> {
+    items: [start] + later_progress(machine, digits.size, amount.negative),
+  }
+
+  prove every progress in closed.items {
+    every digit in 0..machine.radix {
+      progress.after(digit, machine, digits, amount.negative) returns _
+        and closed.items.has(progress.after(digit, machine, digits, amount.negative))
+    }
+  }
+
   found = explore(machine.radix, limit, start, (progress, digit) => {
     progress.after(digit, machine, digits, amount.negative)
   })
@@ -64,6 +83,7 @@ fn Progress.after(
   proved require are_digits(amount, machine.radix)
   claim never panics
   claim is_step(self, digit, result, machine, amount, is_negative)
+  claim if is_carry(@carry, is_negative) { is_carry(result.carry, is_negative) }
 
   part = if @position < amount.size { Int(amount[@position]) } else { 0 }
   total = digit + @carry + if is_negative { part } else { -part }
@@ -73,6 +93,42 @@ fn Progress.after(
     position: min(@position + 1, amount.size),
     carry,
   }
+}
+
+// A shift only ever borrows, or only ever carries.
+spec fn is_carry(carry: Int, is_negative: Bool) -> Bool {
+  carry == 0 or carry == if is_negative { 1 } else { -1 }
+}
+
+// All that a shift may remember at this position, in the states below `end`.
+spec fn progress_at(position: Size, end: Int, is_negative: Bool) -> List<Progress> {
+  require end <= 0xffff_ffff
+  claim result.size == 2 * max(end, 0)
+  claim every progress: Progress {
+    result.has(progress)
+      == (progress.position == position
+        and progress.state < end
+        and is_carry(progress.carry, is_negative))
+  }
+
+  if end <= 0 { return [] }
+  plain = Progress { state: State(end - 1), position, carry: 0 }
+  progress_at(position, end - 1, is_negative)
+    + [plain, Progress { ..plain, carry: if is_negative { 1 } else { -1 } }]
+}
+
+// All that it may remember after its first digit, if the amount has `length` digits.
+spec fn later_progress(machine: Machine, length: Size, is_negative: Bool) -> List<Progress> {
+  claim result.size == 2 * max(length, 1) * machine.accepts.size
+  claim every progress: Progress {
+    result.has(progress)
+      == (min(length, 1) <= progress.position <= length
+        and progress.state < machine.accepts.size
+        and is_carry(progress.carry, is_negative))
+  }
+
+  last = progress_at(length, machine.accepts.size, is_negative)
+  if length <= 1 { last } else { later_progress(machine, length - 1, is_negative) + last }
 }
 
 spec fn final_verdict(machine: Machine, progress: Progress) -> Bool {

@@ -21,7 +21,8 @@ spec fn Stage.is_sound(self, radix: Radix) -> Bool {
 spec fn are_stages(stages: [Stage], radix: Radix) -> Bool {
   stages.size >= 1
     and stages[stages.size - 1].common == 1
-    and (every stage in stages { stage.is_sound(radix) })
+    and (every at in 0..stages.size - 1 { stages[at].common >= 2 })
+    and (every stage in stages { stage.is_sound(radix) and stage.modulus() <= Int.max_value() })
     and every at in 1..stages.size { stages[at].modulus() == stages[at - 1].next_modulus }
 }
 
@@ -153,4 +154,89 @@ proof fn needs_hold(machine: Machine, needs: [Need?], stages: [Stage], state: In
   }
 
   needs_hold(machine, needs, stages, next, rest)
+}
+
+spec fn needs_at(stage: Size, modulus: Int) -> List<Need?> {
+  require modulus <= Int.max_value()
+  claim result.size == max(modulus, 0)
+  claim every at, key in result {
+    key is some(need) and need.stage == stage and need.remainder == at
+  }
+
+  if modulus <= 0 {
+    []
+  } else {
+    needs_at(stage, modulus - 1) + [some(Need { stage, remainder: modulus - 1 })]
+  }
+}
+
+// Each sound need, at this stage and the later ones.
+spec fn needs_from(stages: [Stage], first: Int) -> List<Need?> {
+  claim every key in result { key is some(need) and need.is_sound(stages) }
+  decreases stages.size - first
+
+  if not 0 <= first < stages.size <= Size.max_items() or stages[first].modulus() > Int.max_value() {
+    return []
+  }
+
+  needs_at(first, stages[first].modulus()) + needs_from(stages, first + 1)
+}
+
+// Only the start is at the first stage, unless that's the last one too.
+spec fn possible_needs(stages: [Stage], remainder: Int) -> List<Need?> {
+  require Int.min_value() <= remainder <= Int.max_value()
+
+  if stages.size <= 1 { return [none] + needs_from(stages, 0) }
+  [none, some(Need { stage: 0, remainder })] + needs_from(stages, 1)
+}
+
+// Each stage's modulus is at most half of the one before.
+proof fn later_needs_are_few(stages: [Stage], radix: Radix, first: Int) {
+  require are_stages(stages, radix), 0 <= first < stages.size <= Size.max_items()
+  claim needs_from(stages, first).size < 2 * stages[first].modulus()
+  claim needs_from(stages, first + 1).size < stages[first].modulus()
+  decreases stages.size - first
+
+  if first + 1 < stages.size { later_needs_are_few(stages, radix, first + 1) }
+}
+
+proof fn needs_from_has(stages: [Stage], radix: Radix, first: Int, need: Need) {
+  require are_stages(stages, radix),
+    need.is_sound(stages),
+    0 <= first <= need.stage,
+    stages.size <= Size.max_items()
+  claim needs_from(stages, first).has(some(need))
+  decreases need.stage - first
+
+  if first < need.stage {
+    needs_from_has(stages, radix, first + 1, need)
+  } else {
+    prove needs_from(stages, first)[need.remainder] == some(need)
+  }
+}
+
+proof fn is_possible(stages: [Stage], radix: Radix, remainder: Int, need: Need) {
+  require are_stages(stages, radix),
+    stages.size <= Size.max_items(),
+    0 <= remainder < stages[0].modulus()
+  require need.is_sound(stages), need.stage >= min(1, stages.size - 1)
+  claim possible_needs(stages, remainder).has(some(need))
+
+  needs_from_has(stages, radix, min(1, stages.size - 1), need)
+}
+
+proof fn needs_are_few(stages: [Stage], radix: Radix, remainder: Int) {
+  require are_stages(stages, radix),
+    stages.size <= Size.max_items(),
+    0 <= remainder < stages[0].modulus()
+
+  spec needs = possible_needs(stages, remainder)
+  claim needs.size <= stages[0].modulus() + 1
+  claim needs.has(none) and needs.has(some(Need { stage: 0, remainder }))
+  claim every key in needs {
+    if key is some(need) { need.is_sound(stages) }
+  }
+
+  later_needs_are_few(stages, radix, 0)
+  needs_from_has(stages, radix, 0, Need { stage: 0, remainder })
 }
