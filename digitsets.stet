@@ -14,7 +14,7 @@ import ./core/counting
 import ./core/digits { digits_of, number_of }
 import ./core/indexing
 import ./core/listed
-import ./core/machine { AnyNumber, Machine }
+import ./core/machine { AnyList, AnyNumber, Machine }
 import ./core/minimize { minimized }
 import ./core/reader { Trace }
 import ./core/remainders
@@ -119,6 +119,7 @@ pub fn Base.nothing(self) -> DigitSet {
 
 // Just these numbers, which may be in any order and may repeat. None of them may be negative.
 pub fn Base.exactly(self, numbers: [any Numeric]) -> DigitSet fails TooManyStates {
+  claim if 2 * numbers.sum(listed => @digits(listed.exact()).size) + 4 <= @max_states { succeeds }
   claim if succeeds {
     every number: AnyNumber {
       result.contains(number.value) == any listed in numbers { listed.exact() == number.value }
@@ -168,6 +169,10 @@ pub fn Base.remainder(self, modulus: Modulus, remainder: Int) -> DigitSet fails 
 
 // The numbers whose digits add up to `total`.
 pub fn Base.digit_sum(self, total: Int) -> DigitSet fails TooManyStates {
+  claim if 2 * max(total, 0) + 4 <= @max_states { succeeds } by {
+    prove 2 * conditions.ints_below(max(total, 0) + 1).items.size + 2 <= @max_states
+  }
+
   claim every number: AnyNumber {
     if succeeds {
       result.contains(number.value) == (number.value >= 0 and @digits(number.value).sum() == total)
@@ -186,6 +191,10 @@ pub fn Base.digit_sum(self, total: Int) -> DigitSet fails TooManyStates {
 
 // The numbers whose digits add up to `total` or less.
 pub fn Base.digit_sum_at_most(self, total: Int) -> DigitSet fails TooManyStates {
+  claim if 2 * max(total, 0) + 4 <= @max_states { succeeds } by {
+    prove 2 * conditions.ints_below(max(total, 0) + 1).items.size + 2 <= @max_states
+  }
+
   claim every number: AnyNumber {
     if succeeds {
       result.contains(number.value) == (number.value >= 0 and @digits(number.value).sum() <= total)
@@ -204,6 +213,7 @@ pub fn Base.digit_sum_at_most(self, total: Int) -> DigitSet fails TooManyStates 
 
 // The numbers in which no digit is next to an equal one.
 pub fn Base.no_repeated_neighbors(self) -> DigitSet fails TooManyStates {
+  claim if 2 * @radix + 4 <= @max_states { succeeds }
   claim if succeeds {
     every number: AnyNumber {
       written = @digits(number.value)
@@ -218,6 +228,10 @@ pub fn Base.no_repeated_neighbors(self) -> DigitSet fails TooManyStates {
 // The numbers in which every two adjacent digits are allowed. The higher one is on the left.
 pub fn Base.neighbors(self, are_allowed: pure fn(Int, Int) -> Bool) -> DigitSet
     fails TooManyStates {
+  claim if 2 * @radix + 4 <= @max_states { succeeds } by {
+    prove 2 * conditions.possible_neighbors(@radix).items.size + 2 <= @max_states
+  }
+
   claim every number: AnyNumber {
     if succeeds {
       written = @digits(number.value)
@@ -257,6 +271,11 @@ pub fn Base.neighbors(self, are_allowed: pure fn(Int, Int) -> Bool) -> DigitSet
 
 // The numbers in which every digit is allowed.
 pub fn Base.only_digits(self, is_allowed: pure fn(Int) -> Bool) -> DigitSet fails TooManyStates {
+  claim if 4 <= @max_states { succeeds } by {
+    closed = AnyList<()> { items: [()] }
+    prove closed.items.size == 1 and closed.items.has(closed.items[0])
+  }
+
   claim every number: AnyNumber {
     if succeeds {
       result.contains(number.value)
@@ -283,6 +302,10 @@ pub fn Base.only_digits(self, is_allowed: pure fn(Int) -> Bool) -> DigitSet fail
 pub fn Base.checksum(self, weights: [Int], modulus: Modulus, remainder: Int) -> DigitSet
     fails TooManyStates {
   require not weights.is_empty(), 0 <= remainder < modulus
+  claim if 2 * weights.size * modulus + 2 <= @max_states { succeeds } by {
+    prove 2 * conditions.possible_checksums(weights.size, modulus).items.size + 2 <= @max_states
+  }
+
   claim every number: AnyNumber {
     if succeeds {
       written = @digits(number.value)
@@ -319,6 +342,19 @@ pub fn Base.custom<Memory: Key + Copy + Owned>(
   step: pure fn(Memory, Int) -> Memory?,
   accepts: pure fn(Memory) -> Bool,
 ) -> DigitSet fails TooManyStates {
+  // It's never refused if there's room for two states for each memory, and two for a rejection.
+  claim every closed: AnyList<Memory> {
+    if 2 * closed.items.size + 2 <= @max_states
+        and closed.items.has(start)
+        and every memory in closed.items {
+          every digit in 0..@radix {
+            step(memory, digit) returns next and if next is some(after) { closed.items.has(after) }
+          } and accepts(memory) returns _
+        } {
+      succeeds
+    }
+  }
+
   // If a trace follows the rule, its number is a member just when its last memory is accepted.
   claim every trace: Trace<Memory> {
     (written, memories) = (@digits(trace.number), trace.memories)

@@ -1,6 +1,7 @@
 // The steps of the conditions on digits, and the traces that their proofs give to `custom`'s claim.
 
 import ./digits { Digit }
+import ./machine { AnyList }
 import ./remainders { Modulus }
 
 // Rejects the number as soon as its sum is over the total.
@@ -52,8 +53,10 @@ pub spec fn digit_trace(digits: [Digit], banned: Int) -> List<()?> {
 // Which weight is next, and the remainder of the weighted sum so far.
 pub data Checksum { at: Size, sum: Int }
 
-pub fn Checksum.after(self, digit: Int, weights: [Int], modulus: Modulus) -> Checksum {
-  weighted = i128(weights[@at].floor_mod(modulus)) * digit
+// `at` is always in range. But the proof about refusals needs a step that can't panic on any
+// memory.
+pub fn Checksum.after(self, digit: Int, weights: [Int], modulus: Modulus) -> Checksum? {
+  weighted = i128((try weights.get(@at)).floor_mod(modulus)) * digit
   Checksum { at: (@at + 1) % weights.size, sum: Int((weighted + @sum) % modulus) }
 }
 
@@ -81,8 +84,7 @@ pub proof fn checksum_follows(digits: [Digit], weights: [Int], modulus: Modulus)
   require 1 <= weights.size <= Size.max_items()
 
   claim every at, digit in digits {
-    memories[at] is some(checksum)
-      and memories[at + 1] == some(checksum.after(digit, weights, modulus))
+    memories[at] is some(checksum) and memories[at + 1] == checksum.after(digit, weights, modulus)
   } by {
     checksum_steps(weights, modulus, digits, at)
   }
@@ -106,4 +108,53 @@ proof fn checksum_steps(weights: [Int], modulus: Modulus, digits: [Digit], at: I
   laps = weight.floor_div(modulus) * digits[at] + sum.floor_div(modulus) + reduced / modulus
   prove reduced >= 0 and sum + digits[at] * weight == laps * modulus + reduced % modulus
   prove (sum + digits[at] * weight).floor_mod(modulus) == reduced % modulus
+}
+
+// The numbers below `end`, as code's own Ints.
+pub spec fn ints_below(end: Int) -> AnyList<Int> {
+  require end <= Int.max_value()
+  claim result.items.size == max(end, 0) and every at, number in result.items { number == at }
+  claim every number: Int { result.items.has(number) == (0 <= number < end) }
+
+  AnyList<Int> { items: if end <= 0 { [] } else { ints_below(end - 1).items + [end - 1] } }
+}
+
+// No digit, or any of those below `end`.
+pub spec fn possible_neighbors(end: Int) -> AnyList<Int?> {
+  require end <= Int.max_value()
+  claim result.items.size == max(end, 0) + 1
+  claim every previous: Int? {
+    result.items.has(previous) == if previous is some(digit) { 0 <= digit < end } else { true }
+  }
+
+  AnyList<Int?> {
+    items: if end <= 0 { [none] } else { possible_neighbors(end - 1).items + [some(end - 1)] },
+  }
+}
+
+// Each sum below `end`, with each of the first `count` weights next.
+pub spec fn possible_checksums(count: Size, end: Int) -> AnyList<Checksum> {
+  require end <= Int.max_value()
+  claim result.items.size == count * max(end, 0)
+  claim every checksum: Checksum {
+    result.items.has(checksum) == (checksum.at < count and 0 <= checksum.sum < end)
+  }
+
+  AnyList<Checksum> {
+    items: if count == 0 {
+      []
+    } else {
+      possible_checksums(count - 1, end).items + checksums_at(count - 1, end)
+    },
+  }
+}
+
+spec fn checksums_at(at: Size, end: Int) -> List<Checksum> {
+  require end <= Int.max_value()
+  claim result.size == max(end, 0)
+  claim every checksum: Checksum {
+    result.has(checksum) == (checksum.at == at and 0 <= checksum.sum < end)
+  }
+
+  if end <= 0 { [] } else { checksums_at(at, end - 1) + [Checksum { at, sum: end - 1 }] }
 }

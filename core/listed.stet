@@ -1,6 +1,7 @@
 // The machine for a list of numbers.
 
 import big { Nat }
+import ./conditions { ints_below }
 import ./digits { Digit, Radix, digits_of, written, written_as_spelled }
 import ./machine { AnyNumber, Machine, StateLimit, TooManyStates }
 import ./reader { Trace }
@@ -10,6 +11,7 @@ type Children = Map<(Int, Int), Int>
 
 // Puts the numbers' digits in a trie, and reads by walking it.
 pub fn machine_for(radix: Radix, limit: StateLimit, numbers: [Nat]) -> Machine fails TooManyStates {
+  claim if 2 * digit_count(numbers, radix) + 4 <= limit { succeeds }
   claim if succeeds {
     result.radix == radix and result.size() <= limit and result.is_breadth_first()
   }
@@ -25,6 +27,7 @@ pub fn machine_for(radix: Radix, limit: StateLimit, numbers: [Nat]) -> Machine f
   spec var end_of: List<Int> = []
   for done, number in numbers {
     invariant is_trie(children, paths) and are_ends(radix, numbers[..done], paths, end_of)
+    invariant children.size <= digit_count(numbers[..done], radix)
     invariant every node: Int { ends.has(node) == end_of.has(node) }
 
     var node = 0, digits = digits_of(number, radix)
@@ -32,6 +35,7 @@ pub fn machine_for(radix: Radix, limit: StateLimit, numbers: [Nat]) -> Machine f
     if digits.is_empty() { digits.push(0) }
     for at, digit in digits {
       invariant is_trie(children, paths) and are_ends(radix, numbers[..done], paths, end_of)
+      invariant children.size <= digit_count(numbers[..done], radix) + at
       invariant 0 <= node < paths.size and paths[node] == digits[..at]
 
       spec (before, parent) = (children, node)
@@ -41,12 +45,16 @@ pub fn machine_for(radix: Radix, limit: StateLimit, numbers: [Nat]) -> Machine f
       spec paths = if node == unused { paths + [paths[parent] + [digit]] } else { paths }
     }
 
+    prove digit_count(numbers[..done + 1], radix) <= digit_count(numbers, radix)
+
     // Each node will take a state, so there's no use in growing the trie past the limit.
     if children.size >= limit { fail TooManyStates { limit } }
     ends.add(node)
     spec end_of = end_of + [node]
   }
 
+  prove ints_below(paths.size).items.size == paths.size
+  prove every _, child in children { 0 <= child < paths.size }
   machine = reader.machine_for(
     radix,
     limit,
@@ -71,6 +79,10 @@ pub fn machine_for(radix: Radix, limit: StateLimit, numbers: [Nat]) -> Machine f
   }
 
   machine
+}
+
+spec fn digit_count(numbers: [Nat], radix: Radix) -> Int {
+  numbers.sum(number => written(number.value(), radix).size)
 }
 
 // `paths` has the digits that lead to each node.

@@ -1,7 +1,7 @@
 // Makes a machine from a rule that reads a number's digits as they're written.
 
 import ./digits { Digit, Radix, written }
-import ./machine { AnyNumber, Machine, StateLimit, TooManyStates, explore }
+import ./machine { AnyList, AnyNumber, Machine, StateLimit, TooManyStates, explore }
 
 // What a rule remembers at first, and after each of a number's digits. It's none once the number
 // has been rejected.
@@ -18,6 +18,27 @@ pub fn machine_for<Memory: Key + Copy + Owned>(
 ) -> Machine fails TooManyStates {
   claim if succeeds {
     result.radix == radix and result.size() <= limit and result.is_breadth_first()
+  }
+
+  // It's never refused if there's room for two states for each memory, and two for a rejection.
+  claim every closed: AnyList<Memory> {
+    if 2 * closed.items.size + 2 <= limit
+        and closed.items.has(start)
+        and every memory in closed.items {
+          every digit in 0..radix {
+            step(memory, digit) returns next and if next is some(after) { closed.items.has(after) }
+          } and accepts(memory) returns _
+        } {
+      succeeds
+    }
+  } by {
+    readings = AnyList { items: readings_of(closed.items) }
+    prove readings.items.size == 2 * closed.items.size + 2
+    prove every reading in readings.items {
+      if reading.memory is some(memory) {
+        any at in 0..closed.items.size { closed.items[at] == memory }
+      }
+    }
   }
 
   // If a trace follows the rule, its number is a member just when its last memory is accepted.
@@ -69,6 +90,17 @@ pub fn machine_for<Memory: Key + Copy + Owned>(
 
 // Zeros may turn out to be leading ones, so the verdict is as of the last digit that wasn't 0.
 type Reading<Memory: Key> { memory: Memory?, verdict: Bool }
+
+spec fn readings_of<Memory: Key + Copy + Owned>(memories: [Memory]) -> List<Reading<Memory>> {
+  claim result.size == 2 * memories.size + 2
+  claim every reading: Reading<Memory> {
+    result.has(reading) == if reading.memory is some(memory) { memories.has(memory) } else { true }
+  }
+
+  memory = memories.last()
+  both = [Reading<Memory> { memory, verdict: false }, Reading<Memory> { memory, verdict: true }]
+  if memories.is_empty() { both } else { readings_of(memories[..memories.size - 1]) + both }
+}
 
 // The machine keeps in step with the memories, and ends with their verdict.
 spec fn keeps_step<Memory: Key + Copy + Owned>(
