@@ -25,5 +25,4 @@
 - A range that ends at or before its start is empty, and any part of one below 0 has no members.
 - A negative index has no member, and a negative digit sum gives the empty set.
 - The state limit isn't part of a set's identity, so sets with different limits can be equal.
-- `at_least` and `below` take up to two states for each digit of the bound, and `exactly` takes one
-  for each different ending of its numbers, so these can be refused too.
+- A bound below 0 costs as many states as one that's as far above it, so it can be refused too.

@@ -74,6 +74,22 @@ cards = Base(10).custom(
   Complements, comparisons, counts, sums and indexes are never refused for their size.
 - `DifferentBases`: two sets in different bases can't be combined or compared.
 
+These limits are always enough, and many sets need less:
+
+| To make | A limit that's enough |
+|-|-|
+| `everything`, `nothing` | 1 |
+| `at_least`, `below` | 2 for each digit of the bound, and 1 more |
+| `exactly` | 1 for each different ending of its numbers, and 3 more. The endings of 105 are 5, 05 and 105 |
+| `remainder` | The modulus, and 1 more |
+| `digit_sum`, `digit_sum_at_most` | Twice the total, and 4 more. A negative total counts as 0 |
+| `neighbors`, `no_repeated_neighbors` | Twice the radix, and 4 more |
+| `only_digits` | 4 |
+| `checksum` | Twice the modulus for each weight, and 2 more |
+| `custom` | 2 for each different memory, and 2 more |
+| A combination of two sets | The product of their state counts |
+| `shift` | Twice the set's state count for each digit of the amount, and 1 more |
+
 It's a caller's mistake, and a panic, to give a remainder outside `0..modulus`, a checksum with no
 weights, or a negative number to `exactly`.
 

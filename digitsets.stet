@@ -334,8 +334,8 @@ pub fn Base.checksum(self, weights: [Int], modulus: Modulus, remainder: Int) -> 
 //
 // It remembers `start` at first. `step` returns what to remember after one more digit, or none to
 // reject the number, and `accepts` judges what's remembered at the end. Leading zeros don't count,
-// and the number 0 is the single digit 0. Each different memory takes one or two states, so a rule
-// that can remember endlessly many things is refused.
+// and the number 0 is the single digit 0. Each different memory takes one or two states, and so do
+// the rejected numbers. A rule that can remember endlessly many things is refused.
 pub fn Base.custom<Memory: Key + Copy + Owned>(
   self,
   start: Memory,

@@ -225,5 +225,6 @@ test "a tight limit gives the same set or a refusal" (radix: Radix, recipe: Reci
     return
   }
 
+  expect set.base.max_states == max_states
   expect set.state_count() <= max_states and set.equals(recipe.set(Base(radix)))
 }
