@@ -255,8 +255,6 @@ pub fn Base.neighbors(self, are_allowed: pure fn(Int, Int) -> Bool) -> DigitSet
     prove every at in 1..written.size {
       trace.memories[at] is none or trace.memories[at] == some(some(Int(written[at - 1])))
     }
-
-    prove trace.number == number.value
   }
 
   @custom<Int?>(
@@ -564,15 +562,7 @@ pub fn DigitSet.member_at(self, index: any Numeric) -> Nat? {
     index.exact() < 0 or every end: AnyNumber { @plain_count(0, end.value) <= index.exact() }
   }
 
-  prove every end: AnyNumber {
-    @plain_count(0, end.value) == counting.plain_count(@machine, 0, end.value)
-  } by {
-    counting.totals_in_range(@machine, 0, end.value)
-  }
-
-  member = try indexing.member_at(@machine, try natural(index))
-  proof counting.totals_in_range(@machine, 0, member.value())
-  member
+  indexing.member_at(@machine, try natural(index))
 }
 
 // Like `member_at`, but among only the members from `start` up to `end`, without `end` itself.

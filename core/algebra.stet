@@ -61,7 +61,6 @@ pub fn complement(machine: Machine) -> Machine {
       } by {
         flipped_holds(machine, flipped, one, number.value)
         flipped_holds(machine, flipped, other, number.value)
-        canonical.alike_on(flipped, one, flipped, other, number.value)
       }
     }
   }
@@ -91,7 +90,6 @@ pub fn combined(operator: Operator, left: Machine, right: Machine, limit: StateL
       closed.items.has((left.next(pair.0, digit), right.next(pair.1, digit)))
     }
   } by {
-    prove left.states()[0] == 0 and right.states()[0] == 0
     prove every pair in closed.items {
       every digit in 0..left.radix {
         closed.items.has((left.next(pair.0, digit), right.next(pair.1, digit)))

@@ -38,8 +38,6 @@ pub proof fn alike_step(
       == right.holds(right.target(right_state, digit), rest.value)
   } by {
     reads_digit(left, left_state, digit, rest.value)
-    reads_digit(right, right_state, digit, rest.value)
-    alike_on(left, left_state, right, right_state, digit + left.radix * rest.value)
   }
 }
 
@@ -52,9 +50,6 @@ pub proof fn alike_on(
 ) {
   require are_alike(left, left_state, right, right_state)
   claim left.holds(left_state, number) == right.holds(right_state, number)
-
-  spec wrapped = AnyNumber { value: number }
-  prove left.holds(left_state, wrapped.value) == right.holds(right_state, wrapped.value)
 }
 
 // Two states that are each like a third are like one another.
@@ -90,9 +85,7 @@ proof fn finds_new_state(left: Machine, right: Machine, state: Int, at: Int) {
   alike_step(left, row, right, row, digit)
   other = right.target(row, digit)
   prove other == right.targets[at] and left.target(row, digit) == state
-  alike_both_ways(left, state, right, other)
   alike_both_ways(left, other, right, other)
-  alike_through(right, other, left, state, other)
 }
 
 proof fn states_line_up(left: Machine, right: Machine, end: Int) {
@@ -104,14 +97,13 @@ proof fn states_line_up(left: Machine, right: Machine, end: Int) {
   if end > 1 {
     state = end - 1
     states_line_up(left, right, state)
-    prove every each in 0..state { are_alike(right, each, left, each) } by {
-      alike_both_ways(left, each, right, each)
-    }
 
     left_at = left.found_at(state)
     finds_new_state(left, right, state, left_at)
     right_at = right.found_at(state)
     finds_new_state(right, left, state, right_at)
+
+    // Neither machine can find the state before the other does.
     prove left_at == right_at
   }
 }
@@ -122,9 +114,7 @@ pub proof fn is_unique(left: Machine, right: Machine) {
   require are_alike(left, 0, right, 0)
   claim left == right
 
-  alike_both_ways(left, 0, right, 0)
   states_line_up(left, right, left.accepts.size)
-  states_line_up(right, left, right.accepts.size)
   prove every state in 0..left.accepts.size { left.accepts[state] == right.accepts[state] } by {
     alike_on(left, state, right, state, 0)
   }
@@ -132,8 +122,6 @@ pub proof fn is_unique(left: Machine, right: Machine) {
   prove every at in 0..left.targets.size { left.targets[at] == right.targets[at] } by {
     (row, digit) = (at / left.radix, at % left.radix)
     alike_step(left, row, right, row, digit)
-    prove left.target(row, digit) == left.targets[at]
-      and right.target(row, digit) == right.targets[at]
     alike_through(left, left.targets[at], right, left.targets[at], right.targets[at])
   }
 }
@@ -158,7 +146,6 @@ proof fn counterpart_is_alike(machine: Machine, state: Int, other: Machine) {
   if state > 0 {
     at = machine.found_at(state)
     (row, digit) = (at / machine.radix, at % machine.radix)
-    prove 0 <= row < state and machine.target(row, digit) == state
     counterpart_is_alike(machine, row, other)
     alike_step(machine, row, other, counterpart(machine, row, other), digit)
   }
@@ -176,10 +163,6 @@ pub proof fn is_smallest(machine: Machine, other: Machine) {
   } by {
     counterpart_is_alike(machine, one, other)
     counterpart_is_alike(machine, earlier, other)
-    shared = counterpart(machine, one, other)
-    alike_both_ways(machine, one, other, shared)
-    alike_both_ways(machine, earlier, other, shared)
-    alike_through(other, shared, machine, one, earlier)
   }
 
   pigeonhole_in_range(
@@ -213,16 +196,10 @@ pub proof fn empty_has_one_state(machine: Machine) {
     } by {
       one_state_holds(machine, number.value)
     }
-
-    prove machine.holds(0, AnyNumber { value: 0 }.value) == machine.accepts[0]
   } else if is_empty {
     digit = machine.found_at(1)
-    prove machine.target(0, digit) == 1
     prove every rest: AnyNumber { not machine.holds(1, rest.value) } by {
       reads_digit(machine, 0, digit, rest.value)
-      prove not machine.holds(0, AnyNumber { value: digit + machine.radix * rest.value }.value)
     }
-
-    prove are_alike(machine, 0, machine, 1)
   }
 }

@@ -94,11 +94,9 @@ fn last_digits(visits: [Visit], radix: Radix, lows: ProofOnly<List<Low>>) -> Lis
 
   var digits = List<Digit>(), at = visits.size - 1
   while at > 0 {
-    invariant 0 <= at < visits.size
     invariant lows[lows.size - 1].value
       == lows[at].value + lows[at].place * spelled(digits.reversed(), radix)
 
-    prove (digits + [visits[at].digit]).reversed()[1..] == digits.reversed()
     digits.push(visits[at].digit)
     at = visits[at].parent
   }

@@ -105,8 +105,6 @@ proof fn checksum_steps(weights: [Int], modulus: Modulus, digits: [Digit], at: I
   (sum, weight) = (weighted_sum(weights, digits, at), weights[at % size])
   prove weighted_sum(weights, digits, at + 1) == sum + digits[at] * weight
   reduced = weight.floor_mod(modulus) * digits[at] + sum.floor_mod(modulus)
-  laps = weight.floor_div(modulus) * digits[at] + sum.floor_div(modulus) + reduced / modulus
-  prove reduced >= 0 and sum + digits[at] * weight == laps * modulus + reduced % modulus
   prove (sum + digits[at] * weight).floor_mod(modulus) == reduced % modulus
 }
 

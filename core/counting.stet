@@ -208,15 +208,7 @@ fn next_layer(machine: Machine, layer: [State], edit is_seen: [Bool]) -> List<St
     }
   }
 
-  for at, state in next {
-    invariant every target, seen in is_seen {
-      if seen {
-        any later in at..next.size { next[later] == target }
-      }
-    }
-
-    is_seen[state] = false
-  }
+  for state in next { is_seen[state] = false }
 
   next
 }

@@ -122,8 +122,5 @@ pub proof fn written_as_spelled(digits: [Digit], radix: Radix) {
   require are_digits(digits, radix), not digits.is_empty(), digits[digits.size - 1] > 0
   claim spelled(digits, radix) > 0 and written(spelled(digits, radix), radix) == digits
 
-  if digits.size > 1 {
-    written_as_spelled(digits[1..], radix)
-    division_is_unique(spelled(digits, radix), radix, spelled(digits[1..], radix), digits[0])
-  }
+  if digits.size > 1 { written_as_spelled(digits[1..], radix) }
 }

@@ -36,7 +36,6 @@ pub fn member_at(machine: Machine, index: Nat) -> Nat? {
 
   // The search ends, since each round of as many digits as there are states finds another member.
   spec var round = 0
-  proof first_is_layer(machine, layer)
   proof members_with_prefix(machine, layer, length, 0)
   while members_among(layer, state => machine.accepts[state]).compare(index) <= 0 {
     invariant walker.is_ready(machine) and length >= 0 and is_layer(machine, layer, length)
@@ -48,7 +47,6 @@ pub fn member_at(machine: Machine, index: Nat) -> Nat? {
       max(index.value() + 1 - count_to_length(machine, round), 0),
       round + machine.accepts.size - length,
     )
-    invariant length <= checkpoints.size * checkpoints.size
     invariant every at, checkpoint in checkpoints {
       at * at < length and is_layer(machine, checkpoint, at * at)
     }
@@ -81,8 +79,6 @@ pub fn member_at(machine: Machine, index: Nat) -> Nat? {
     first_position = checkpoints.size * checkpoints.size
     var layers: List<Layer> = [checkpoint]
     while first_position + layers.size < length - search.prefix.size {
-      invariant walker.is_ready(machine)
-        and 1 <= layers.size <= length - search.prefix.size - first_position
       invariant every at, each in layers { is_layer(machine, each, first_position + at) }
 
       layers.push(
@@ -92,7 +88,6 @@ pub fn member_at(machine: Machine, index: Nat) -> Nat? {
 
     for at, low_digits in reverse layers {
       invariant length - search.prefix.size == first_position + at
-      invariant search.is_on_track(machine, first_position + at, index.value())
 
       search.pick_digit(machine, low_digits, proof_only(first_position + at), proof_only(index))
     }
@@ -116,10 +111,7 @@ fn members_among(layer: Layer, is_member: fn(State) -> Bool) -> Nat {
     == layer.sum(paths => if is_member(paths.state) { paths.count.value() } else { 0 })
 
   var total = Counter.zero()
-  for at, paths in layer {
-    invariant total.value()
-      == layer[..at].sum(each => if is_member(each.state) { each.count.value() } else { 0 })
-
+  for paths in layer {
     if is_member(paths.state) { total.add(paths.count) }
   }
 
@@ -156,11 +148,10 @@ fn Walker.next_layer(edit self, layer: Layer, length: ProofOnly<Int>) -> Layer {
 
   var next = List<Paths>()
   for done, paths in layer {
-    invariant @is_filling(next) and @machine == old @machine
-    invariant is_partly_next(@machine, layer, length, next, done, 0)
-
     for digit in 0..@machine.radix {
       invariant @is_filling(next) and @machine == old @machine
+
+      // `next` counts the strings that have been extended so far.
       invariant is_partly_next(@machine, layer, length, next, done, digit)
 
       spec before = next
@@ -184,7 +175,6 @@ fn Walker.next_layer(edit self, layer: Layer, length: ProofOnly<Int>) -> Layer {
   }
 
   for done, paths in next {
-    invariant @slots.size == @machine.accepts.size
     invariant every state, known in @slots {
       if known is some(slot) { done <= slot < next.size and next[slot].state == state }
     }
@@ -214,11 +204,9 @@ fn Search.pick_digit(
 
   spec first = machine.radix * @prefix_value(machine)
   spec place = power(machine.radix, position)
-  prove @prefix_value(machine) * power(machine.radix, position + 1) == first * place
   prove (@prefix_value(machine) + 1) * power(machine.radix, position + 1)
     == (first + machine.radix) * place
   for digit in 0..machine.radix {
-    invariant @has_prefix == old @has_prefix and @prefix == old @prefix
     invariant plain_count(machine, 0, (first + digit) * place) + @index.value() == wanted.value()
 
     proof verdicts_follow(machine, layer, position, @has_prefix, @prefix_value(machine), digit)
@@ -233,14 +221,6 @@ fn Search.pick_digit(
     verdicts = layer.map(paths => @has_prefix[machine.next(paths.state, digit)])
     for at, paths in layer {
       invariant @has_prefix.size == machine.accepts.size
-      invariant every state, verdict in @has_prefix {
-        verdict
-          == if any done in 0..at { layer[done].state == state } {
-            machine.holds(state, first + digit)
-          } else {
-            (old @has_prefix)[state]
-          }
-      }
 
       @has_prefix[paths.state] = verdicts[at]
     }

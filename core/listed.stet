@@ -34,8 +34,6 @@ pub fn machine_for(radix: Radix, limit: StateLimit, numbers: [Nat]) -> Machine f
     proof if not digits.is_empty() { written_as_spelled(digits, radix) }
     if digits.is_empty() { digits.push(0) }
     for at, digit in digits {
-      invariant is_trie(children, paths) and are_ends(radix, numbers[..done], paths, end_of)
-      invariant children.size <= digit_count(numbers[..done], radix) + at
       invariant 0 <= node < paths.size and paths[node] == digits[..at]
 
       spec (before, parent) = (children, node)
@@ -44,8 +42,6 @@ pub fn machine_for(radix: Radix, limit: StateLimit, numbers: [Nat]) -> Machine f
       proof descending(before, children, paths, parent, digit)
       spec paths = if node == unused { paths + [paths[parent] + [digit]] } else { paths }
     }
-
-    prove digit_count(numbers[..done + 1], radix) <= digit_count(numbers, radix)
 
     // Each node will take a state, so there's no use in growing the trie past the limit.
     if children.size >= limit { fail TooManyStates { limit } }

@@ -70,7 +70,6 @@ pub fn Machine.accepts_digits(self, digits: [Digit]) -> Bool {
 
   var state: State = 0
   for at, digit in digits {
-    invariant state < @size()
     invariant if are_digits(digits, @radix) {
       @holds(state, spelled(digits[at..], @radix)) == @holds(0, spelled(digits, @radix))
     }
@@ -116,14 +115,6 @@ proof fn stays_in_order(targets: [State], radix: Radix, size: Int, next: State) 
   require is_in_order(targets, radix, size), targets.size < size * radix, next <= size
   require every target in targets { target < size }
   claim is_in_order(targets + [next], radix, max(size, next + 1))
-
-  prove every state in 1..size {
-    every at in 0..targets.size {
-      if is_found_at(targets, radix, state, at) { is_found_at(targets + [next], radix, state, at) }
-    }
-  }
-
-  prove if next == size { is_found_at(targets + [next], radix, size, targets.size) }
 }
 
 // A list of any size, for claims.

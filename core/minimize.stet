@@ -48,15 +48,6 @@ fn number_blocks(blocks: [u32]) -> Numbering {
   var state_of_block = List<State?>.filled(blocks.size, none)
   var kept = List<State>(), image = List<State>()
   for state, block in blocks {
-    invariant is_numbering(blocks[..state], kept, image)
-    invariant every each, known in state_of_block {
-      if known is some(merged) { merged < kept.size and blocks[kept[merged]] == each }
-    }
-
-    invariant every merged, first in kept {
-      state_of_block.get(blocks[first]) is some(some(known)) and known == merged
-    }
-
     merged = state_of_block[block] else State(kept.size)
     if merged == kept.size { kept.push(State(state)) }
     state_of_block[block] = merged
@@ -157,8 +148,6 @@ proof fn merged_is_reduced(
         machine.holds(kept[one], number.value) == machine.holds(kept[other], number.value)
       } by {
         image_holds(machine, merged, image, kept[one], number.value)
-        image_holds(machine, merged, image, kept[other], number.value)
-        canonical.alike_on(merged, one, merged, other, number.value)
       }
     }
   }
@@ -202,21 +191,9 @@ proof fn merged_is_found(
 
   radix = machine.radix
   (row, digit) = (at / radix, at % radix)
-  prove row < kept[state] and machine.target(row, digit) == kept[state]
-  prove image[row] < state and merged.target(image[row], digit) == state
   merged_at = image[row] * radix + digit
-  prove merged_at < state * radix and merged_at < merged.targets.size
   prove every earlier in 0..merged_at { merged.targets[earlier] < state } by {
     (earlier_row, earlier_digit) = (earlier / radix, earlier % radix)
-    prove earlier_row < image[row] or (earlier_row == image[row] and earlier_digit < digit)
-    prove kept[earlier_row] < row
-      or (kept[earlier_row] == row and earlier_digit < digit)
-      or (earlier_row == image[row] and kept[earlier_row] <= row and earlier_digit < digit)
-    prove kept[earlier_row] * radix + earlier_digit < at
     prove machine.target(kept[earlier_row], earlier_digit) < kept[state]
-    prove merged.targets[earlier] == merged.target(earlier_row, earlier_digit)
-    prove merged.targets[earlier] == image[machine.target(kept[earlier_row], earlier_digit)]
   }
-
-  prove is_found_at(merged.targets, radix, state, merged_at)
 }

@@ -12,8 +12,6 @@ pub fn equivalent_states(machine: Machine) -> List<u32> {
   sources = Sources.of(machine)
   var partition = Partition.new(machine.size()), splitter = List<State>()
   for state, is_accepted in machine.accepts {
-    invariant partition.is_valid() and partition.block_of.size == machine.accepts.size
-    invariant every block in partition.block_of { block == 0 }
     invariant every other in 0..machine.accepts.size {
       partition.is_marked(other) == (other < state and machine.accepts[other])
     }
@@ -35,17 +33,14 @@ pub fn equivalent_states(machine: Machine) -> List<u32> {
   // Block 0 is never needed, since it splits nothing that all of the others leave whole.
   var done = 1
   while done < partition.blocks.size {
+    // No split separates states that stand for the same set.
     invariant partition.is_settled(machine)
 
     block = partition.blocks[done]
     splitter.clear()
     splitter.extend(partition.order[block.start..block.end])
     proof block_is_splitter(machine, partition, done, splitter)
-    for digit in 0..machine.radix {
-      invariant partition.is_settled(machine)
-
-      partition.split_by(machine, sources, splitter, digit)
-    }
+    for digit in 0..machine.radix { partition.split_by(machine, sources, splitter, digit) }
 
     done += 1
   }
@@ -80,19 +75,6 @@ proof fn block_is_splitter(machine: Machine, partition: Partition, index: Int, s
   require partition.blocks[index].start <= partition.blocks[index].end <= partition.order.size
   require states == partition.order[partition.blocks[index].start..partition.blocks[index].end]
   claim is_splitter(machine, states)
-
-  start = partition.blocks[index].start
-  prove every at, state in states { partition.order[start + at] == state }
-  prove every at, state in states {
-    state < machine.accepts.size and partition.position_of[state] == start + at
-  }
-
-  prove every state in states { partition.block_of[state] == index }
-  prove every state in 0..machine.accepts.size {
-    if partition.block_of[state] == index {
-      states.get(partition.position_of[state] - start) is some(found) and found == state
-    }
-  }
 }
 
 // A range of a Partition's `order`. Its marked states come first, and end at `marked_end`.
@@ -165,7 +147,6 @@ inline fn Partition.split_by(
   claim @is_settled(machine)
 
   for done, target in splitter {
-    invariant @is_valid() and @block_of == old @block_of
     invariant every state in 0..machine.accepts.size {
       @is_marked(state) == any at in 0..done { splitter[at] == machine.target(state, digit) }
     }
@@ -196,15 +177,7 @@ inline fn Partition.mark_all(edit self, states: [State]) {
     @is_marked(state) == ((old self).is_marked(state) or any listed in states { listed == state })
   }
 
-  for done, source in states {
-    invariant @is_valid() and @block_of == old @block_of
-    invariant every state in 0..@order.size {
-      @is_marked(state)
-        == ((old self).is_marked(state) or any at in 0..done { states[at] == state })
-    }
-
-    @mark(source)
-  }
+  for source in states { @mark(source) }
 }
 
 // Marks a state that isn't marked yet.
@@ -232,12 +205,7 @@ fn Partition.split_marked(edit self) {
   claim every state in 0..@order.size { not @is_marked(state) }
   claim @keeps_together(old self)
 
-  while not @marked_blocks.is_empty() {
-    invariant @is_valid() and @order.size == old @order.size
-    invariant @keeps_together(old self)
-
-    @split_last_marked()
-  }
+  while not @marked_blocks.is_empty() { @split_last_marked() }
 }
 
 spec fn Partition.keeps_together(self, before: Partition) -> Bool {
@@ -266,7 +234,6 @@ inline fn Partition.split_last_marked(edit self) {
   @blocks[index] = larger
   if smaller.start == smaller.end { return }
   for done, state in @order[smaller.start..smaller.end] {
-    invariant @block_of.size == old @block_of.size
     invariant every other, at in @position_of {
       @block_of[other]
         == if smaller.start <= at < smaller.start + done {

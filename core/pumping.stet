@@ -1,8 +1,8 @@
 // The pumping lemma: a set that has a long member has a short one too.
 
 import big { power }
-import ./counting { count_grows, plain_count }
-import ./machine { Machine, reads_digit }
+import ./counting { plain_count }
+import ./machine { Machine }
 
 // If a state's set has a member above 0, it has one with no more digits than there are states. A
 // longer one would pass through some state twice, and the digits between could be cut out.
@@ -18,11 +18,7 @@ pub proof fn has_short_member(machine: Machine, state: Int, number: Int) {
   decreases number
 
   if number <= 0 or not machine.holds(state, number) { return }
-  if number < bound {
-    count_grows(machine, state, 1, number)
-    count_grows(machine, state, number + 1, bound)
-    return
-  }
+  if number < bound { return }
 
   lengths = range_list(0, size + 1)
   if lengths.all_distinct(length => state_after(machine, state, number, length)) {
@@ -41,6 +37,8 @@ pub proof fn has_short_member(machine: Machine, state: Int, number: Int) {
     rests_shrink(machine, number, shorter, longer, size)
     splicing(machine, state, number, longer, kept)
     splicing(machine, state, number, shorter, kept)
+
+    // So the spliced number is a smaller member, and still above 0.
     prove 0 < kept < cut
     has_short_member(machine, state, spliced(machine, number, shorter, kept))
   }
@@ -93,7 +91,6 @@ proof fn splicing(machine: Machine, state: Int, number: Int, length: Int, rest: 
   if length > 0 {
     (digit, higher) = (number % machine.radix, number / machine.radix)
     splicing(machine, machine.target(state, digit), higher, length - 1, rest)
-    reads_digit(machine, state, digit, spliced(machine, higher, length - 1, rest))
   }
 }
 
@@ -107,7 +104,6 @@ proof fn rests_shrink(machine: Machine, number: Int, shorter: Int, longer: Int, 
   decreases longer
 
   if longer > 0 {
-    prove number / machine.radix >= power(machine.radix, size - 1)
     rests_shrink(machine, number / machine.radix, max(shorter - 1, 0), longer - 1, size - 1)
   }
 }

@@ -33,7 +33,6 @@ pub fn machine_for<Memory: Key + Copy + Owned>(
     }
   } by {
     readings = AnyList { items: readings_of(closed.items) }
-    prove readings.items.size == 2 * closed.items.size + 2
     prove every reading in readings.items {
       if reading.memory is some(memory) {
         any at in 0..closed.items.size { closed.items[at] == memory }
@@ -139,9 +138,6 @@ proof fn trace_is_followed<Memory: Key + Copy + Owned>(
 
   if number >= machine.radix {
     (digit, rest) = (number % machine.radix, number / machine.radix)
-    prove every at, higher in written(rest, machine.radix) {
-      written(number, machine.radix)[at + 1] == higher
-    }
 
     trace_is_followed(
       machine,

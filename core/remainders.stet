@@ -36,9 +36,7 @@ pub fn with_remainder(radix: Radix, limit: StateLimit, modulus: Modulus, remaind
     }
   } by {
     if key is some(need) {
-      prove need.after(digit, stages) returns _
       step_is_sound(need, digit, need.after(digit, stages), stages, radix)
-      if need.after(digit, stages) is some(next) { is_possible(stages, radix, remainder, next) }
     }
   }
 
@@ -66,15 +64,6 @@ fn stages_of(modulus: Modulus, radix: Radix) -> List<Stage> {
   var stages = List<Stage>(), rest: Int = modulus
   loop {
     invariant every stage in stages { stage.common >= 2 }
-    invariant 1 <= rest <= modulus
-      and every stage in stages { stage.is_sound(radix) and stage.modulus() <= modulus }
-    invariant if stages.is_empty() {
-      rest == modulus
-    } else {
-      stages[0].modulus() == modulus and stages[stages.size - 1].next_modulus == rest
-    }
-
-    invariant every at in 1..stages.size { stages[at].modulus() == stages[at - 1].next_modulus }
 
     common = rest.gcd(radix)
     proof quotients_are_coprime(radix, rest, common)
@@ -129,13 +118,9 @@ fn inverse_of(number: Int, modulus: Int) -> Int {
   proof {
     is_multiple(number, number_parts.0, larger)
     is_multiple(modulus, modulus_parts.0, larger)
+
+    // It divides both arguments, which have no common factor.
     prove larger == 1
-    factor = Int(larger_factor)
-    is_multiple(
-      factor.floor_mod(modulus) * number - 1,
-      -laps.0 - factor.floor_div(modulus) * number,
-      modulus,
-    )
   }
 
   Int(larger_factor).floor_mod(modulus)

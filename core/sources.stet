@@ -13,21 +13,12 @@ pub fn Sources.of(machine: Machine) -> Sources {
   var starts = List<u32>.filled(machine.targets.size, 0)
   var states = List<State>.filled(machine.targets.size, 0)
   for digit in 0..machine.radix {
-    invariant starts.size == size * machine.radix and states.size == starts.size
-    invariant every at in digit * size..starts.size { starts[at] == 0 }
     invariant every lower in 0..digit {
       is_sorted(machine, lower, part_of(starts, size, lower), part_of(states, size, lower))
     }
 
-    spec (starts_before, states_before) = (starts, states)
     part = digit * size
     sort_by_target(machine, digit, edit starts[part..part + size], edit states[part..part + size])
-    prove every lower in 0..digit {
-      part_of(starts, size, lower) == part_of(starts_before, size, lower)
-        and part_of(states, size, lower) == part_of(states_before, size, lower)
-    } by {
-      prove lower * size + size <= part
-    }
   }
 
   Sources { size, starts, states }
@@ -70,17 +61,9 @@ pub proof fn lists_sources(sources: Sources, machine: Machine, target: Int, digi
   starts = part_of(sources.starts, size, digit)
   states = part_of(sources.states, size, digit)
   prove is_sorted(machine, digit, starts, states)
-  unfold is_sorted(machine, digit, starts, states)
-  (start, end) = (lower_count(machine, digit, target), lower_count(machine, digit, target + 1))
   every_position_is_a_slot(machine, digit, states)
   all_are_lower(machine, digit)
   lower_grows(machine, digit, target + 1, size)
-  prove starts[target] == start and (target + 1 == size or starts[target + 1] == end)
-  prove digit * size + size <= sources.starts.size
-  prove listed == states[start..end]
-  prove every at, state in listed {
-    state == states[start + at] and slot(machine, digit, state) == start + at
-  }
 
   prove every state in listed { machine.target(state, digit) == target } by {
     other = machine.target(state, digit)
@@ -88,14 +71,6 @@ pub proof fn lists_sources(sources: Sources, machine: Machine, target: Int, digi
     if other != target {
       lower_grows(machine, digit, min(other, target) + 1, max(other, target))
     }
-  }
-
-  prove every state in 0..size {
-    if machine.target(state, digit) == target {
-      listed.get(slot(machine, digit, state) - start) is some(found) and found == state
-    }
-  } by {
-    slot_is_in_range(machine, digit, state)
   }
 }
 
@@ -129,8 +104,6 @@ fn sort_by_target(machine: Machine, digit: Int, edit starts: [u32], edit states:
     invariant every target, start in starts {
       start == lower_count(machine, digit, target + 1) - same_count(machine, digit, target, state)
     }
-
-    invariant are_placed(machine, digit, states, state)
 
     spec before = states
     edit start = starts[machine.next(state, digit)]
@@ -188,14 +161,6 @@ spec fn is_sorted(machine: Machine, digit: Int, starts: [u32], states: [State]) 
     and are_placed(machine, digit, states, states.size)
 }
 
-proof fn same_grows(machine: Machine, digit: Int, target: Int, low: Int, high: Int) {
-  require low <= high
-  claim same_count(machine, digit, target, low) <= same_count(machine, digit, target, high)
-  decreases high - low
-
-  if low < high { same_grows(machine, digit, target, low, high - 1) }
-}
-
 proof fn lower_grows(machine: Machine, digit: Int, low: Int, high: Int) {
   require low <= high
   claim lower_count(machine, digit, low) <= lower_count(machine, digit, high)
@@ -212,22 +177,6 @@ proof fn slot_is_in_range(machine: Machine, digit: Int, state: Int) {
   claim lower_count(machine, digit, target)
     <= slot(machine, digit, state)
     < lower_count(machine, digit, target + 1)
-
-  same_grows(machine, digit, target, state + 1, machine.accepts.size)
-}
-
-proof fn slots_differ(machine: Machine, digit: Int, earlier: Int, state: Int) {
-  require 0 <= earlier < state < machine.accepts.size
-  claim slot(machine, digit, earlier) != slot(machine, digit, state)
-
-  (one, other) = (machine.target(earlier, digit), machine.target(state, digit))
-  slot_is_in_range(machine, digit, earlier)
-  slot_is_in_range(machine, digit, state)
-  if one == other {
-    same_grows(machine, digit, one, earlier + 1, state)
-  } else {
-    lower_grows(machine, digit, min(one, other) + 1, max(one, other))
-  }
 }
 
 proof fn placing(machine: Machine, digit: Int, before: [State], after: [State], state: Int) {
@@ -236,11 +185,7 @@ proof fn placing(machine: Machine, digit: Int, before: [State], after: [State], 
   require after == before.with_item_at(slot(machine, digit, state), State(state))
   claim are_placed(machine, digit, after, state + 1)
 
-  prove every earlier in 0..state {
-    slot(machine, digit, earlier) != slot(machine, digit, state)
-  } by {
-    slots_differ(machine, digit, earlier, state)
-  }
+  prove every earlier in 0..state { slot(machine, digit, earlier) != slot(machine, digit, state) }
 }
 
 // The slots are all different, and there are as many as there are positions. So each position is

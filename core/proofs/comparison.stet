@@ -175,8 +175,6 @@ proof fn search_starts(
 
   claim are_sound(left, right, visits, lows) and ties_are_sound(left, right, visits, tied)
   claim is_level(left, right, [0], 1, 1) and is_level(left, right, [], left.radix, 0)
-
-  prove visits[0].stands_for(left, right, lows[0])
 }
 
 proof fn level_ends(
@@ -190,9 +188,6 @@ proof fn level_ends(
   require trail.describes(left, right, visits, tied, done, left.radix * trail.place)
   claim trail.next_level(left.radix)
     .describes(left, right, visits, tied, done + trail.level.size, 0)
-
-  prove trail.place <= trail.place * left.radix
-  prove is_level(left, right, [], trail.place * left.radix * left.radix, 0)
 }
 
 // The low digits of the first difference are a digit on top of one of the level's values.
@@ -203,17 +198,6 @@ proof fn is_candidate(left: Machine, right: Machine, level: [Int], place: Int, n
   claim number >= 0 and any value in level {
     number % (place * left.radix) == number / place % left.radix * place + value
   }
-
-  prove differ_first_on(left, right, AnyNumber { value: number }.value)
-  prove number >= 0
-  prove any value in level { value == number % place }
-
-  division_is_unique(
-    number,
-    place * left.radix,
-    number / place / left.radix,
-    number / place % left.radix * place + number % place,
-  )
 }
 
 // Between two candidates, or before a digit's first, there's no value that has to be tried.
@@ -237,10 +221,6 @@ proof fn gap_is_empty(
   }
 
   is_candidate(left, right, level, place, number)
-  unfold is_level(left, right, level, place, place)
-  top = number / place % left.radix
-  if top < digit { prove top * place + place <= digit * place }
-  if top > digit { prove top * place >= digit * place + place }
 }
 
 proof fn digit_starts(
@@ -287,7 +267,6 @@ proof fn level_grows(
     is_level(left, right, longer, place * left.radix, next)
   }
 
-  prove 0 <= value < next
   prove every number: AnyNumber {
     if differ_first_on(left, right, number.value) and number.value % (place * left.radix) < next {
       number.value % (place * left.radix) <= value
@@ -297,9 +276,6 @@ proof fn level_grows(
       gap_is_empty(left, right, level, place, digit, at + 1, number.value)
     }
   }
-
-  prove (longer + [value])[longer.size] == value
-  prove every index, earlier in longer { (longer + [value])[index] == earlier }
 }
 
 proof fn differs_as_low_does(left: Machine, right: Machine, visit: Visit, low: Low, rest: Int) {
@@ -308,10 +284,6 @@ proof fn differs_as_low_does(left: Machine, right: Machine, visit: Visit, low: L
   claim visit.left < left.accepts.size
     and visit.right < right.accepts.size
     and 0 <= low.value < low.place
-
-  wrapped = AnyNumber { value: rest }
-  prove visit.differs_on(left, right, wrapped.value)
-    == differ_on(left, right, low.with_rest(wrapped.value))
 }
 
 proof fn visit_follows(
@@ -332,22 +304,17 @@ proof fn visit_follows(
 
   (parent, parent_low) = (visits[visit.parent], lows[visit.parent])
   differs_as_low_does(left, right, parent, parent_low, 0)
-  prove 0 <= low.value < low.place
   prove every rest: AnyNumber {
     if rest.value >= 0 {
       visit.differs_on(left, right, rest.value) == differ_on(left, right, low.with_rest(rest.value))
     }
   } by {
     if rest.value >= 0 {
-      reads_digit(left, parent.left, visit.digit, rest.value)
       reads_digit(right, parent.right, visit.digit, rest.value)
       differs_as_low_does(left, right, parent, parent_low, visit.digit + left.radix * rest.value)
       prove parent_low.with_rest(visit.digit + left.radix * rest.value) == low.with_rest(rest.value)
     }
   }
-
-  prove visit.stands_for(left, right, low)
-  differs_as_low_does(left, right, visit, low, 0)
 }
 
 proof fn keeping(
@@ -370,10 +337,6 @@ proof fn keeping(
   }
 
   claim ties_are_sound(left, right, visits + [visit], after)
-
-  differs_as_low_does(left, right, visit, low, 0)
-  prove (visits + [visit])[visits.size] == visit
-  prove every at, earlier in visits { (visits + [visit])[at] == earlier }
 }
 
 // If a number that ends with these digits is a difference, a smaller one is too.
@@ -392,16 +355,6 @@ proof fn has_smaller(
     rest >= 0,
     earlier.differs_on(left, right, rest)
   claim not differ_first_on(left, right, low.with_rest(rest))
-
-  differs_as_low_does(left, right, earlier, earlier_low, rest)
-  prove rest >= 1
-  if earlier_low.place != low.place {
-    prove 2 * earlier_low.place <= low.place
-    prove 2 * earlier_low.place * rest <= low.place * rest
-    prove earlier_low.place <= earlier_low.place * rest
-  }
-
-  prove 0 <= earlier_low.with_rest(rest) < low.with_rest(rest)
 }
 
 proof fn dropping(
@@ -422,14 +375,11 @@ proof fn dropping(
   claim ties_are_sound(left, right, visits, after)
     and is_dead_end(left, right, low.value, low.place)
 
-  differs_as_low_does(left, right, visit, low, 0)
   prove every number: AnyNumber {
     if differ_first_on(left, right, number.value) { number.value % low.place != low.value }
   } by {
     if differ_first_on(left, right, number.value) and number.value % low.place == low.value {
       rest = AnyNumber { value: number.value / low.place }
-      prove number.value >= 0 and number.value == low.with_rest(rest.value)
-      differs_as_low_does(left, right, visit, low, rest.value)
       prove visit.differs_on(left, right, rest.value)
       prove any earlier in visits { earlier.differs_on(left, right, rest.value) }
       if visits.find_where(earlier => earlier.differs_on(left, right, rest.value)) is some(at) {
@@ -472,21 +422,14 @@ proof fn trying(
     differ_first_on(left, right, low.value)
   }
 
-  shorter = done + trail.level.size
   visit_follows(left, right, visits, trail.lows, visit, low)
-  differs_as_low_does(left, right, visit, low, 0)
   level_grows(left, right, trail.level, trail.longer, trail.place, visit.digit, visit.parent - done)
   keeping(left, right, visits, trail.lows, before, after, visit, low)
   if before.smallest_in_set(visit.left) == before.smallest_in_set(left.accepts.size + visit.right) {
-    prove every value in trail.longer { value < low.value }
-    prove every at in 0..shorter { trail.lows[at].place * left.radix <= low.place }
     dropping(left, right, visits, trail.lows, before, after, visit, low)
   }
 
-  if differ_on(left, right, low.value) {
-    prove every at, value in trail.longer { trail.lows[shorter + at].value == value }
-    finding(left, right, trail.longer, low)
-  }
+  if differ_on(left, right, low.value) { finding(left, right, trail.longer, low) }
 }
 
 // The first difference, if there's one below `end`, and otherwise `end`.
@@ -508,7 +451,6 @@ proof fn finding(left: Machine, right: Machine, values: [Int], low: Low) {
 
   first = AnyNumber { value: first_below(left, right, low.value + 1) }
   prove first.value <= low.value and differ_first_on(left, right, first.value)
-  prove first.value % low.place == first.value
 }
 
 proof fn search_ends(left: Machine, right: Machine, level: [Int], place: Int) {

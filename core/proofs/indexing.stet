@@ -168,8 +168,6 @@ proof fn exhausted_has_only_zero(machine: Machine, state: Int, number: Int) {
 
   if number % machine.radix == 0 {
     exhausted_has_only_zero(machine, state, number / machine.radix)
-  } else {
-    dead_has_nothing(machine, machine.target(state, number % machine.radix), number / machine.radix)
   }
 }
 
@@ -183,20 +181,11 @@ proof fn exhausted_count(machine: Machine, state: Int, bound: Int) {
   }
 }
 
-proof fn first_is_layer(machine: Machine, layer: [Paths]) {
-  require layer.size == 1, layer[0].state == 0, layer[0].count.value() == 1
-  claim is_layer(machine, layer, 0)
-}
-
 proof fn layer_counts(machine: Machine, layer: [Paths], length: Int, bound: Int) {
   require is_layer(machine, layer, length), bound >= 0
   claim members_below(machine, layer, bound)
     == plain_count(machine, 0, bound * power(machine.radix, length))
   claim are_reached(machine, layer, length)
-
-  wrapped = AnyNumber { value: bound }
-  prove members_below(machine, layer, wrapped.value)
-    == plain_count(machine, 0, wrapped.value * power(machine.radix, length))
 }
 
 proof fn raising_bound(machine: Machine, layer: [Paths], prefix: Int) {
@@ -215,8 +204,6 @@ proof fn members_with_prefix(machine: Machine, layer: [Paths], length: Int, pref
   claim members_with(machine, layer, prefix)
     == plain_count(machine, 0, (prefix + 1) * place) - plain_count(machine, 0, prefix * place)
 
-  layer_counts(machine, layer, length, prefix)
-  layer_counts(machine, layer, length, prefix + 1)
   raising_bound(machine, layer, prefix)
 }
 
@@ -235,9 +222,6 @@ proof fn nothing_is_longer(machine: Machine, layer: [Paths], length: Int) {
       exhausted_count(machine, paths.state, higher)
     }
 
-    prove members_below(machine, layer, higher) == members_below(machine, layer, 1)
-    layer_counts(machine, layer, length, higher)
-    layer_counts(machine, layer, length, 1)
     counting.count_grows(machine, 0, bound.value, higher * place)
   }
 }
@@ -259,9 +243,7 @@ proof fn skipping(
     row_below(machine, layer, done, digit + 1, bound.value)
       == row_below(machine, layer, done, digit, bound.value)
   } by {
-    dead_has_nothing(machine, target, 0)
     exhausted_count(machine, target, max(bound.value, 1))
-    prove plain_count(machine, target, bound.value) == 0
   }
 }
 
@@ -297,16 +279,12 @@ proof fn adding(
 
   target = after[slot].state
   layer_counts(machine, layer, length, 0)
-  prove reaches(machine, length + 1, target) by { unfold reaches(machine, length + 1, target) }
-  prove every at, paths in before { after[at].state == paths.state }
+  prove reaches(machine, length + 1, target)
   prove has_targets(machine, layer, length, after, done, digit + 1)
   prove every bound: AnyNumber {
     members_below(machine, after, bound.value) - members_below(machine, before, bound.value)
       == row_below(machine, layer, done, digit + 1, bound.value)
         - row_below(machine, layer, done, digit, bound.value)
-  } by {
-    prove members_below(machine, after, bound.value) - members_below(machine, before, bound.value)
-      == layer[done].count.value() * plain_count(machine, target, bound.value)
   }
 }
 
@@ -315,7 +293,6 @@ proof fn row_is_done(machine: Machine, layer: [Paths], length: Int, next: [Paths
   require is_partly_next(machine, layer, length, next, done, machine.radix)
   claim is_partly_next(machine, layer, length, next, done + 1, 0)
 
-  layer_counts(machine, layer, length, 0)
   prove every bound: AnyNumber {
     if bound.value >= 0 {
       members_below(machine, layer[..done + 1], machine.radix * bound.value)
@@ -337,19 +314,6 @@ proof fn next_is_layer(machine: Machine, layer: [Paths], length: Int, next: [Pat
 
   prove every state in 0..machine.accepts.size {
     if reaches(machine, length + 1, state) { is_dead(machine, state) or lists(next, state) }
-  } by {
-    unfold reaches(machine, length + 1, state)
-  }
-
-  prove every bound: AnyNumber {
-    if bound.value >= 0 {
-      members_below(machine, next, bound.value)
-        == plain_count(machine, 0, bound.value * power(machine.radix, length + 1))
-    }
-  } by {
-    if bound.value >= 0 {
-      layer_counts(machine, layer, length, machine.radix * bound.value)
-    }
   }
 }
 
@@ -368,9 +332,6 @@ proof fn verdicts_follow(
   claim every paths in layer {
     verdicts[machine.target(paths.state, digit)]
       == machine.holds(paths.state, machine.radix * prefix + digit)
-  } by {
-    reads_digit(machine, paths.state, digit, prefix)
-    unfold reaches(machine, position + 1, machine.target(paths.state, digit))
   }
 }
 
@@ -413,10 +374,7 @@ proof fn counts_grow_with_length(machine: Machine, shorter: Int, longer: Int) {
   claim count_to_length(machine, shorter) <= count_to_length(machine, longer)
   decreases longer - shorter
 
-  if shorter < longer {
-    counts_grow_with_length(machine, shorter, longer - 1)
-    counting.count_grows(machine, 0, power(machine.radix, longer - 1), power(machine.radix, longer))
-  }
+  if shorter < longer { counts_grow_with_length(machine, shorter, longer - 1) }
 }
 
 // In a reduced machine, a state with no member above 0 is like the one that a 0 leads to, and so
@@ -432,7 +390,6 @@ proof fn only_zero_loops(machine: Machine, state: Int) {
   } by {
     reads_digit(machine, state, 0, rest.value)
     pumping.has_short_member(machine, state, rest.value)
-    pumping.has_short_member(machine, state, machine.radix * rest.value)
   }
 
   prove canonical.are_alike(machine, machine.target(state, 0), machine, state)
@@ -449,7 +406,6 @@ proof fn empty_is_dead(machine: Machine, state: Int) {
   } by {
     prove every rest: AnyNumber { not machine.holds(machine.target(state, digit), rest.value) } by {
       reads_digit(machine, state, digit, rest.value)
-      prove not machine.holds(state, AnyNumber { value: digit + machine.radix * rest.value }.value)
     }
   }
 }
@@ -463,7 +419,6 @@ proof fn only_zero_is_exhausted(machine: Machine, state: Int) {
   only_zero_loops(machine, state)
   prove every digit in 1..machine.radix { is_dead(machine, machine.target(state, digit)) } by {
     prove every rest: AnyNumber { not machine.holds(machine.target(state, digit), rest.value) } by {
-      reads_digit(machine, state, digit, rest.value)
       pumping.has_short_member(machine, state, digit + machine.radix * rest.value)
     }
 
@@ -485,8 +440,6 @@ proof fn some_entry_grows(machine: Machine, layer: [Paths], bound: Int) {
   if layer.last() is some(last) {
     some_entry_grows(machine, layer[..layer.size - 1], bound)
     counting.count_grows(machine, last.state, 1, bound)
-    gained = plain_count(machine, last.state, bound) - plain_count(machine, last.state, 1)
-    prove last.count.value() * gained >= gained
   }
 }
 

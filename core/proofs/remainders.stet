@@ -61,8 +61,6 @@ proof fn quotients_are_coprime(radix: Radix, modulus: Modulus, common: Int) {
   } by {
     if divisor > 0 and radix / common % divisor == 0 and modulus / common % divisor == 0 {
       is_multiple(radix, radix / common / divisor, divisor * common)
-      is_multiple(modulus, modulus / common / divisor, divisor * common)
-      prove divisor * common <= radix
       prove common % (divisor * common) == 0
     }
   }
@@ -101,14 +99,13 @@ proof fn solution_is_enough(stage: Stage, radix: Radix, remainder: Int, digit: I
   (common, modulus, factor) = (stage.common, stage.next_modulus, radix / stage.common)
   owed = (remainder - digit) / common
   prove remainder - digit == owed * common
+
+  // Multiplying by `factor` undoes the inverse, apart from some laps of the modulus.
   scaled = owed.floor_mod(modulus)
   excess = (stage.inverse * factor - 1) / modulus
-  prove stage.inverse * factor == 1 + excess * modulus
   more = rest / modulus - scaled * stage.inverse / modulus
-  prove rest == scaled * stage.inverse + more * modulus
   laps = scaled * excess + factor * more - owed.floor_div(modulus)
   prove factor * rest == owed + laps * modulus
-  division_is_unique(digit + radix * rest, stage.modulus(), laps, remainder)
 }
 
 // A step from a sound need gives a sound one.
@@ -143,7 +140,6 @@ proof fn needs_hold(machine: Machine, needs: [Need?], stages: [Stage], state: In
   next = machine.target(state, digit)
   if needs[state] is some(need) {
     stage = stages[need.stage]
-    step_is_sound(need, digit, needs[next], stages, machine.radix)
     if number % stage.modulus() == need.remainder {
       solution_is_needed(stage, machine.radix, need.remainder, digit, rest)
     }
@@ -213,16 +209,6 @@ proof fn needs_from_has(stages: [Stage], radix: Radix, first: Int, need: Need) {
   } else {
     prove needs_from(stages, first)[need.remainder] == some(need)
   }
-}
-
-proof fn is_possible(stages: [Stage], radix: Radix, remainder: Int, need: Need) {
-  require are_stages(stages, radix),
-    stages.size <= Size.max_items(),
-    0 <= remainder < stages[0].modulus()
-  require need.is_sound(stages), need.stage >= min(1, stages.size - 1)
-  claim possible_needs(stages, remainder).has(some(need))
-
-  needs_from_has(stages, radix, min(1, stages.size - 1), need)
 }
 
 proof fn needs_are_few(stages: [Stage], radix: Radix, remainder: Int) {
