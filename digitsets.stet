@@ -15,7 +15,7 @@ import ./core/digits { digits_of, number_of }
 import ./core/indexing
 import ./core/listed
 import ./core/machine { AnyList, AnyNumber, Machine }
-import ./core/minimize { minimized }
+import ./core/minimize { Minimal, minimized }
 import ./core/reader { Trace }
 import ./core/remainders
 import ./core/shifting
@@ -77,15 +77,15 @@ pub fn Base.new(radix: Radix, max_states: StateLimit? = none) -> Base {
 pub spec fn Base.digits(self, number: Int) -> [u32] { digits.written(number, @radix) }
 
 // A set of the numbers from 0 up, which may be infinite.
-pub type DigitSet { pub readonly base: Base, machine: Machine }
-  claim @machine.radix == @base.radix
+pub type DigitSet { pub readonly base: Base, minimal: Minimal }
+  claim @minimal.machine.radix == @base.radix
   // No set has more states than its limit.
-  claim @machine.accepts.size <= @base.max_states
+  claim @minimal.machine.accepts.size <= @base.max_states
   // Its machine is the smallest one, and is numbered in the one standard way.
-  claim is_canonical(@machine)
+  claim is_canonical(@minimal.machine)
 
 // Whether a number is a member, for claims. It's what `has` returns.
-pub spec fn DigitSet.contains(self, number: Int) -> Bool { @machine.holds(0, number) }
+pub spec fn DigitSet.contains(self, number: Int) -> Bool { @minimal.machine.holds(0, number) }
 
 // How many members a range has, for claims, found by trying each number. It's what `count` returns.
 pub spec fn DigitSet.plain_count(self, start: Int, end: Int) -> Int {
@@ -99,7 +99,7 @@ fn Base.set_of(self, machine: Machine) -> DigitSet {
     result.contains(number.value) == machine.holds(0, number.value)
   }
 
-  DigitSet { base: self, machine: minimized(machine) }
+  DigitSet { base: self, minimal: minimized(machine) }
 }
 
 // All of the numbers from 0 up.
@@ -374,23 +374,23 @@ pub fn Base.custom<Memory: Key + Copy + Owned>(
 pub fn DigitSet.has(self, number: any Numeric) -> Bool {
   claim result == @contains(number.exact())
 
-  natural(number) is some(value) and @machine.accepts_digits(digits_of(value, @base.radix))
+  natural(number) is some(value) and @minimal.machine.accepts_digits(digits_of(value, @base.radix))
 }
 
 // The number of states in the set's machine, which is the fewest that could read it.
 pub fn DigitSet.state_count(self) -> Size {
-  claim result == @machine.accepts.size
+  claim result == @minimal.machine.accepts.size
   claim every other: Machine {
-    if other.radix == @base.radix and are_alike(@machine, 0, other, 0) {
+    if other.radix == @base.radix and are_alike(@minimal.machine, 0, other, 0) {
       result <= other.accepts.size
     }
   } by {
-    if other.radix == @base.radix and are_alike(@machine, 0, other, 0) {
-      canonical.is_smallest(@machine, other)
+    if other.radix == @base.radix and are_alike(@minimal.machine, 0, other, 0) {
+      canonical.is_smallest(@minimal.machine, other)
     }
   }
 
-  @machine.size()
+  @minimal.machine.size()
 }
 
 // The numbers from 0 up that aren't in this set.
@@ -399,7 +399,7 @@ pub fn DigitSet.complement(self) -> DigitSet {
     result.contains(number.value) == (number.value >= 0 and not @contains(number.value))
   }
 
-  DigitSet { base: @base, machine: algebra.complement(@machine) }
+  DigitSet { base: @base, minimal: @minimal.complement() }
 }
 
 // Two sets can always be combined if the product of their sizes is within both of their limits.
@@ -471,7 +471,7 @@ fn DigitSet.combined(self, operator: Operator, other: DigitSet) -> DigitSet {
 
   check_same_radix(@base, other.base)
   base = Base { radix: @base.radix, max_states: min(@base.max_states, other.base.max_states) }
-  base.set_of(algebra.combined(operator, @machine, other.machine, base.max_states))
+  base.set_of(algebra.combined(operator, @minimal.machine, other.minimal.machine, base.max_states))
 }
 
 // Adds `amount` to every member. If it's negative, the members that fall below 0 are dropped.
@@ -487,7 +487,7 @@ pub fn DigitSet.shift(self, amount: any Numeric) -> DigitSet fails TooManyStates
     }
   }
 
-  @base.set_of(shifting.shifted(@machine, amount.as_integer(), @base.max_states))
+  @base.set_of(shifting.shifted(@minimal.machine, amount.as_integer(), @base.max_states))
 }
 
 // Returns true if the sets have the same members, however each was built.
@@ -498,8 +498,11 @@ pub fn DigitSet.equals(self, other: DigitSet) -> Bool fails DifferentBases {
   }
 
   check_same_radix(@base, other.base)
-  proof if are_alike(@machine, 0, other.machine, 0) { canonical.is_unique(@machine, other.machine) }
-  @machine == other.machine
+  proof if are_alike(@minimal.machine, 0, other.minimal.machine, 0) {
+    canonical.is_unique(@minimal.machine, other.minimal.machine)
+  }
+
+  @minimal.machine == other.minimal.machine
 }
 
 // Returns the smallest number that's in just one of the sets, or none if they're equal.
@@ -515,15 +518,15 @@ pub fn DigitSet.first_difference(self, other: DigitSet) -> Nat? fails DifferentB
   }
 
   check_same_radix(@base, other.base)
-  number_of(try comparison.first_difference(@machine, other.machine), @base.radix)
+  number_of(try comparison.first_difference(@minimal.machine, other.minimal.machine), @base.radix)
 }
 
 // Returns true if the set has no members.
 pub fn DigitSet.is_empty(self) -> Bool {
   claim result == every number: AnyNumber { not @contains(number.value) }
 
-  proof canonical.empty_has_one_state(@machine)
-  @machine.accepts == [false]
+  proof canonical.empty_has_one_state(@minimal.machine)
+  @minimal.machine.accepts == [false]
 }
 
 fn check_same_radix(left: Base, right: Base) {
@@ -535,8 +538,11 @@ pub fn DigitSet.count(self, start: any Numeric, end: any Numeric) -> Nat {
   claim result.value() == @plain_count(start.exact(), end.exact())
 
   range = Range.of(start.as_integer(), end.as_integer())
-  proof counting.totals_in_range(@machine, start.exact(), end.exact())
-  excess(counting.count_below(@machine, range.end), counting.count_below(@machine, range.start))
+  proof counting.totals_in_range(@minimal.machine, start.exact(), end.exact())
+  excess(
+    counting.count_below(@minimal.machine, range.end),
+    counting.count_below(@minimal.machine, range.start),
+  )
 }
 
 // Adds up the members from `start` up to `end`, without `end` itself.
@@ -546,8 +552,11 @@ pub fn DigitSet.sum(self, start: any Numeric, end: any Numeric) -> Nat {
       .sum(number => if @contains(number) { number } else { 0 })
 
   range = Range.of(start.as_integer(), end.as_integer())
-  proof counting.totals_in_range(@machine, start.exact(), end.exact())
-  excess(counting.sum_below(@machine, range.end), counting.sum_below(@machine, range.start))
+  proof counting.totals_in_range(@minimal.machine, start.exact(), end.exact())
+  excess(
+    counting.sum_below(@minimal.machine, range.end),
+    counting.sum_below(@minimal.machine, range.start),
+  )
 }
 
 // Returns the member that has `index` members below it, so the millionth is at 999_999. Returns
@@ -562,7 +571,7 @@ pub fn DigitSet.member_at(self, index: any Numeric) -> Nat? {
     index.exact() < 0 or every end: AnyNumber { @plain_count(0, end.value) <= index.exact() }
   }
 
-  indexing.member_at(@machine, try natural(index))
+  indexing.member_at(@minimal, try natural(index))
 }
 
 // Like `member_at`, but among only the members from `start` up to `end`, without `end` itself.
@@ -575,21 +584,22 @@ pub fn DigitSet.member_in(self, start: any Numeric, end: any Numeric, index: any
     not 0 <= index.exact() < @plain_count(start.exact(), end.exact())
   }
 
-  proof counting.totals_in_range(@machine, start.exact(), end.exact())
+  proof counting.totals_in_range(@minimal.machine, start.exact(), end.exact())
   wanted = try natural(index)
   range = Range.of(start.as_integer(), end.as_integer())
-  overall = counting.count_below(@machine, range.start).add(wanted)
-  if overall.compare(counting.count_below(@machine, range.end)) >= 0 { return none }
-  prove counting.plain_count(@machine, 0, AnyNumber { value: end.exact() }.value) > overall.value()
-  member = try indexing.member_at(@machine, overall)
+  overall = counting.count_below(@minimal.machine, range.start).add(wanted)
+  if overall.compare(counting.count_below(@minimal.machine, range.end)) >= 0 { return none }
+  prove counting.plain_count(@minimal.machine, 0, AnyNumber { value: end.exact() }.value)
+    > overall.value()
+  member = try indexing.member_at(@minimal, overall)
   proof {
-    counting.totals_in_range(@machine, start.exact(), member.value())
+    counting.totals_in_range(@minimal.machine, start.exact(), member.value())
     if member.value() < start.exact() {
-      counting.count_grows(@machine, 0, member.value() + 1, start.exact())
+      counting.count_grows(@minimal.machine, 0, member.value() + 1, start.exact())
     }
 
     if member.value() >= end.exact() {
-      counting.count_grows(@machine, 0, end.exact(), member.value())
+      counting.count_grows(@minimal.machine, 0, end.exact(), member.value())
     }
   }
 

@@ -1,6 +1,6 @@
 // Complements of machines, and combinations of two.
 
-import ./canonical { are_alike, is_canonical }
+import ./canonical { are_alike, is_reduced }
 import ./digits { Radix }
 import ./machine {
   AnyList, AnyNumber, Machine, State, StateLimit, TooManyStates, all_pairs, explore,
@@ -38,7 +38,7 @@ pub fn constant(radix: Radix, verdict: Bool) -> Machine {
 // The complement of a minimal machine is minimal too.
 pub fn complement(machine: Machine) -> Machine {
   claim result.radix == machine.radix and result.size() == machine.size()
-  claim if is_canonical(machine) { is_canonical(result) }
+  claim result.targets == machine.targets and if is_reduced(machine) { is_reduced(result) }
   claim every number: AnyNumber {
     result.holds(0, number.value) == (number.value >= 0 and not machine.holds(0, number.value))
   }

@@ -19,7 +19,7 @@ test "the first difference is the one that a search from 0 finds" (radix: SmallR
   for length in 0..5 {
     right = spliced(left, random_machine(radix, 3, ~seed), length)
     found = first_difference(left, right)
-    expect (found is none) == (minimized(left) == minimized(right))
+    expect (found is none) == (minimized(left).machine == minimized(right).machine)
 
     digits = found else continue
     var number = 0
@@ -30,5 +30,5 @@ test "the first difference is the one that a search from 0 finds" (radix: SmallR
 
 test "a machine doesn't differ from its minimal form" (radix: SmallRadix, seed: u64) {
   machine = random_machine(radix, 30, seed)
-  expect first_difference(machine, minimized(machine)) is none
+  expect first_difference(machine, minimized(machine).machine) is none
 }

@@ -11,6 +11,7 @@ import ./counter { Counter }
 import ./counting { plain_count }
 import ./digits { Digit, number_of, spelled }
 import ./machine { AnyNumber, Machine, State, reads_digit }
+import ./minimize { Minimal }
 import ./pumping
 
 // How many strings of digits, all of one length, lead to each state. States that accept nothing
@@ -19,15 +20,18 @@ type Layer = List<Paths>
 type Paths { state: State, count: Counter }
 
 // Returns none if the set has no more than `index` members.
-pub fn member_at(machine: Machine, index: Nat) -> Nat? {
-  proved require is_reduced(machine)
+pub fn member_at(minimal: Minimal, index: Nat) -> Nat? {
   claim terminates
   claim if result is some(member) {
-    machine.holds(0, member.value()) and plain_count(machine, 0, member.value()) == index.value()
+    minimal.machine.holds(0, member.value())
+      and plain_count(minimal.machine, 0, member.value()) == index.value()
   } else {
-    every bound: AnyNumber { plain_count(machine, 0, bound.value) <= index.value() }
+    every bound: AnyNumber {
+      plain_count(minimal.machine, 0, bound.value) <= index.value()
+    }
   }
 
+  machine = minimal.machine
   var walker = Walker.new(machine), layer = first_layer(), length = 0
 
   // Only the layers at 0, 1, 4, 9 and so on are kept, and the rest are worked out again later. That

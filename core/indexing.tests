@@ -7,18 +7,20 @@ test "the members come in the order that visiting each number gives" (
   radix: SmallRadix,
   seed: u64,
 ) {
-  machine = minimized(random_machine(radix, 7, seed))
+  minimal = minimized(random_machine(radix, 7, seed))
+  machine = minimal.machine
   var index: u64 = 0
   for number in 0..130 {
     if not is_member(machine, number) { continue }
-    expect member_at(machine, Nat.from_u64(index)) == Nat.from_u64(u64(number))
+    expect member_at(minimal, Nat.from_u64(index)) == Nat.from_u64(u64(number))
     index += 1
   }
 }
 
 test "a member has as many below it as its index says" (radix: SmallRadix, seed: u64, index: u8) {
-  machine = minimized(random_machine(radix, 4, seed))
-  if member_at(machine, Nat.from_u64(index)) is some(member) {
+  minimal = minimized(random_machine(radix, 4, seed))
+  machine = minimal.machine
+  if member_at(minimal, Nat.from_u64(index)) is some(member) {
     expect machine.accepts_digits(digits_of(member, radix))
     expect count_below(machine, member) == Nat.from_u64(index)
   } else {

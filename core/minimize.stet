@@ -1,16 +1,26 @@
 // Reduces a machine to the one smallest machine for its set.
 
+import ./algebra
 import ./canonical { are_alike, is_canonical, is_reduced }
 import ./machine { AnyNumber, Machine, State, is_found_at }
 import ./partition { keeps_alike_together }
 
+// A machine in which no two states stand for the same set.
+//
+// Code that relies on this takes a Minimal. A `proved require` on a `pub` function would make every
+// program that imports the package prove the package's claims again.
+pub type Minimal { pub readonly machine: Machine }
+  claim is_reduced(@machine)
+
+pub fn Minimal.complement(self) -> Minimal { Minimal { machine: algebra.complement(@machine) } }
+
 // Merges the states that accept the same numbers. If the states were numbered breadth first, as
 // `explore` does, then so are the result's, and machines for the same set come out equal.
-pub fn minimized(machine: Machine) -> Machine {
-  claim result.radix == machine.radix and result.size() <= machine.size()
-  claim if machine.is_breadth_first() { is_canonical(result) }
+pub fn minimized(machine: Machine) -> Minimal {
+  claim result.machine.radix == machine.radix and result.machine.size() <= machine.size()
+  claim if machine.is_breadth_first() { is_canonical(result.machine) }
   claim every number: AnyNumber {
-    result.holds(0, number.value) == machine.holds(0, number.value)
+    result.machine.holds(0, number.value) == machine.holds(0, number.value)
   }
 
   blocks = partition.equivalent_states(machine)
@@ -35,7 +45,7 @@ pub fn minimized(machine: Machine) -> Machine {
     merged_is_breadth_first(machine, smallest, blocks, kept, image)
   }
 
-  smallest
+  Minimal { machine: smallest }
 }
 
 // The states that are kept, and the position among those of the one that stands for each state.

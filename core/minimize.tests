@@ -9,7 +9,7 @@ test "minimizing keeps the members, with the fewest states" (
   seed: u64,
 ) {
   machine = random_machine(radix, size, seed)
-  smallest = minimized(machine)
+  smallest = minimized(machine).machine
   expect smallest.size() == distinct_state_count(machine)
   for number in 0..300 {
     expect is_member(smallest, number) == is_member(machine, number)
@@ -34,5 +34,5 @@ test "a machine that also remembers something useless minimizes to the same one"
 test "a long chain of states that all differ is kept" {
   found = explore(2, 30_000, 0, (ones, digit) => min(ones + digit, 20_001))
   accepts = found.keys.map(ones => ones == 20_000)
-  expect minimized(Machine { radix: 2, targets: found.targets, accepts }).size() == 20_002
+  expect minimized(Machine { radix: 2, targets: found.targets, accepts }).machine.size() == 20_002
 }
