@@ -7,7 +7,7 @@
   even numbers in base 2 and in base 10 different.
 - **Does the state limit apply to the finished machine, or to the work?** I took it to apply to the
   work, since that is what fills memory. So an operation can be refused although its answer, once
-  minimized, would have fit.
+  minimized, would have fit. For example, `below(1)` ends with 2 states, but needs a limit of 3.
 - **Are negative numbers whole numbers?** I took it that they aren't. No set has one, so a shift
   downward drops the members that would fall below 0.
 

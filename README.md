@@ -103,18 +103,35 @@ The time for `member_at` grows with the length of its answer, which in a sparse 
 millionth power of ten has a million digits. For an index that you don't control, use `member_in`.
 
 ## What's proved and what's tested
-These are proved for numbers of any size, whenever the call returns an answer:
+These are proved for numbers of any size, for each call that doesn't panic or run for ever:
+- Each call under Making sets gives exactly the numbers that it says, as `has` sees them. A union,
+  an intersection, either difference, a complement and a shift have just the members they should.
 - `count` and `sum` give what you'd get by trying `has` on each number in the range.
-- A union, an intersection, either difference, a complement and a shift have exactly the members
-  that they should. So do `everything`, `nothing`, `at_least` and `below`.
-- Sets that `equals` calls equal have the same members.
+- `member_at` and `member_in` give a member with exactly `index` members before it, and give none
+  only if there's no such member. Their search always ends.
+- `equals` is true just when two sets have the same members, and `is_empty` just when a set has
+  none.
+- `first_difference` gives the smallest number that's in just one of the sets, and gives none only
+  if there's no such number.
+- No machine that reads a set's digits from the lowest has fewer states than `state_count`.
 - No set has more states than its limit.
+- Nothing is refused for its size at a limit that the table under Refusals calls enough. For
+  `exactly`, the proof needs more: 2 for each digit in the list, and 4 more.
+- Two sets are refused as `DifferentBases` just when their radixes differ.
 
-The second relies on minimizing a machine not changing its members, which is checked on every call.
+Where the proofs stop:
+- Minimizing is proved to merge all states that are alike. That it merges no others is checked on
+  every call, and is a panic if it's false. Everything above relies on that check.
+- `neighbors`, `only_digits` and `custom` are proved for a test or a rule that's a lookup in any
+  table, with an `Int` as the memory (proved.stet), and for the package's own conditions. The same
+  code runs your closure, but nothing is proved about one that can panic.
+- The claims of Stet's own `big`, `graph` and standard library are assumed.
 
-The rest is only tested, against plain versions that visit each number, on random machines and
-recipes, and against formulas for enormous ranges:
-- the members of `exactly`, `remainder` and the conditions on digits
-- `member_at`, `member_in`, `first_difference` and `is_empty`
-- that each machine is the smallest, and so that sets with the same members are called equal
-- that an operation which fits the limit isn't refused, and that valid calls end without a panic
+The rest is only tested:
+- that valid calls end without a panic, and that a caller's mistake does panic
+- that a new set has the limit of the Base or the sets that it came from
+- the table's limit for `exactly`
+- that no number is visited, by counting, summing and indexing over ranges of hundreds of digits
+
+The tests also compare every operation with a plain version that visits each number. They use random
+machines, and random recipes of all the conditions, both near 0 and past 64 bits.

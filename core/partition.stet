@@ -5,7 +5,8 @@ import ./machine { Machine, State }
 import ./sources { Sources, lists_sources }
 
 // Returns a block for each state. Two states share a block exactly when they accept the same
-// numbers. It takes time in proportion to radix * states * log(states).
+// numbers, though only one direction is proved. It takes time in proportion to radix * states *
+// log(states).
 pub fn equivalent_states(machine: Machine) -> List<u32> {
   claim keeps_alike_together(machine, result)
 
