@@ -1,6 +1,6 @@
 // The costs in README.md's table of limits that are always enough.
 
-import big { Nat }
+import big { Integer, Nat }
 import digitsets { Base, DigitSet, TooManyStates }
 import ./written { written }
 
@@ -49,6 +49,13 @@ test "a bound takes two states for each digit, and one more" (radix: Radix, boun
   enough = 2 * written(Int(bound).abs(), radix).size + 1
   expect cost(radix, base => base.at_least(Int(bound))) <= enough
   expect cost(radix, base => base.below(Int(bound))) <= enough
+}
+
+test "a bound below 0 takes one state, however far below it is" {
+  base = Base(10, max_states: 1)
+  bound = Integer.from_int(-5).pow(each(1, 1001))
+  expect base.at_least(bound).equals(base.everything())
+  expect base.below(bound).is_empty()
 }
 
 test "some sets need all that the table allows" {
