@@ -132,7 +132,7 @@ pub fn Base.exactly(self, numbers: [any Numeric]) -> DigitSet fails TooManyState
 
 // The numbers from `start` up.
 pub fn Base.at_least(self, start: any Numeric) -> DigitSet fails TooManyStates {
-  claim if 2 * @digits(start.exact().abs()).size < @max_states { succeeds }
+  claim if start.exact() <= 0 or 2 * @digits(start.exact()).size < @max_states { succeeds }
   claim if succeeds {
     every number: AnyNumber {
       result.contains(number.value) == (number.value >= max(start.exact(), 0))
@@ -144,7 +144,7 @@ pub fn Base.at_least(self, start: any Numeric) -> DigitSet fails TooManyStates {
 
 // The numbers from 0 up to `end`, without `end` itself.
 pub fn Base.below(self, end: any Numeric) -> DigitSet fails TooManyStates {
-  claim if 2 * @digits(end.exact().abs()).size < @max_states { succeeds }
+  claim if end.exact() <= 0 or 2 * @digits(end.exact()).size < @max_states { succeeds }
   claim if succeeds {
     every number: AnyNumber {
       result.contains(number.value) == (0 <= number.value < end.exact())
