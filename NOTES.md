@@ -25,4 +25,3 @@
 - A range that ends at or before its start is empty, and any part of one below 0 has no members.
 - A negative index has no member, and a negative digit sum gives the empty set.
 - The state limit isn't part of a set's identity, so sets with different limits can be equal.
-- A bound below 0 costs as many states as one that's as far above it, so it can be refused too.

@@ -79,7 +79,7 @@ These limits are always enough, and many sets need less:
 | To make | A limit that's enough |
 |-|-|
 | `everything`, `nothing` | 1 |
-| `at_least`, `below` | 2 for each digit of the bound, and 1 more |
+| `at_least`, `below` | 2 for each digit of the bound, and 1 more. For a bound of 0 or less, just 1 |
 | `exactly` | 1 for each different ending of its numbers, and 3 more. The endings of 105 are 5, 05 and 105 |
 | `remainder` | The modulus, and 1 more |
 | `digit_sum`, `digit_sum_at_most` | Twice the total, and 4 more. A negative total counts as 0 |

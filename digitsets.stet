@@ -139,7 +139,7 @@ pub fn Base.at_least(self, start: any Numeric) -> DigitSet fails TooManyStates {
     }
   }
 
-  @everything().shift(start)
+  if start.as_integer().sign() <= 0 { @everything() } else { @everything().shift(start) }
 }
 
 // The numbers from 0 up to `end`, without `end` itself.

@@ -46,7 +46,7 @@ test "a list takes a state for each different ending, and at most three more" (
 }
 
 test "a bound takes two states for each digit, and one more" (radix: Radix, bound: i32) {
-  enough = 2 * written(Int(bound).abs(), radix).size + 1
+  enough = if bound > 0 { 2 * written(bound, radix).size + 1 } else { 1 }
   expect cost(radix, base => base.at_least(Int(bound))) <= enough
   expect cost(radix, base => base.below(Int(bound))) <= enough
 }
