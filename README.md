@@ -114,7 +114,8 @@ These are proved for numbers of any size, for each call that doesn't panic or ru
 - `first_difference` gives the smallest number that's in just one of the sets, and gives none only
   if there's no such number.
 - No machine that reads a set's digits from the lowest has fewer states than `state_count`.
-- No set has more states than its limit.
+- A set has the radix and the limit that you gave its Base, or the lower limit of two sets that were
+  combined. It never has more states than that.
 - Nothing is refused for its size at a limit that the table under Refusals calls enough. For
   `exactly`, the proof needs more: 2 for each digit in the list, and 4 more.
 - Two sets are refused as `DifferentBases` just when their radixes differ.
@@ -129,7 +130,7 @@ Where the proofs stop:
 
 The rest is only tested:
 - that valid calls end without a panic, and that a caller's mistake does panic
-- that a new set has the limit of the Base or the sets that it came from
+- the default limit
 - the table's limit for `exactly`
 - that no number is visited, by counting, summing and indexing over ranges of hundreds of digits
 

@@ -70,6 +70,13 @@ pub type Base { pub readonly radix: Radix, pub readonly max_states: StateLimit }
 
 // The default limit is a million states. Above base 64 it's lower, to keep a table within 256 MB.
 pub fn Base.new(radix: Radix, max_states: StateLimit? = none) -> Base {
+  claim result.radix == radix
+  claim if max_states is some(limit) {
+    result.max_states == limit
+  } else {
+    result.max_states * radix <= 64_000_000
+  }
+
   Base { radix, max_states: max_states else min(1_000_000, 64_000_000 / radix) }
 }
 
@@ -112,6 +119,7 @@ pub fn Base.everything(self) -> DigitSet {
 
 // The empty set.
 pub fn Base.nothing(self) -> DigitSet {
+  claim result.base == self
   claim every number: AnyNumber { not result.contains(number.value) }
 
   @set_of(algebra.constant(@radix, false))
@@ -119,6 +127,7 @@ pub fn Base.nothing(self) -> DigitSet {
 
 // Just these numbers, which may be in any order and may repeat. None of them may be negative.
 pub fn Base.exactly(self, numbers: [any Numeric]) -> DigitSet fails TooManyStates {
+  claim if succeeds { result.base == self }
   claim if 2 * numbers.sum(listed => @digits(listed.exact()).size) + 4 <= @max_states { succeeds }
   claim if succeeds {
     every number: AnyNumber {
@@ -132,6 +141,7 @@ pub fn Base.exactly(self, numbers: [any Numeric]) -> DigitSet fails TooManyState
 
 // The numbers from `start` up.
 pub fn Base.at_least(self, start: any Numeric) -> DigitSet fails TooManyStates {
+  claim if succeeds { result.base == self }
   claim if start.exact() <= 0 or 2 * @digits(start.exact()).size < @max_states { succeeds }
   claim if succeeds {
     every number: AnyNumber {
@@ -144,6 +154,7 @@ pub fn Base.at_least(self, start: any Numeric) -> DigitSet fails TooManyStates {
 
 // The numbers from 0 up to `end`, without `end` itself.
 pub fn Base.below(self, end: any Numeric) -> DigitSet fails TooManyStates {
+  claim if succeeds { result.base == self }
   claim if end.exact() <= 0 or 2 * @digits(end.exact()).size < @max_states { succeeds }
   claim if succeeds {
     every number: AnyNumber {
@@ -157,6 +168,7 @@ pub fn Base.below(self, end: any Numeric) -> DigitSet fails TooManyStates {
 // The numbers that leave this remainder when they're divided by `modulus`.
 pub fn Base.remainder(self, modulus: Modulus, remainder: Int) -> DigitSet fails TooManyStates {
   require 0 <= remainder < modulus
+  claim if succeeds { result.base == self }
   claim if modulus < @max_states { succeeds }
   claim if succeeds {
     every number: AnyNumber {
@@ -169,6 +181,7 @@ pub fn Base.remainder(self, modulus: Modulus, remainder: Int) -> DigitSet fails 
 
 // The numbers whose digits add up to `total`.
 pub fn Base.digit_sum(self, total: Int) -> DigitSet fails TooManyStates {
+  claim if succeeds { result.base == self }
   claim if 2 * max(total, 0) + 4 <= @max_states { succeeds } by {
     prove 2 * conditions.ints_below(max(total, 0) + 1).items.size + 2 <= @max_states
   }
@@ -191,6 +204,7 @@ pub fn Base.digit_sum(self, total: Int) -> DigitSet fails TooManyStates {
 
 // The numbers whose digits add up to `total` or less.
 pub fn Base.digit_sum_at_most(self, total: Int) -> DigitSet fails TooManyStates {
+  claim if succeeds { result.base == self }
   claim if 2 * max(total, 0) + 4 <= @max_states { succeeds } by {
     prove 2 * conditions.ints_below(max(total, 0) + 1).items.size + 2 <= @max_states
   }
@@ -213,6 +227,7 @@ pub fn Base.digit_sum_at_most(self, total: Int) -> DigitSet fails TooManyStates 
 
 // The numbers in which no digit is next to an equal one.
 pub fn Base.no_repeated_neighbors(self) -> DigitSet fails TooManyStates {
+  claim if succeeds { result.base == self }
   claim if 2 * @radix + 4 <= @max_states { succeeds }
   claim if succeeds {
     every number: AnyNumber {
@@ -228,6 +243,7 @@ pub fn Base.no_repeated_neighbors(self) -> DigitSet fails TooManyStates {
 // The numbers in which every two adjacent digits are allowed. The higher one is on the left.
 pub fn Base.neighbors(self, are_allowed: pure fn(Int, Int) -> Bool) -> DigitSet
     fails TooManyStates {
+  claim if succeeds { result.base == self }
   claim if 2 * @radix + 4 <= @max_states { succeeds } by {
     prove 2 * conditions.possible_neighbors(@radix).items.size + 2 <= @max_states
   }
@@ -269,6 +285,7 @@ pub fn Base.neighbors(self, are_allowed: pure fn(Int, Int) -> Bool) -> DigitSet
 
 // The numbers in which every digit is allowed.
 pub fn Base.only_digits(self, is_allowed: pure fn(Int) -> Bool) -> DigitSet fails TooManyStates {
+  claim if succeeds { result.base == self }
   claim if 4 <= @max_states { succeeds } by {
     closed = AnyList<()> { items: [()] }
     prove closed.items.size == 1 and closed.items.has(closed.items[0])
@@ -300,6 +317,7 @@ pub fn Base.only_digits(self, is_allowed: pure fn(Int) -> Bool) -> DigitSet fail
 pub fn Base.checksum(self, weights: [Int], modulus: Modulus, remainder: Int) -> DigitSet
     fails TooManyStates {
   require not weights.is_empty(), 0 <= remainder < modulus
+  claim if succeeds { result.base == self }
   claim if 2 * weights.size * modulus + 2 <= @max_states { succeeds } by {
     prove 2 * conditions.possible_checksums(weights.size, modulus).items.size + 2 <= @max_states
   }
@@ -340,6 +358,8 @@ pub fn Base.custom<Memory: Key + Copy + Owned>(
   step: pure fn(Memory, Int) -> Memory?,
   accepts: pure fn(Memory) -> Bool,
 ) -> DigitSet fails TooManyStates {
+  claim if succeeds { result.base == self }
+
   // It's never refused if there's room for two states for each memory, and two for a rejection.
   claim every closed: AnyList<Memory> {
     if 2 * closed.items.size + 2 <= @max_states
@@ -395,11 +415,17 @@ pub fn DigitSet.state_count(self) -> Size {
 
 // The numbers from 0 up that aren't in this set.
 pub fn DigitSet.complement(self) -> DigitSet {
+  claim result.base == @base
   claim every number: AnyNumber {
     result.contains(number.value) == (number.value >= 0 and not @contains(number.value))
   }
 
   DigitSet { base: @base, minimal: @minimal.complement() }
+}
+
+// The base of a combination of two sets, for claims. It has the lower of their state limits.
+pub spec fn DigitSet.base_with(self, other: DigitSet) -> Base {
+  Base { radix: @base.radix, max_states: min(@base.max_states, other.base.max_states) }
 }
 
 // Two sets can always be combined if the product of their sizes is within both of their limits.
@@ -410,6 +436,7 @@ pub spec fn DigitSet.fits_with(self, other: DigitSet) -> Bool {
 
 // The numbers that are in either set.
 pub fn DigitSet.union(self, other: DigitSet) -> DigitSet fails TooManyStates | DifferentBases {
+  claim if succeeds { result.base == @base_with(other) }
   claim (fails DifferentBases(_)) == (@base.radix != other.base.radix)
   claim if @fits_with(other) { succeeds }
   claim if succeeds {
@@ -424,6 +451,7 @@ pub fn DigitSet.union(self, other: DigitSet) -> DigitSet fails TooManyStates | D
 // The numbers that are in both sets.
 pub fn DigitSet.intersection(self, other: DigitSet) -> DigitSet
     fails TooManyStates | DifferentBases {
+  claim if succeeds { result.base == @base_with(other) }
   claim (fails DifferentBases(_)) == (@base.radix != other.base.radix)
   claim if @fits_with(other) { succeeds }
   claim if succeeds {
@@ -437,6 +465,7 @@ pub fn DigitSet.intersection(self, other: DigitSet) -> DigitSet
 
 // The numbers that are in this set, and not in the other.
 pub fn DigitSet.difference(self, other: DigitSet) -> DigitSet fails TooManyStates | DifferentBases {
+  claim if succeeds { result.base == @base_with(other) }
   claim (fails DifferentBases(_)) == (@base.radix != other.base.radix)
   claim if @fits_with(other) { succeeds }
   claim if succeeds {
@@ -452,6 +481,7 @@ pub fn DigitSet.difference(self, other: DigitSet) -> DigitSet fails TooManyState
 // The numbers that are in just one of the sets.
 pub fn DigitSet.symmetric_difference(self, other: DigitSet) -> DigitSet
     fails TooManyStates | DifferentBases {
+  claim if succeeds { result.base == @base_with(other) }
   claim (fails DifferentBases(_)) == (@base.radix != other.base.radix)
   claim if @fits_with(other) { succeeds }
   claim if succeeds {
@@ -463,11 +493,8 @@ pub fn DigitSet.symmetric_difference(self, other: DigitSet) -> DigitSet
   @combined(:symmetric_difference, other)
 }
 
-// The result keeps to the lower of the two state limits.
 fn DigitSet.combined(self, operator: Operator, other: DigitSet) -> DigitSet {
-  claim if succeeds {
-    result.base.max_states == min(@base.max_states, other.base.max_states)
-  }
+  claim if succeeds { result.base == @base_with(other) }
 
   check_same_radix(@base, other.base)
   base = Base { radix: @base.radix, max_states: min(@base.max_states, other.base.max_states) }
@@ -476,6 +503,7 @@ fn DigitSet.combined(self, operator: Operator, other: DigitSet) -> DigitSet {
 
 // Adds `amount` to every member. If it's negative, the members that fall below 0 are dropped.
 pub fn DigitSet.shift(self, amount: any Numeric) -> DigitSet fails TooManyStates {
+  claim if succeeds { result.base == @base }
   claim if 2 * @base.digits(amount.exact().abs()).size * @state_count() < @base.max_states {
     succeeds
   }
