@@ -54,6 +54,14 @@ cards = Base(10).custom(
 )
 ```
 
+Your rule is run at once on all that it can remember, for numbers of every length, so cap or reject
+a value that keeps growing. Otherwise it may overflow, which is a panic, or fill the computer's
+memory before the state limit stops it. These are the numbers whose digits multiply to 24:
+
+```stet
+set = Base(10).custom(1, (product, digit) => min(product * digit, 25), product => product == 24)
+```
+
 ## Using them
 | On a DigitSet | Gives |
 |-|-|

@@ -351,7 +351,11 @@ pub fn Base.checksum(self, weights: [Int], modulus: Modulus, remainder: Int) -> 
 // It remembers `start` at first. `step` returns what to remember after one more digit, or none to
 // reject the number, and `accepts` judges what's remembered at the end. Leading zeros don't count,
 // and the number 0 is the single digit 0. Each different memory takes one or two states, and so do
-// the rejected numbers. A rule that can remember endlessly many things is refused.
+// the rejected numbers. A rule that needs more states than the limit is refused.
+//
+// The rule is run at once on all that it can remember, for numbers of every length. So it has to
+// cap or reject a value that keeps growing. A product of digits overflows before the limit is
+// reached, and a text that gets longer at each digit can fill the computer's memory first.
 pub fn Base.custom<Memory: Key + Copy + Owned>(
   self,
   start: Memory,

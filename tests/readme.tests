@@ -2,6 +2,7 @@
 
 import big { Nat }
 import digitsets { Base }
+import ./written { written }
 
 // These answers came from a separate program, which counts from the highest digit with no machine.
 test "a numbering scheme" {
@@ -32,4 +33,13 @@ test "card numbers" {
 
   expect cards.has(79_927_398_713) and not cards.has(79_927_398_731)
   expect cards.count(0, Nat.from_u64(10).pow(16)) == Nat.from_u64(10).pow(15)
+}
+
+test "a product of digits, with a cap" {
+  set = Base(10).custom(1, (product, digit) => min(product * digit, 25), product => product == 24)
+  for number in 0..12_000 {
+    var product = 1
+    for digit in written(number, 10) { product *= digit }
+    expect set.has(number) == (product == 24)
+  }
 }
