@@ -121,7 +121,8 @@ These are proved for numbers of any size, for each call that doesn't panic or ru
   none.
 - `first_difference` gives the smallest number that's in just one of the sets, and gives none only
   if there's no such number.
-- No machine that reads a set's digits from the lowest has fewer states than `state_count`.
+- No machine for a set has fewer states than `state_count`, among those that read the lowest digit
+  first and give the same answer with or without leading zeros.
 - A set has the radix and the limit that you gave its Base, or the lower limit of two sets that were
   combined. It never has more states than that.
 - Nothing is refused for its size at a limit that the table under Refusals calls enough. For

@@ -401,7 +401,8 @@ pub fn DigitSet.has(self, number: any Numeric) -> Bool {
   natural(number) is some(value) and @minimal.machine.accepts_digits(digits_of(value, @base.radix))
 }
 
-// The number of states in the set's machine, which is the fewest that could read it.
+// The number of states in the set's machine. It's the fewest for one that reads the lowest digit
+// first, and gives the same answer with or without leading zeros.
 pub fn DigitSet.state_count(self) -> Size {
   claim result == @minimal.machine.accepts.size
   claim every other: Machine {

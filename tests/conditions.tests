@@ -54,6 +54,11 @@ test "a custom rule sees a number's digits, lowest first, and no leading zeros" 
   }
 }
 
+test "ignoring leading zeros can take twice as many states as a rule has memories" {
+  even_length = Base(10).custom(true, (is_even, _) => not is_even, is_even => is_even)
+  expect even_length.state_count() == 4
+}
+
 test "a condition that needs too many states is refused" {
   base = Base(10, max_states: 50)
   expect base.digit_sum(Int.max_value()) fails TooManyStates { limit: 50 }
