@@ -7,7 +7,13 @@
   even numbers in base 2 and in base 10 different.
 - **Does the state limit apply to the finished machine, or to the work?** I took it to apply to the
   work, since that is what fills memory. So an operation can be refused although its answer, once
-  minimized, would have fit. For example, `below(1)` ends with 2 states, but needs a limit of 3.
+  minimized, would have fit. For example, `below(1)` ends with 2 states, but needs a limit of 3. And
+  `exactly` of the first million numbers is refused at the default limit, though `below` makes the
+  same set with a few states.
+- **Should a count, a sum or an index have a limit too?** The spec limits only states, so they have
+  none, and a short call can take very long. `digit_sum(20_000).member_at(0)` takes about 40 s and
+  1.7 GB, and `digit_sum(1).member_at(Int.max_value())` can never finish. A limit on the digits of
+  an answer or a range would refuse those.
 - **Are negative numbers whole numbers?** I took it that they aren't. No set has one, so a shift
   downward drops the members that would fall below 0.
 

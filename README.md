@@ -109,6 +109,8 @@ up to 3 GB. slow/largest.stet times these.
 
 The time for `member_at` grows with the length of its answer, which in a sparse set can be vast: the
 millionth power of ten has a million digits. For an index that you don't control, use `member_in`.
+That counts its whole range first, even for an early member, so keep the range no longer than you
+need. For just the smallest member, `set.first_difference(set.base.nothing())` counts nothing.
 
 ## What's proved and what's tested
 These are proved for numbers of any size, for each call that doesn't panic or run for ever:
