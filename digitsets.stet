@@ -5,9 +5,10 @@
 
 pub module
 
-import big { Integer, Nat }
+import big { Integer, Nat, power }
 import ./core/algebra { Operator }
 import ./core/canonical { are_alike, is_canonical }
+import ./core/codes
 import ./core/comparison
 import ./core/conditions { Checksum }
 import ./core/counting
@@ -21,6 +22,7 @@ import ./core/remainders
 import ./core/shifting
 
 pub type Radix = digits.Radix
+pub type Width = digits.Width
 pub type Modulus = remainders.Modulus
 pub type StateLimit = machine.StateLimit
 pub type TooManyStates = machine.TooManyStates
@@ -82,6 +84,21 @@ pub fn Base.new(radix: Radix, max_states: StateLimit? = none) -> Base {
 
 // A number's digits, for claims. The lowest is first, and 0 is the one digit 0.
 pub spec fn Base.digits(self, number: Int) -> [u32] { digits.written(number, @radix) }
+
+// The digits that a condition sees, for claims. At a width, those include leading zeros.
+pub spec fn Base.seen(self, number: Int, width: Width?) -> [u32] {
+  if width is some(size) { digits.padded(number, @radix, size) } else { @digits(number) }
+}
+
+// Whether a number can be written at all, for claims. At a width, that makes it a code.
+pub spec fn Base.can_write(self, number: Int, width: Width?) -> Bool {
+  number >= 0 and if width is some(size) { number < power(@radix, size) }
+}
+
+// Whether the limit is enough for any rule with this many memories, for claims.
+pub spec fn Base.has_room(self, memories: Int, width: Width?) -> Bool {
+  (width else 2) * memories + 2 <= @max_states
+}
 
 // A set of the numbers from 0 up, which may be infinite.
 pub type DigitSet { pub readonly base: Base, minimal: Minimal }
@@ -179,84 +196,94 @@ pub fn Base.remainder(self, modulus: Modulus, remainder: Int) -> DigitSet fails 
   @set_of(remainders.with_remainder(@radix, @max_states, modulus, remainder))
 }
 
+// Each condition on digits, from here to `custom`, may be given a `width`. It then sees exactly
+// that many digits, leading zeros included, and has no member that needs more.
+
 // The numbers whose digits add up to `total`.
-pub fn Base.digit_sum(self, total: Int) -> DigitSet fails TooManyStates {
+pub fn Base.digit_sum(self, total: Int, width: Width? = none) -> DigitSet fails TooManyStates {
   claim if succeeds { result.base == self }
-  claim if 2 * max(total, 0) + 4 <= @max_states { succeeds } by {
-    prove 2 * conditions.ints_below(max(total, 0) + 1).items.size + 2 <= @max_states
+  claim if @has_room(max(total, 0) + 1, width) { succeeds } by {
+    prove @has_room(conditions.ints_below(max(total, 0) + 1).items.size, width)
   }
 
   claim every number: AnyNumber {
     if succeeds {
-      result.contains(number.value) == (number.value >= 0 and @digits(number.value).sum() == total)
+      result.contains(number.value)
+        == (@can_write(number.value, width) and @seen(number.value, width).sum() == total)
     }
   } by {
     trace = Trace<Int> {
       number: number.value,
-      memories: conditions.sum_trace(@digits(number.value), total),
+      memories: conditions.sum_trace(@seen(number.value, width), total),
     }
 
     prove trace.number == number.value
   }
 
-  @custom(0, (sum, digit) => conditions.sum_after(sum, digit, total), sum => sum == total)
+  @custom(0, (sum, digit) => conditions.sum_after(sum, digit, total), sum => sum == total, width)
 }
 
 // The numbers whose digits add up to `total` or less.
-pub fn Base.digit_sum_at_most(self, total: Int) -> DigitSet fails TooManyStates {
+pub fn Base.digit_sum_at_most(self, total: Int, width: Width? = none) -> DigitSet
+    fails TooManyStates {
   claim if succeeds { result.base == self }
-  claim if 2 * max(total, 0) + 4 <= @max_states { succeeds } by {
-    prove 2 * conditions.ints_below(max(total, 0) + 1).items.size + 2 <= @max_states
+  claim if @has_room(max(total, 0) + 1, width) { succeeds } by {
+    prove @has_room(conditions.ints_below(max(total, 0) + 1).items.size, width)
   }
 
   claim every number: AnyNumber {
     if succeeds {
-      result.contains(number.value) == (number.value >= 0 and @digits(number.value).sum() <= total)
+      result.contains(number.value)
+        == (@can_write(number.value, width) and @seen(number.value, width).sum() <= total)
     }
   } by {
     trace = Trace<Int> {
       number: number.value,
-      memories: conditions.sum_trace(@digits(number.value), total),
+      memories: conditions.sum_trace(@seen(number.value, width), total),
     }
 
     prove trace.number == number.value
   }
 
-  @custom(0, (sum, digit) => conditions.sum_after(sum, digit, total), _ => true)
+  @custom(0, (sum, digit) => conditions.sum_after(sum, digit, total), _ => true, width)
 }
 
 // The numbers in which no digit is next to an equal one.
-pub fn Base.no_repeated_neighbors(self) -> DigitSet fails TooManyStates {
+pub fn Base.no_repeated_neighbors(self, width: Width? = none) -> DigitSet fails TooManyStates {
   claim if succeeds { result.base == self }
-  claim if 2 * @radix + 4 <= @max_states { succeeds }
+  claim if @has_room(@radix + 1, width) { succeeds }
   claim if succeeds {
     every number: AnyNumber {
-      written = @digits(number.value)
+      written = @seen(number.value, width)
       result.contains(number.value)
-        == (number.value >= 0 and every at in 1..written.size { written[at] != written[at - 1] })
+        == (@can_write(number.value, width)
+          and every at in 1..written.size { written[at] != written[at - 1] })
     }
   }
 
-  @neighbors((left, right) => left != right)
+  @neighbors((left, right) => left != right, width)
 }
 
 // The numbers in which every two adjacent digits are allowed. The higher one is on the left.
-pub fn Base.neighbors(self, are_allowed: pure fn(Int, Int) -> Bool) -> DigitSet
-    fails TooManyStates {
+pub fn Base.neighbors(
+  self,
+  are_allowed: pure fn(Int, Int) -> Bool,
+  width: Width? = none,
+) -> DigitSet fails TooManyStates {
   claim if succeeds { result.base == self }
-  claim if 2 * @radix + 4 <= @max_states { succeeds } by {
-    prove 2 * conditions.possible_neighbors(@radix).items.size + 2 <= @max_states
+  claim if @has_room(@radix + 1, width) { succeeds } by {
+    prove @has_room(conditions.possible_neighbors(@radix).items.size, width)
   }
 
   claim every number: AnyNumber {
     if succeeds {
-      written = @digits(number.value)
+      written = @seen(number.value, width)
       result.contains(number.value)
-        == (number.value >= 0
+        == (@can_write(number.value, width)
           and every at in 1..written.size { are_allowed(written[at], written[at - 1]) })
     }
   } by {
-    written = @digits(number.value)
+    written = @seen(number.value, width)
     banned = range_list(0, written.size)
         .find_where(at => at > 0 and not are_allowed(written[at], written[at - 1]))
       else written.size
@@ -265,7 +292,7 @@ pub fn Base.neighbors(self, are_allowed: pure fn(Int, Int) -> Bool) -> DigitSet
       or (banned > 0 and not are_allowed(written[banned], written[banned - 1]))
     trace = Trace<Int?> {
       number: number.value,
-      memories: conditions.neighbor_trace(@digits(number.value), banned),
+      memories: conditions.neighbor_trace(@seen(number.value, width), banned),
     }
 
     prove every at in 1..written.size {
@@ -280,13 +307,15 @@ pub fn Base.neighbors(self, are_allowed: pure fn(Int, Int) -> Bool) -> DigitSet
       some(some(digit))
     },
     _ => true,
+    width,
   )
 }
 
 // The numbers in which every digit is allowed.
-pub fn Base.only_digits(self, is_allowed: pure fn(Int) -> Bool) -> DigitSet fails TooManyStates {
+pub fn Base.only_digits(self, is_allowed: pure fn(Int) -> Bool, width: Width? = none) -> DigitSet
+    fails TooManyStates {
   claim if succeeds { result.base == self }
-  claim if 4 <= @max_states { succeeds } by {
+  claim if @has_room(1, width) { succeeds } by {
     closed = AnyList<()> { items: [()] }
     prove closed.items.size == 1 and closed.items.has(closed.items[0])
   }
@@ -294,14 +323,15 @@ pub fn Base.only_digits(self, is_allowed: pure fn(Int) -> Bool) -> DigitSet fail
   claim every number: AnyNumber {
     if succeeds {
       result.contains(number.value)
-        == (number.value >= 0 and every digit in @digits(number.value) { is_allowed(digit) })
+        == (@can_write(number.value, width)
+          and every digit in @seen(number.value, width) { is_allowed(digit) })
     }
   } by {
-    written = @digits(number.value)
+    written = @seen(number.value, width)
     trace = Trace<()> {
       number: number.value,
       memories: conditions.digit_trace(
-        @digits(number.value),
+        @seen(number.value, width),
         written.find_where(digit => not is_allowed(digit)) else written.size,
       ),
     }
@@ -309,32 +339,38 @@ pub fn Base.only_digits(self, is_allowed: pure fn(Int) -> Bool) -> DigitSet fail
     prove trace.number == number.value
   }
 
-  @custom((), (_, digit) => if is_allowed(digit) { some(()) } else { none }, _ => true)
+  @custom((), (_, digit) => if is_allowed(digit) { some(()) } else { none }, _ => true, width)
 }
 
 // The numbers whose digits, each times its weight, add up to a sum with this remainder. The first
 // weight is for the lowest digit, and the weights repeat. So a bar code's are [1, 3], modulo 10.
-pub fn Base.checksum(self, weights: [Int], modulus: Modulus, remainder: Int) -> DigitSet
-    fails TooManyStates {
+pub fn Base.checksum(
+  self,
+  weights: [Int],
+  modulus: Modulus,
+  remainder: Int,
+  width: Width? = none,
+) -> DigitSet fails TooManyStates {
   require not weights.is_empty(), 0 <= remainder < modulus
   claim if succeeds { result.base == self }
-  claim if 2 * weights.size * modulus + 2 <= @max_states { succeeds } by {
-    prove 2 * conditions.possible_checksums(weights.size, modulus).items.size + 2 <= @max_states
+  claim if @has_room(weights.size * modulus, width) { succeeds } by {
+    prove @has_room(conditions.possible_checksums(weights.size, modulus).items.size, width)
   }
 
   claim every number: AnyNumber {
     if succeeds {
-      written = @digits(number.value)
+      written = @seen(number.value, width)
       sum = range_list(0, written.size).sum(at => written[at] * weights[at % weights.size])
-      result.contains(number.value) == (number.value >= 0 and sum.floor_mod(modulus) == remainder)
+      result.contains(number.value)
+        == (@can_write(number.value, width) and sum.floor_mod(modulus) == remainder)
     }
   } by {
     trace = Trace<Checksum> {
       number: number.value,
-      memories: conditions.checksum_trace(@digits(number.value), weights, modulus),
+      memories: conditions.checksum_trace(@seen(number.value, width), weights, modulus),
     }
 
-    conditions.checksum_follows(@digits(number.value), weights, modulus)
+    conditions.checksum_follows(@seen(number.value, width), weights, modulus)
     prove trace.number == number.value
   }
 
@@ -342,6 +378,7 @@ pub fn Base.checksum(self, weights: [Int], modulus: Modulus, remainder: Int) -> 
     Checksum { at: 0, sum: 0 },
     (checksum, digit) => checksum.after(digit, weights, modulus),
     checksum => checksum.sum == remainder,
+    width,
   )
 }
 
@@ -356,17 +393,21 @@ pub fn Base.checksum(self, weights: [Int], modulus: Modulus, remainder: Int) -> 
 // The rule is run at once on all that it can remember, for numbers of every length. So it has to
 // cap or reject a value that keeps growing. A product of digits overflows before the limit is
 // reached, and a text that gets longer at each digit can fill the computer's memory first.
+//
+// At a width, the rule reads just that many digits, and leading zeros do count. Each different
+// memory then takes a state for each position at which the rule can have it.
 pub fn Base.custom<Memory: Key + Copy + Owned>(
   self,
   start: Memory,
   step: pure fn(Memory, Int) -> Memory?,
   accepts: pure fn(Memory) -> Bool,
+  width: Width? = none,
 ) -> DigitSet fails TooManyStates {
   claim if succeeds { result.base == self }
 
-  // It's never refused if there's room for two states for each memory, and two for a rejection.
+  // It's never refused if there's room for all that it can remember.
   claim every closed: AnyList<Memory> {
-    if 2 * closed.items.size + 2 <= @max_states
+    if @has_room(closed.items.size, width)
         and closed.items.has(start)
         and every memory in closed.items {
           every digit in 0..@radix {
@@ -377,11 +418,17 @@ pub fn Base.custom<Memory: Key + Copy + Owned>(
     }
   }
 
+  claim if succeeds {
+    every number: AnyNumber {
+      if result.contains(number.value) { @can_write(number.value, width) }
+    }
+  }
+
   // If a trace follows the rule, its number is a member just when its last memory is accepted.
   claim every trace: Trace<Memory> {
-    (written, memories) = (@digits(trace.number), trace.memories)
+    (written, memories) = (@seen(trace.number, width), trace.memories)
     if succeeds
-        and trace.number >= 0
+        and @can_write(trace.number, width)
         and memories.size == written.size + 1
         and memories[0] == some(start)
         and every at, digit in written {
@@ -391,7 +438,17 @@ pub fn Base.custom<Memory: Key + Copy + Owned>(
     }
   }
 
-  @set_of(reader.machine_for(@radix, @max_states, start, step, accepts))
+  size = width else return @set_of(reader.machine_for(@radix, @max_states, start, step, accepts))
+  machine = codes.machine_for(
+    @radix,
+    @max_states,
+    size,
+    start,
+    (memory, digit, _) => step(memory, digit),
+    accepts,
+  )
+
+  @set_of(machine)
 }
 
 // Returns true if the number is a member. A negative one never is.

@@ -11,6 +11,9 @@ pub const max_radix = 1 << 24
 pub type Radix = Int where 2 <= it <= max_radix
 pub type Digit = u32
 
+// How many digits a code is written with.
+pub type Width = Int where it >= 1
+
 // The number that these digits spell.
 pub spec fn spelled(digits: [Digit], radix: Radix) -> Int {
   claim result >= 0
@@ -26,6 +29,15 @@ pub spec fn written(number: Int, radix: Radix) -> [Digit] {
 
   if number < radix { return [Digit(max(number, 0))] }
   [Digit(number % radix)] + written(number / radix, radix)
+}
+
+// A number's lowest `width` digits, with leading zeros if it has fewer.
+pub spec fn padded(number: Int, radix: Radix, width: Int) -> [Digit] {
+  claim result.size == max(width, 0) and are_digits(result, radix)
+  decreases width
+
+  if width <= 0 { return [] }
+  [Digit(max(number, 0) % radix)] + padded(number / radix, radix, width - 1)
 }
 
 pub spec fn are_digits(digits: [Digit], radix: Radix) -> Bool {

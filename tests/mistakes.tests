@@ -34,3 +34,10 @@ test "a negative number in a list is a panic, even if the list is also too large
   expect panic_of(() => base.exactly([123, -1])) == message
   expect panic_of(() => base.exactly([Integer.from_int(-10).pow(41)])) == message
 }
+
+test "a width below 1 is a panic" {
+  width = each(Int.min_value(), -1, 0, 1)
+  expected: Text? = if width >= 1 { none } else { "Where" }
+  expect panic_of(() => Base(10).no_repeated_neighbors(width)) == expected
+  expect panic_of(() => Base(10).custom(0, (_, digit) => digit, _ => true, width)) == expected
+}

@@ -7,3 +7,9 @@ pub fn written(number: i128, radix: Int) -> List<Int> {
 pub fn has_repeated_neighbors(digits: [Int]) -> Bool {
   any at in 1..digits.size { digits[at - 1] == digits[at] }
 }
+
+// The same for a code, which has leading zeros. A number that's too large has too many digits.
+pub fn printed(code: Int, radix: Int, width: Int) -> List<Int> {
+  digits = written(code, radix)
+  List.filled(max(width - digits.size, 0), 0) + digits
+}
