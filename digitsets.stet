@@ -451,6 +451,38 @@ pub fn Base.custom<Memory: Key + Copy + Owned>(
   @set_of(machine)
 }
 
+// The codes that have an allowed digit at each position. `positions` lists those from left to right
+// as printed, and its length is the width. Each digit has to be in the base.
+pub fn Base.pattern(self, positions: [List<Int>]) -> DigitSet fails TooManyStates {
+  require not positions.is_empty()
+  require every allowed in positions {
+    every digit in allowed { 0 <= digit < @radix }
+  }
+
+  claim if succeeds { result.base == self }
+  claim if @has_room(1, positions.size) { succeeds }
+  claim every number: AnyNumber {
+    if succeeds {
+      written = @seen(number.value, positions.size)
+      result.contains(number.value)
+        == (@can_write(number.value, positions.size)
+          and every at, digit in written { positions[positions.size - 1 - at].has(digit) })
+    }
+  }
+
+  allowed = positions.reversed().map(listed => Set.of(listed))
+  machine = codes.machine_for(
+    @radix,
+    @max_states,
+    positions.size,
+    (),
+    (_, digit, at) => if allowed[at].has(digit) { some(()) } else { none },
+    _ => true,
+  )
+
+  @set_of(machine)
+}
+
 // Returns true if the number is a member. A negative one never is.
 pub fn DigitSet.has(self, number: any Numeric) -> Bool {
   claim result == @contains(number.exact())

@@ -108,3 +108,23 @@ test "a width that needs too many states is refused" {
     limit: 50,
   }
 }
+
+test "a pattern reads from left to right" {
+  any_digit = List.filled_by(10, digit => digit)
+  set = Base(10).pattern([[0, 4], any_digit, any_digit, [1, 3, 5, 7, 9]])
+  expect member_count(set) == "1000"
+  expect set.member_at(0) == Nat.from_u64(1) and set.member_at(500) == Nat.from_u64(4001)
+}
+
+test "a random pattern has just the codes that fit it" (radix: Radix, width: Width, seed: u64) {
+  var rng = random.new(seed)
+
+  // A position's digits are in no order, and may repeat or be missing altogether.
+  positions = List.filled_by(width, _ => List.filled_by(rng.below(6), _ => rng.below(radix)))
+  expect_codes(Base(radix, max_states: width + 2).pattern(positions), width, digits => {
+    every at, digit in digits { positions[at].has(digit) }
+  })
+}
+
+expect Base(10).pattern([[1, 2], [], [3]]).is_empty()
+expect Base(10, max_states: 4).pattern([[1], [2], [3]]) fails TooManyStates { limit: 4 }

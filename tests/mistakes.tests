@@ -41,3 +41,14 @@ test "a width below 1 is a panic" {
   expect panic_of(() => Base(10).no_repeated_neighbors(width)) == expected
   expect panic_of(() => Base(10).custom(0, (_, digit) => digit, _ => true, width)) == expected
 }
+
+test "a pattern with no positions is a panic" {
+  expect panic_of(() => Base(10).pattern([])) == "Requires"
+}
+
+test "a pattern's digit outside the base is a panic, even if the set would be empty or refused" {
+  digit = each(-1, 0, 9, 10)
+  expected: Text? = if 0 <= digit < 10 { none } else { "Requires" }
+  expect panic_of(() => Base(10).pattern([[1, digit], []])) == expected
+  expect panic_of(() => Base(10, max_states: 1).pattern([[10], [digit]])) == "Requires"
+}
