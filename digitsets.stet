@@ -7,6 +7,7 @@ pub module
 
 import big { Integer, Nat, power }
 import ./core/algebra { Operator }
+import ./core/auditing
 import ./core/canonical { are_alike, is_canonical }
 import ./core/codes
 import ./core/comparison
@@ -20,12 +21,16 @@ import ./core/minimize { Minimal, minimized }
 import ./core/reader { Trace }
 import ./core/remainders
 import ./core/shifting
+import ./core/slips
 
 pub type Radix = digits.Radix
 pub type Width = digits.Width
 pub type Modulus = remainders.Modulus
 pub type StateLimit = machine.StateLimit
 pub type TooManyStates = machine.TooManyStates
+pub type Slip = slips.Slip
+pub type Mistake = auditing.Mistake
+pub type Audit = auditing.Audit
 
 // Two sets in different bases can't be combined or compared. Most sets that have a machine in one
 // base have none in another.
@@ -726,6 +731,12 @@ pub fn DigitSet.member_in(self, start: any Numeric, end: any Numeric, index: any
   }
 
   member
+}
+
+// Counts the mistakes of one kind that can be made in the valid codes, which are the members that
+// fit the width, and those of them that give another valid code.
+pub fn DigitSet.audit(self, kind: Slip, width: Width) -> Audit fails TooManyStates {
+  auditing.audit(@minimal.machine, kind, width, @base.max_states)
 }
 
 // The part of a caller's range that can have members. It never ends before it starts.

@@ -105,7 +105,7 @@ pub fn number_of(digits: [Digit], radix: Radix) -> Nat {
 }
 
 // What a 1 is worth at this position.
-fn place(radix: Radix, position: Size) -> Nat { Nat.from_u64(u64(radix)).pow(position) }
+pub fn place(radix: Radix, position: Size) -> Nat { Nat.from_u64(u64(radix)).pow(position) }
 
 proof fn spelled_in_parts(digits: [Digit], at: Int, radix: Radix) {
   require 0 <= at <= digits.size

@@ -29,6 +29,17 @@ pub fn Machine.size(self) -> Size { @accepts.size }
 
 pub fn Machine.next(self, state: Int, digit: Int) -> State { @targets[state * @radix + digit] }
 
+// Returns the state after a number's lowest `length` digits, leading zeros included.
+pub fn Machine.after(self, state: State, number: Int, length: Int) -> State {
+  var reached = state, rest = number
+  for _ in 0..length {
+    reached = @next(reached, rest % @radix)
+    rest /= @radix
+  }
+
+  reached
+}
+
 // A number of any size, for claims. An `every` over Int would only cover 64 bits.
 pub spec data AnyNumber { value: Int }
 

@@ -3,14 +3,12 @@
 import ./digits { Radix }
 
 // `span` is how many adjacent digits a slip involves.
-pub table Slip | span: Span {
+pub table Slip | span: Int {
   wrong_digit  | 1  // 1 to 2
   swap         | 2  // 12 to 21
   jump_swap    | 3  // 132 to 231
   twin         | 2  // 11 to 22
 }
-
-pub type Span = Int where 1 <= it <= 3
 
 // All that one slip can make of a code, for claims.
 pub spec fn Slip.typos(self, radix: Radix, code: Int, width: Int) -> List<Int> {
@@ -38,6 +36,12 @@ pub spec fn Slip.lowest_typos(self, radix: Radix, code: Int) -> List<Int> {
     :jump_swap => if a != c { [code + (c - a) + radix * radix * (a - c)] } else { [] }
     :twin => if a == b { others.map(other => code + (other - a) * (radix + 1)) } else { [] }
   }
+}
+
+// A slip comes down to a choice of two digits, or three for a jump swap. Each way to make all but
+// the last choice counts as a state, so that the state limit bounds the work in a large base too.
+pub fn Slip.ways_to_begin(self, radix: Radix) -> Int {
+  if self is :jump_swap { radix * radix } else { radix }
 }
 
 // Returns all that the slip can make of a window, which is a number of `span` digits.

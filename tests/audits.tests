@@ -1,0 +1,68 @@
+// Audits, in the cases that the owner gave.
+
+import big { Nat }
+import digitsets { Audit, Base, DigitSet, Slip, TooManyStates }
+
+pub fn cards() -> DigitSet {
+  Base(10).custom(
+    (false, 0),
+    ((is_doubled, sum), digit) => {
+      worth = if is_doubled { digit * 2 % 10 + digit / 5 } else { digit }
+      (not is_doubled, (sum + worth) % 10)
+    },
+    ((_, sum)) => sum == 0,
+  )
+}
+
+pub fn summary(audit: Audit) -> Text {
+  first = if audit.first_miss is some(miss) { "{miss.code} to {miss.typed}" } else { "none" }
+  "{audit.missed} of {audit.mistakes}, {first}"
+}
+
+test "Luhn's rule at width 16" {
+  set = cards()
+  expect summary(set.audit(:wrong_digit, 16)) == "0 of 144000000000000000, none"
+  expect summary(set.audit(:swap, 16)) == "300000000000000 of 13500000000000000, 91 to 901"
+  expect summary(set.audit(:jump_swap, 16)) == "12600000000000000 of 12600000000000000, 18 to 810"
+  expect summary(set.audit(:twin, 16)) == "900000000000000 of 13500000000000000, 133 to 166"
+}
+
+test "Luhn's rule at width 100" {
+  expect summary(cards().audit(:swap, 100))
+    == "198{"0".repeat(97)} of 891{"0".repeat(98)}, 91 to 901"
+}
+
+test "leading zeros can be mistyped, and members that are too large play no part" {
+  set = Base(10).exactly([7, 70, 77, 700])
+  expect summary(set.audit(:swap, 1)) == "0 of 0, none"
+  expect summary(set.audit(:swap, 2)) == "2 of 2, 7 to 70"
+  expect summary(set.audit(:swap, 3)) == "4 of 5, 7 to 70"
+}
+
+test "the multiples of 3 in base 2" {
+  set = Base(2).remainder(3, 0)
+  expect summary(set.audit(:wrong_digit, 4)) == "0 of 24, none"
+  expect summary(set.audit(:twin, 4)) == "12 of 12, 0 to 3"
+  expect summary(set.audit(:jump_swap, 4)) == "8 of 8, 3 to 6"
+}
+
+test "a first miss can be past 64 bits" {
+  high = Nat.from_u64(10).pow(30)
+  set = Base(10).at_least(high)
+  miss = set.audit(:wrong_digit, 31).first_miss else panic("it misses most mistakes")
+  expect miss.code == high and miss.typed == high.add(Nat.from_u64(1))
+}
+
+test "a width that's too short for the kind has no mistakes, at any limit" {
+  kind = each(Slip.swap, Slip.jump_swap, Slip.twin)
+  expect summary(Base(10, max_states: 1).everything().audit(kind, kind.span - 1)) == "0 of 0, none"
+}
+
+test "an audit that needs too many states is refused" {
+  expect Base(10, max_states: 200).remainder(97, 1).audit(:wrong_digit, 12) fails TooManyStates {
+    limit: 200,
+  }
+
+  // It would take days to try each digit in place of each other one.
+  expect Base(1 << 24).everything().audit(each(Slip.all), 3) fails TooManyStates { limit: 3 }
+}
