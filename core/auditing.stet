@@ -8,6 +8,7 @@ import ./algebra
 import ./counter { Counter }
 import ./digits { Width, place }
 import ./machine { Machine, State, StateLimit, TooManyStates }
+import ./shortest { Shortest }
 import ./slips { Slip }
 
 // A valid code, and what one slip makes of it.
@@ -19,15 +20,21 @@ pub data Audit { mistakes: Nat, missed: Nat, first_miss: Mistake? }
 
 pub fn audit(machine: Machine, kind: Slip, width: Width, limit: StateLimit) -> Audit
     fails TooManyStates {
+  strict = Reader { machine, shortest: Shortest.of(machine, width) }
+  missed = Search { code: strict, typed: strict, width, limit }.tally(kind)
+
   // A set that took any typo would miss every mistake.
-  lenient = algebra.constant(machine.radix, true)
-  missed = tally(Readers { code: machine, typed: machine, limit }, kind, width)
-  all = tally(Readers { code: machine, typed: lenient, limit }, kind, width)
+  everything = algebra.constant(machine.radix, true)
+  lenient = Reader { machine: everything, shortest: Shortest.of(everything, width) }
+  all = Search { code: strict, typed: lenient, width, limit }.tally(kind)
   Audit { mistakes: all.count.to_nat(), missed: missed.count.to_nat(), first_miss: missed.first }
 }
 
-// The machines that judge a code and its typo, and the most pairs of their states in one layer.
-type Readers { code: read Machine, typed: read Machine, limit: StateLimit }
+type Reader { machine: Machine, shortest: Shortest }
+
+// A search for the mistakes whose code and typo are each accepted by their own reader. A layer may
+// have at most `limit` pairs of states.
+type Search { code: Reader, typed: Reader, width: Width, limit: StateLimit }
 
 // How many mistakes there are of some sort, and the first of them.
 type Tally { count: Counter = Counter.zero(), first: Mistake? = none }
@@ -36,19 +43,18 @@ type Tally { count: Counter = Counter.zero(), first: Mistake? = none }
 // `length` is how many digits those are.
 type Layer { length: Size, tallies: Map<(State, State), Tally> = Map() }
 
-// Tallies the mistakes in which both readers accept what they're given.
-fn tally(readers: Readers, kind: Slip, width: Width) -> Tally {
+fn Search.tally(self, kind: Slip) -> Tally {
   var clean = Layer { length: 0 }, slipped = Layer { length: kind.span - 1 }
   clean.tallies[(0, 0)] = Tally.of_no_digits()
-  for position in 0..width - kind.span + 1 {
-    if position > 0 { clean = clean.advanced(readers) }
-    slipped = slipped.advanced(readers)
-    slipped.add_slips(readers, clean, kind)
+  for position in 0..@width - kind.span + 1 {
+    if position > 0 { clean = @advanced(clean) }
+    slipped = @advanced(slipped)
+    @add_slips(edit slipped, clean, kind)
   }
 
   var total = Tally {}
   for (code, typed), found in slipped.tallies {
-    if readers.code.accepts[code] and readers.typed.accepts[typed] {
+    if @code.machine.accepts[code] and @typed.machine.accepts[typed] {
       total.add(found, Nat.zero(), Nat.zero())
     }
   }
@@ -57,35 +63,41 @@ fn tally(readers: Readers, kind: Slip, width: Width) -> Tally {
 }
 
 // Reads one more digit, which is typed correctly.
-fn Layer.advanced(self, readers: Readers) -> Layer {
-  var next = Layer { length: @length + 1 }
-  for digit in 0..readers.code.radix { next.add(readers, self, 1, digit, digit) }
+fn Search.advanced(self, layer: Layer) -> Layer {
+  var next = Layer { length: layer.length + 1 }
+  for digit in 0..@code.machine.radix { @extend(edit next, layer, digit, digit) }
 
   next
 }
 
 // Adds each slip that can come right after the clean digits.
-fn Layer.add_slips(edit self, readers: Readers, clean: Layer, kind: Slip) {
-  radix = readers.code.radix
-  if clean.tallies.size > readers.limit / kind.ways_to_begin(radix) {
-    fail TooManyStates { limit: readers.limit }
+fn Search.add_slips(self, edit slipped: Layer, clean: Layer, kind: Slip) {
+  radix = @code.machine.radix
+  if clean.tallies.size > @limit / kind.ways_to_begin(radix) {
+    fail TooManyStates { limit: @limit }
   }
 
   for window in 0..radix.pow(kind.span) {
-    for typed in kind.retyped(radix, window) { @add(readers, clean, kind.span, window, typed) }
+    for typed in kind.retyped(radix, window) { @extend(edit slipped, clean, window, typed) }
   }
 }
 
-// Adds all of a shorter layer, with `span` more digits on each code and on each typo.
-fn Layer.add(edit self, readers: Readers, shorter: Layer, span: Int, code: Int, typed: Int) {
-  unit = place(readers.code.radix, shorter.length)
-  (code_worth, typed_worth) =
-    (unit.mul(Nat.from_u64(u64(code))), unit.mul(Nat.from_u64(u64(typed))))
-  for (code_state, typed_state), found in shorter.tallies {
-    pair =
-      (readers.code.after(code_state, code, span), readers.typed.after(typed_state, typed, span))
-    @tallies.get_or_insert(pair, Tally {}).add(found, code_worth, typed_worth)
-    if @tallies.size > readers.limit { fail TooManyStates { limit: readers.limit } }
+// Adds all of a shorter layer to a longer one. The digits that it lacks are those of `code` for
+// each code, and those of `typed` for each typo.
+fn Search.extend(self, edit longer: Layer, shorter: Layer, code: Int, typed: Int) {
+  (span, unread) = (longer.length - shorter.length, @width - longer.length)
+  unit = place(@code.machine.radix, shorter.length)
+  code_worth = unit.mul(Nat.from_u64(u64(code)))
+  typed_worth = unit.mul(Nat.from_u64(u64(typed)))
+  for pair, found in shorter.tallies {
+    code_state = @code.machine.after(pair.0, code, span)
+    if not @code.shortest.fits(code_state, unread) { continue }
+    typed_state = @typed.machine.after(pair.1, typed, span)
+    if not @typed.shortest.fits(typed_state, unread) { continue }
+
+    longer.tallies.get_or_insert((code_state, typed_state), Tally {})
+      .add(found, code_worth, typed_worth)
+    if longer.tallies.size > @limit { fail TooManyStates { limit: @limit } }
   }
 }
 
