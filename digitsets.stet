@@ -20,6 +20,7 @@ import ./core/machine { AnyList, AnyNumber, Machine }
 import ./core/minimize { Minimal, minimized }
 import ./core/reader { Trace }
 import ./core/remainders
+import ./core/risks
 import ./core/shifting
 import ./core/slips
 
@@ -737,6 +738,12 @@ pub fn DigitSet.member_in(self, start: any Numeric, end: any Numeric, index: any
 // fit the width, and those of them that give another valid code.
 pub fn DigitSet.audit(self, kind: Slip, width: Width) -> Audit fails TooManyStates {
   auditing.audit(@minimal.machine, kind, width, @base.max_states)
+}
+
+// The valid codes that have at least one missed mistake of this kind. This can need far more states
+// than the audit does.
+pub fn DigitSet.codes_at_risk(self, kind: Slip, width: Width) -> DigitSet fails TooManyStates {
+  @base.set_of(risks.machine_for(@minimal.machine, kind, width, @base.max_states))
 }
 
 // The part of a caller's range that can have members. It never ends before it starts.

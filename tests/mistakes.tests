@@ -40,6 +40,9 @@ test "a width below 1 is a panic" {
   expected: Text? = if width >= 1 { none } else { "Where" }
   expect panic_of(() => Base(10).no_repeated_neighbors(width)) == expected
   expect panic_of(() => Base(10).custom(0, (_, digit) => digit, _ => true, width)) == expected
+  expect panic_of(() => Base(10).everything().codes_at_risk(:swap, width)) == expected
+  expect panic_of(() => Base(10).exactly([Base(10).everything().audit(:swap, width).missed]))
+    == expected
 }
 
 test "a pattern with no positions is a panic" {

@@ -1,0 +1,60 @@
+// The codes at risk.
+
+import big { Nat }
+import digitsets { Base, DigitSet, Slip, TooManyStates }
+import ./audits { cards, summary }
+
+fn member_count(set: DigitSet) -> Text { "{set.count(0, Nat.from_u64(10).pow(200))}" }
+
+test "Luhn's rule is at risk from a swap where a 0 is next to a 9" {
+  base = Base(10)
+  valid = cards().intersection(base.below(10_000_000_000_000_000))
+  risky = cards().codes_at_risk(:swap, 16)
+  expect member_count(risky) == "245278524596468"
+
+  apart = base.neighbors((left, right) => min(left, right) != 0 or max(left, right) != 9, width: 16)
+  expect risky.equals(valid.difference(apart))
+
+  safe = valid.difference(risky)
+  expect member_count(safe) == "754721475403532"
+  expect summary(safe.audit(:swap, 16)) == "0 of 10167410206450007, none"
+}
+
+test "the default limit does for Luhn's rule, whatever the kind" {
+  kind = each(Slip.all)
+  first = cards().audit(kind, 16).first_miss.map(miss => miss.code)
+  expect cards().codes_at_risk(kind, 16).member_at(0) == first
+}
+
+test "only members that fit the width are at risk" {
+  base = Base(10)
+  set = base.exactly([7, 70, 77, 700])
+  expect set.codes_at_risk(:swap, 1).is_empty()
+  expect set.codes_at_risk(:swap, 2).equals(base.exactly([7, 70]))
+  expect set.codes_at_risk(:swap, 3).equals(base.exactly([7, 70, 700]))
+}
+
+test "the multiples of 3 in base 2" {
+  set = Base(2).remainder(3, 0)
+  expect set.codes_at_risk(:wrong_digit, 4).is_empty()
+  expect set.codes_at_risk(:jump_swap, 4).equals(Base(2).exactly([3, 6, 9, 12]))
+}
+
+test "a set that's easy to stay in has few states, though its typos can be in many" {
+  set = Base(10).remainder(97, 0).complement()
+  expect set.codes_at_risk(:wrong_digit, 8).equals(set.intersection(Base(10).below(100_000_000)))
+}
+
+test "a refusal of the codes at risk leaves the audit" {
+  set = Base(10, max_states: 50).everything()
+  expect set.codes_at_risk(:wrong_digit, each(49, 100, Int.max_value())) fails TooManyStates {
+    limit: 50,
+  }
+
+  expect set.codes_at_risk(:wrong_digit, 48).state_count() == 50
+
+  all = "9{"0".repeat(102)}"
+  expect summary(set.audit(:wrong_digit, 100)) == "{all} of {all}, 0 to 1"
+}
+
+expect Base(1 << 24).everything().codes_at_risk(:wrong_digit, 1) fails TooManyStates { limit: 3 }
