@@ -93,6 +93,10 @@ pub spec fn Base.digits(self, number: Int) -> [u32] { digits.written(number, @ra
 
 // The digits that a condition sees, for claims. At a width, those include leading zeros.
 pub spec fn Base.seen(self, number: Int, width: Width?) -> [u32] {
+  opaque
+
+  claim result.size >= 1 and digits.are_digits(result, @radix)
+
   if width is some(size) { digits.padded(number, @radix, size) } else { @digits(number) }
 }
 
@@ -377,7 +381,16 @@ pub fn Base.checksum(
     }
 
     conditions.checksum_follows(@seen(number.value, width), weights, modulus)
-    prove trace.number == number.value
+    written = @seen(number.value, width)
+    prove trace.memories[written.size] is some(last)
+      and last.sum
+        == range_list(0, written.size)
+          .sum(at => written[at] * weights[at % weights.size])
+          .floor_mod(modulus)
+    prove if succeeds and @can_write(number.value, width) {
+      result.contains(trace.number)
+        == (trace.memories[written.size] is some(last) and last.sum == remainder)
+    }
   }
 
   @custom(
@@ -477,6 +490,14 @@ pub fn Base.pattern(self, positions: [List<Int>]) -> DigitSet fails TooManyState
   }
 
   allowed = positions.reversed().map(listed => Set.of(listed))
+  prove every at, digits in allowed {
+    every digit: Int {
+      digits.has(digit) == positions[positions.size - 1 - at].has(digit)
+    }
+  }
+
+  spec closed = AnyList<()> { items: [()] }
+  prove closed.items.size == 1 and closed.items.has(closed.items[0])
   machine = codes.machine_for(
     @radix,
     @max_states,
@@ -485,6 +506,21 @@ pub fn Base.pattern(self, positions: [List<Int>]) -> DigitSet fails TooManyState
     (_, digit, at) => if allowed[at].has(digit) { some(()) } else { none },
     _ => true,
   )
+
+  prove every number: AnyNumber {
+    written = @seen(number.value, positions.size)
+    if @can_write(number.value, positions.size) {
+      machine.holds(0, number.value) == every at, digit in written { allowed[at].has(digit) }
+    }
+  } by {
+    written = @seen(number.value, positions.size)
+    banned = range_list(0, written.size).find_where(at => not allowed[at].has(written[at]))
+      else written.size
+    prove every at in 0..banned { allowed[at].has(written[at]) }
+    prove banned == written.size or not allowed[banned].has(written[banned])
+    trace = Trace<()> { number: number.value, memories: conditions.digit_trace(written, banned) }
+    prove trace.number == number.value
+  }
 
   @set_of(machine)
 }
@@ -734,15 +770,75 @@ pub fn DigitSet.member_in(self, start: any Numeric, end: any Numeric, index: any
   member
 }
 
+// Each code that one slip of this kind can make of a code, for claims.
+pub spec fn Base.typos(self, kind: Slip, code: Int, width: Width) -> List<Int> {
+  kind.typos(@radix, code, width)
+}
+
 // Counts the mistakes of one kind that can be made in the valid codes, which are the members that
 // fit the width, and those of them that give another valid code.
 pub fn DigitSet.audit(self, kind: Slip, width: Width) -> Audit fails TooManyStates {
+  spec codes = range_list(0, power(@base.radix, width))
+  spec ways = if kind is :jump_swap { @base.radix * @base.radix } else { @base.radix }
+
+  claim if @state_count() * max(@state_count(), ways) <= @base.max_states { succeeds }
+  claim if succeeds {
+    result.mistakes.value()
+      == codes.sum(code => if @contains(code) { @base.typos(kind, code, width).size } else { 0 })
+  }
+
+  claim if succeeds {
+    result.missed.value() == codes.sum(code => if @contains(code) {
+      @base.typos(kind, code, width).count(typed => @contains(typed))
+    } else {
+      0
+    })
+  }
+
+  // The first miss is a miss, and one that could really be typed.
+  claim if succeeds and result.first_miss is some(first) {
+    (code, typed) = (first.code.value(), first.typed.value())
+    @base.typos(kind, code, width).has(typed)
+      and @contains(code)
+      and @base.can_write(code, width)
+      and @contains(typed)
+      and @base.can_write(typed, width)
+      and code != typed
+  } by {
+    if succeeds and result.first_miss is some(miss) {
+      slips.typos_are_codes(kind, @base.radix, miss.code.value(), width, width)
+    }
+  }
+
+  // If there's any miss, then there's a first, and it comes no later.
+  claim if succeeds {
+    every code in 0..power(@base.radix, width) {
+      every typed in @base.typos(kind, code, width) {
+        if @contains(code) and @contains(typed) {
+          result.first_miss is some(first)
+            and (first.code.value() < code
+              or (first.code.value() == code and first.typed.value() <= typed))
+        }
+      }
+    }
+  }
+
   auditing.audit(@minimal.machine, kind, width, @base.max_states)
 }
 
 // The valid codes that have at least one missed mistake of this kind. This can need far more states
 // than the audit does.
 pub fn DigitSet.codes_at_risk(self, kind: Slip, width: Width) -> DigitSet fails TooManyStates {
+  claim if succeeds { result.base == @base }
+  claim if succeeds {
+    every code: AnyNumber {
+      result.contains(code.value)
+        == (@base.can_write(code.value, width)
+          and @contains(code.value)
+          and any typed in @base.typos(kind, code.value, width) { @contains(typed) })
+    }
+  }
+
   @base.set_of(risks.machine_for(@minimal.machine, kind, width, @base.max_states))
 }
 

@@ -3,11 +3,13 @@
 // A code and its typo are read side by side, from the lowest digit. Those that have reached the
 // same two states have the same future, so they're tallied together and never visited one by one.
 
-import big { Nat }
+part proofs/auditing
+
+import big { Nat, power }
 import ./algebra
 import ./counter { Counter }
-import ./digits { Width, place }
-import ./machine { Machine, State, StateLimit, TooManyStates }
+import ./digits { Width, lengths_add, place, powers_multiply }
+import ./machine { AnyNumber, Machine, State, StateLimit, TooManyStates, all_pairs, reads_digits }
 import ./shortest { Shortest }
 import ./slips { Slip }
 
@@ -18,15 +20,64 @@ pub data Mistake { code: Nat, typed: Nat }
 // that code, the smallest `typed`.
 pub data Audit { mistakes: Nat, missed: Nat, first_miss: Mistake? }
 
+// Whether a slip can make one valid code of another, for claims.
+pub spec fn is_miss(machine: Machine, kind: Slip, width: Int, code: Int, typed: Int) -> Bool {
+  code < power(machine.radix, width)
+    and machine.holds(0, code)
+    and machine.holds(0, typed)
+    and kind.typos(machine.radix, code, width).has(typed)
+}
+
 pub fn audit(machine: Machine, kind: Slip, width: Width, limit: StateLimit) -> Audit
     fails TooManyStates {
+  spec size = machine.accepts.size
+  spec codes = range_list(0, power(machine.radix, width))
+
+  claim if size * max(size, kind.ways_to_begin(machine.radix)) <= limit { succeeds }
+  claim if succeeds {
+    result.mistakes.value() == codes.sum(code => if machine.holds(0, code) {
+      kind.typos(machine.radix, code, width).size
+    } else {
+      0
+    })
+  }
+
+  claim if succeeds {
+    result.missed.value() == codes.sum(code => if machine.holds(0, code) {
+      kind.typos(machine.radix, code, width).count(typed => machine.holds(0, typed))
+    } else {
+      0
+    })
+  }
+
+  claim if succeeds and result.first_miss is some(first) {
+    is_miss(machine, kind, width, first.code.value(), first.typed.value())
+  }
+
+  claim if succeeds {
+    every code in 0..power(machine.radix, width) {
+      every typed in kind.typos(machine.radix, code, width) {
+        if machine.holds(0, code) and machine.holds(0, typed) {
+          result.first_miss is some(first)
+            and (first.code.value() < code
+              or (first.code.value() == code and first.typed.value() <= typed))
+        }
+      }
+    }
+  }
+
   strict = Reader { machine, shortest: Shortest.of(machine, width) }
-  missed = Search { code: strict, typed: strict, width, limit }.tally(kind)
+  for_misses = Search { code: strict, typed: strict, width, limit }
+  missed = for_misses.tally(kind)
+  proof counts_missed(for_misses, machine, kind, power(machine.radix, width))
+  proof finds_first(for_misses, kind, width, power(machine.radix, width))
 
   // A set that took any typo would miss every mistake.
   everything = algebra.constant(machine.radix, true)
   lenient = Reader { machine: everything, shortest: Shortest.of(everything, width) }
-  all = Search { code: strict, typed: lenient, width, limit }.tally(kind)
+  for_all = Search { code: strict, typed: lenient, width, limit }
+  all = for_all.tally(kind)
+  proof counts_all(for_all, machine, kind, power(machine.radix, width))
   Audit { mistakes: all.count.to_nat(), missed: missed.count.to_nat(), first_miss: missed.first }
 }
 
@@ -44,64 +95,190 @@ type Tally { count: Counter = Counter.zero(), first: Mistake? = none }
 type Layer { length: Size, tallies: Map<(State, State), Tally> = Map() }
 
 fn Search.tally(self, kind: Slip) -> Tally {
+  proved require @is_ready()
+  claim if @has_room(kind) { succeeds }
+  claim if succeeds {
+    result.findings() == @in_codes(kind, @width, 0, @power(@width))
+  }
+
   var clean = Layer { length: 0 }, slipped = Layer { length: kind.span - 1 }
   clean.tallies[(0, 0)] = Tally.of_no_digits()
+  proof starts_clean(self, clean)
+  proof starts_slipped(self, slipped, kind)
   for position in 0..@width - kind.span + 1 {
-    if position > 0 { clean = @advanced(clean) }
+    invariant clean.length == max(position - 1, 0) and slipped.length == position + kind.span - 1
+    invariant @has_states(clean) and @is_paired(clean) and @has_states(slipped)
+    invariant @is_clean(clean) and @is_slipped(slipped, kind, slipped.length)
+
+    spec (was_clean, was_slipped) = (clean, slipped)
+    if position > 0 {
+      clean = @advanced(clean)
+      proof stays_clean(self, was_clean, clean)
+    }
+
     slipped = @advanced(slipped)
+    proof stays_slipped(self, was_slipped, slipped, kind)
+    spec advanced = slipped
     @add_slips(edit slipped, clean, kind)
+    proof gains_slips(self, clean, advanced, slipped, kind)
   }
 
   var total = Tally {}
-  for (code, typed), found in slipped.tallies {
+  for at in 0..slipped.tallies.size {
+    invariant total.findings() == @in_entries(slipped.tallies.entry_list(), at, 0, 0)
+
+    (code, typed) = slipped.tallies.key_at(at)
     if @code.machine.accepts[code] and @typed.machine.accepts[typed] {
-      total.add(found, Nat.zero(), Nat.zero())
+      total.add(slipped.tallies.value_at(at), Nat.zero(), Nat.zero())
     }
   }
 
+  proof ends_slipped(self, slipped, kind)
   total
 }
 
 // Reads one more digit, which is typed correctly.
 fn Search.advanced(self, layer: Layer) -> Layer {
+  proved require @is_ready(), @has_states(layer), layer.length < @width
+  claim if @has_room_for_pairs() { succeeds }
+  claim if succeeds {
+    result.length == layer.length + 1
+      and @has_states(result)
+      and (if @is_paired(layer) { @is_paired(result) })
+      and @has_rows(result, layer, @radix())
+  }
+
   var next = Layer { length: layer.length + 1 }
-  for digit in 0..@code.machine.radix { @extend(edit next, layer, digit, digit) }
+  for digit in 0..@code.machine.radix {
+    invariant next.length == layer.length + 1
+      and @has_states(next)
+      and @has_rows(next, layer, digit)
+    invariant if @is_paired(layer) { @is_paired(next) }
+
+    @extend(edit next, layer, digit, digit)
+  }
 
   next
 }
 
 // Adds each slip that can come right after the clean digits.
 fn Search.add_slips(self, edit slipped: Layer, clean: Layer, kind: Slip) {
+  proved require @is_ready(), @has_states(slipped), @has_states(clean), @is_paired(clean)
+  proved require slipped.length == clean.length + kind.span, slipped.length <= @width
+  claim if @has_room(kind) { succeeds }
+  claim if succeeds {
+    slipped.length == old slipped.length
+      and @has_states(slipped)
+      and @has_windows(slipped, old slipped, clean, kind, @power(kind.span), 0)
+  }
+
   radix = @code.machine.radix
+  proof paired_are_few(self, clean)
   if clean.tallies.size > @limit / kind.ways_to_begin(radix) {
     fail TooManyStates { limit: @limit }
   }
 
   for window in 0..radix.pow(kind.span) {
-    for typed in kind.retyped(radix, window) { @extend(edit slipped, clean, window, typed) }
+    invariant slipped.length == old slipped.length and @has_states(slipped)
+    invariant @has_windows(slipped, old slipped, clean, kind, window, 0)
+
+    prove window < @power(kind.span) by { cases kind }
+    proof slips.keeps_higher_digits(kind, radix, window, 0)
+    for done, typed in kind.retyped(radix, window) {
+      invariant slipped.length == old slipped.length and @has_states(slipped)
+      invariant @has_windows(slipped, old slipped, clean, kind, window, done)
+
+      spec before = slipped
+      @extend(edit slipped, clean, window, typed)
+      proof typo_is_added(self, old slipped, before, slipped, clean, kind, window, done)
+    }
+
+    proof window_is_done(self, old slipped, slipped, clean, kind, window)
   }
 }
 
 // Adds all of a shorter layer to a longer one. The digits that it lacks are those of `code` for
 // each code, and those of `typed` for each typo.
 fn Search.extend(self, edit longer: Layer, shorter: Layer, code: Int, typed: Int) {
+  proved require @is_ready(),
+    @has_states(longer),
+    @has_states(shorter),
+    shorter.length <= longer.length <= @width
+  proved require 0 <= code < @power(longer.length - shorter.length),
+    0 <= typed < @power(longer.length - shorter.length)
+  claim if @has_room_for_pairs() { succeeds }
+  claim if succeeds {
+    longer.length == old longer.length
+      and @has_states(longer)
+      and @is_extended(longer, old longer, shorter, code, typed, shorter.tallies.size)
+  }
+
+  claim if succeeds and code == typed and @is_paired(old longer) and @is_paired(shorter) {
+    @is_paired(longer)
+  }
+
   (span, unread) = (longer.length - shorter.length, @width - longer.length)
   unit = place(@code.machine.radix, shorter.length)
   code_worth = unit.mul(Nat.from_u64(u64(code)))
   typed_worth = unit.mul(Nat.from_u64(u64(typed)))
-  for pair, found in shorter.tallies {
-    code_state = @code.machine.after(pair.0, code, span)
-    if not @code.shortest.fits(code_state, unread) { continue }
-    typed_state = @typed.machine.after(pair.1, typed, span)
-    if not @typed.shortest.fits(typed_state, unread) { continue }
+  proof extending_starts(self, longer, shorter, code, typed)
+  for at in 0..shorter.tallies.size {
+    invariant longer.length == old longer.length and @has_states(longer)
+    invariant @is_extended(longer, old longer, shorter, code, typed, at)
+    invariant if code == typed and @is_paired(old longer) and @is_paired(shorter) {
+      @is_paired(longer)
+    }
 
-    longer.tallies.get_or_insert((code_state, typed_state), Tally {})
-      .add(found, code_worth, typed_worth)
+    pair = shorter.tallies.key_at(at)
+    code_state = @code.machine.after(pair.0, code, span)
+    typed_state = @typed.machine.after(pair.1, typed, span)
+    if not @code.shortest.fits(code_state, unread)
+        or not @typed.shortest.fits(typed_state, unread) {
+      proof dropping(self, old longer, longer, shorter, code, typed, at)
+      continue
+    }
+
+    spec before = longer
+    longer.add((code_state, typed_state), shorter.tallies.value_at(at), code_worth, typed_worth)
+    proof keeping(
+      self,
+      old longer,
+      before,
+      longer,
+      shorter,
+      code,
+      typed,
+      at,
+      (code_state, typed_state),
+    )
+    proof pairs_are_few(self, longer)
     if longer.tallies.size > @limit { fail TooManyStates { limit: @limit } }
   }
 }
 
+fn Layer.add(edit self, pair: (State, State), other: Tally, code: Nat, typed: Nat) {
+  claim @length == old @length
+  claim gains(
+    (old @tallies).entry_list(),
+    @tallies.entry_list(),
+    pair,
+    other.findings().moved(code.value(), typed.value()),
+  )
+
+  at = @tallies.position_or_insert(pair, Tally {})
+  @tallies.value_at(at).add(other, code, typed)
+  prove gains_at(
+    (old @tallies).entry_list(),
+    @tallies.entry_list(),
+    pair,
+    other.findings().moved(code.value(), typed.value()),
+    at,
+  )
+}
+
 fn Tally.of_no_digits() -> Tally {
+  claim result.findings() == just(0, 0)
+
   var count = Counter.zero()
   count.reset(1)
   Tally { count, first: Mistake { code: Nat.zero(), typed: Nat.zero() } }
@@ -109,6 +286,9 @@ fn Tally.of_no_digits() -> Tally {
 
 // Adds the other's mistakes, with these amounts added to their codes and their typos.
 fn Tally.add(edit self, other: Tally, code: Nat, typed: Nat) {
+  claim @findings()
+    == (old self).findings().plus(other.findings().moved(code.value(), typed.value()))
+
   @count.add(other.count)
   lower = other.first else return
   mistake = Mistake { code: lower.code.add(code), typed: lower.typed.add(typed) }

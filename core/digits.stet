@@ -105,7 +105,11 @@ pub fn number_of(digits: [Digit], radix: Radix) -> Nat {
 }
 
 // What a 1 is worth at this position.
-pub fn place(radix: Radix, position: Size) -> Nat { Nat.from_u64(u64(radix)).pow(position) }
+pub fn place(radix: Radix, position: Size) -> Nat {
+  claim result.value() == power(radix, position)
+
+  Nat.from_u64(u64(radix)).pow(position)
+}
 
 proof fn spelled_in_parts(digits: [Digit], at: Int, radix: Radix) {
   require 0 <= at <= digits.size
@@ -135,4 +139,20 @@ pub proof fn written_as_spelled(digits: [Digit], radix: Radix) {
   claim spelled(digits, radix) > 0 and written(spelled(digits, radix), radix) == digits
 
   if digits.size > 1 { written_as_spelled(digits[1..], radix) }
+}
+
+// A number's low and high parts take no more digits together than apart.
+pub proof fn lengths_add(radix: Radix, low: Int, low_length: Int, high: Int, high_length: Int) {
+  require low_length >= 0, high_length >= 0
+  require 0 <= low < power(radix, low_length), 0 <= high < power(radix, high_length)
+  claim 0 <= low + power(radix, low_length) * high < power(radix, low_length + high_length)
+
+  powers_multiply(radix, low_length, high_length)
+}
+
+pub proof fn powers_multiply(radix: Radix, one: Int, other: Int) {
+  require one >= 0, other >= 0
+  claim power(radix, one + other) == power(radix, one) * power(radix, other)
+
+  if one > 0 { powers_multiply(radix, one - 1, other) }
 }

@@ -3,7 +3,7 @@
 // Each state stands for a set of its own: the values that the unread digits may have. Reading from
 // the low end keeps shifts and check digits small, since a digit's position is known as it's read.
 
-import big
+import big { power }
 import ./digits { Digit, Radix, are_digits, spelled }
 
 pub type State = u32
@@ -31,8 +31,15 @@ pub fn Machine.next(self, state: Int, digit: Int) -> State { @targets[state * @r
 
 // Returns the state after a number's lowest `length` digits, leading zeros included.
 pub fn Machine.after(self, state: State, number: Int, length: Int) -> State {
+  claim if state < @accepts.size and number >= 0 { result == @state_after(state, number, length) }
+
   var reached = state, rest = number
-  for _ in 0..length {
+  for done in 0..length {
+    invariant if state < @accepts.size and number >= 0 {
+      rest >= 0
+        and @state_after(reached, rest, length - done) == @state_after(state, number, length)
+    }
+
     reached = @next(reached, rest % @radix)
     rest /= @radix
   }
@@ -68,11 +75,34 @@ pub spec fn Machine.holds(self, state: Int, number: Int) -> Bool {
   @holds(@target(state, number % @radix), number / @radix)
 }
 
+// The state after a number's lowest `length` digits.
+pub spec fn Machine.state_after(self, state: Int, number: Int, length: Int) -> Int {
+  claim if 0 <= state < @accepts.size { 0 <= result < @accepts.size }
+  decreases length
+
+  if length <= 0 { return state }
+  @state_after(@target(state, number % @radix), number / @radix, length - 1)
+}
+
 // Reading a digit works the same way if it's a leading zero.
 pub proof fn reads_digit(machine: Machine, state: Int, digit: Int, rest: Int) {
   require 0 <= state < machine.accepts.size, 0 <= digit < machine.radix
   claim machine.holds(state, digit + machine.radix * rest)
     == machine.holds(machine.target(state, digit), rest)
+}
+
+// So does reading several digits at once.
+pub proof fn reads_digits(machine: Machine, state: Int, low: Int, length: Int, rest: Int) {
+  require 0 <= state < machine.accepts.size, 0 <= low < power(machine.radix, length), rest >= 0
+  claim machine.holds(state, low + power(machine.radix, length) * rest)
+    == machine.holds(machine.state_after(state, low, length), rest)
+  decreases length
+
+  if length > 0 {
+    (digit, higher) = (low % machine.radix, low / machine.radix)
+    reads_digit(machine, state, digit, higher + power(machine.radix, length - 1) * rest)
+    reads_digits(machine, machine.target(state, digit), higher, length - 1, rest)
+  }
 }
 
 // Returns true if the number with these digits is a member.
@@ -227,6 +257,14 @@ pub fn explore<K: Key + Copy + Owned>(
 
       proof big.division_is_unique(targets.size, radix, done, digit)
       key = step(keys[done], digit)
+      prove every closed: AnyList<K> {
+        if closed.has_all(keys) and every known in closed.items {
+          every each in 0..radix { step(known, each) returns next and closed.items.has(next) }
+        } {
+          closed.items.has(key)
+        }
+      }
+
       if states.get(key) is some(known) {
         proof stays_in_order(targets, radix, keys.size, known)
         targets.push(known)

@@ -21,14 +21,13 @@ pub proof fn has_short_member(machine: Machine, state: Int, number: Int) {
   if number < bound { return }
 
   lengths = range_list(0, size + 1)
-  if lengths.all_distinct(length => state_after(machine, state, number, length)) {
-    pigeonhole_in_range(lengths, length => state_after(machine, state, number, length), 0, size)
+  if lengths.all_distinct(length => machine.state_after(state, number, length)) {
+    pigeonhole_in_range(lengths, length => machine.state_after(state, number, length), 0, size)
   }
 
   prove every longer in 0..=size {
     every shorter in 0..longer {
-      if state_after(machine, state, number, shorter)
-          == state_after(machine, state, number, longer) {
+      if machine.state_after(state, number, shorter) == machine.state_after(state, number, longer) {
         plain_count(machine, state, 1) < plain_count(machine, state, bound)
       }
     }
@@ -42,20 +41,6 @@ pub proof fn has_short_member(machine: Machine, state: Int, number: Int) {
     prove 0 < kept < cut
     has_short_member(machine, state, spliced(machine, number, shorter, kept))
   }
-}
-
-// The state after a number's lowest `length` digits.
-spec fn state_after(machine: Machine, state: Int, number: Int, length: Int) -> Int {
-  claim if 0 <= state < machine.accepts.size { 0 <= result < machine.accepts.size }
-  decreases length
-
-  if length <= 0 { return state }
-  state_after(
-    machine,
-    machine.target(state, number % machine.radix),
-    number / machine.radix,
-    length - 1,
-  )
 }
 
 // The number without those digits.
@@ -81,7 +66,7 @@ proof fn splicing(machine: Machine, state: Int, number: Int, length: Int, rest: 
   require 0 <= state < machine.accepts.size, number >= 0, rest > 0
 
   claim machine.holds(state, joined)
-    == machine.holds(state_after(machine, state, number, length), rest)
+    == machine.holds(machine.state_after(state, number, length), rest)
   claim joined > 0
     and (if rest < own_rest { joined < number })
     and if rest == own_rest { joined == number }

@@ -1,18 +1,39 @@
 // The machine for the codes at risk: the valid ones that some slip turns into another valid code.
 
+part proofs/risks
+
+import big { power }
 import ./algebra
 import ./auditing
 import ./codes
-import ./digits { Width }
-import ./machine { Machine, State, StateLimit, TooManyStates }
+import ./digits { Width, lengths_add, padded }
+import ./machine { AnyNumber, Machine, State, StateLimit, TooManyStates, reads_digit, reads_digits }
 import ./minimize { minimized }
+import ./reader { Trace }
 import ./shortest { Shortest }
 import ./slips { Slip }
+
+// Whether a code is at risk from a slip in its lowest `length` digits, for claims.
+pub spec fn is_at_risk(machine: Machine, kind: Slip, width: Int, length: Int, code: Int) -> Bool {
+  code < power(machine.radix, width)
+    and machine.holds(0, code)
+    and any typed in kind.typos(machine.radix, code, length) { machine.holds(0, typed) }
+}
 
 // Takes one position at a time, and minimizes as it goes. A machine that followed the slips at all
 // positions at once would have to remember every set of states that they can lead to.
 pub fn machine_for(machine: Machine, kind: Slip, width: Width, limit: StateLimit) -> Machine
     fails TooManyStates {
+  claim if succeeds {
+    result.radix == machine.radix and result.size() <= limit and result.is_breadth_first()
+  }
+
+  claim if succeeds {
+    every code: AnyNumber {
+      result.holds(0, code.value) == is_at_risk(machine, kind, width, width, code.value)
+    }
+  }
+
   // Each position will take a state, so there's no use in waiting for a wider audit.
   if width > limit { fail TooManyStates { limit } }
 
@@ -23,8 +44,20 @@ pub fn machine_for(machine: Machine, kind: Slip, width: Width, limit: StateLimit
 
   shortest = Shortest.of(machine, width)
   for position in 0..width - kind.span + 1 {
+    invariant risky.radix == machine.radix and risky.size() <= limit and risky.is_breadth_first()
+    invariant every code: AnyNumber {
+      risky.holds(0, code.value)
+        == is_at_risk(machine, kind, width, position + kind.span - 1, code.value)
+    }
+
     found = minimized(Site { machine, shortest, kind, width, position }.risky_codes(limit))
     risky = minimized(algebra.combined(:union, risky, found.machine, limit)).machine
+    prove every code: AnyNumber {
+      risky.holds(0, code.value)
+        == is_at_risk(machine, kind, width, position + kind.span, code.value)
+    } by {
+      one_more_position(machine, kind, width, position, code.value)
+    }
   }
 
   risky
@@ -37,7 +70,8 @@ type Site {
   kind: Slip,
   width: Width,
   position: Int,
-}
+} where 0 <= position <= width - kind.span, kind.ways_to_begin(machine.radix) <= 0xffff_ffff
+  claim @shortest.is_for(@machine, @width)
 
 // What's remembered of a code. Until the slip's last digit, `state` waits at the slip's start, and
 // its digits gather in `window`. From then on, `typos` has the states that the code's typos are in.
@@ -45,39 +79,140 @@ type Memory { state: State, window: Int = 0, typos: List<State> = [] }
 
 // The valid codes that a slip in just this place can leave valid.
 fn Site.risky_codes(self, limit: StateLimit) -> Machine {
-  codes.machine_for(
+  claim if succeeds { result.radix == @machine.radix and result.size() <= limit }
+  claim if succeeds {
+    every code: AnyNumber {
+      result.holds(0, code.value)
+        == (code.value < power(@machine.radix, @width)
+          and is_missed_at(@machine, @kind, 0, code.value, @position))
+    }
+  }
+
+  machine = codes.machine_for(
     @machine.radix,
     limit,
     @width,
     Memory { state: 0 },
     (memory, digit, at) => @step(memory, digit, at),
-    memory => @machine.accepts[memory.state] and memory.typos.any(typo => @machine.accepts[typo]),
+    memory => @accepts(memory),
   )
+
+  prove every code: AnyNumber {
+    if 0 <= code.value < power(@machine.radix, @width) {
+      machine.holds(0, code.value) == is_missed_at(@machine, @kind, 0, code.value, @position)
+    }
+  } by {
+    trace = Trace<Memory> {
+      number: code.value,
+      memories: @memories(Memory { state: 0 }, 0, code.value),
+    }
+
+    memories = trace.memories
+    prove every at, digit in padded(trace.number, @machine.radix, @width) {
+      memories[at + 1] == if memories[at] is some(memory) { @step(memory, digit, at) } else { none }
+    }
+
+    prove machine.holds(0, trace.number) == (memories[@width] is some(last) and @accepts(last))
+    prove @is_risky(Memory { state: 0 }, 0, code.value)
+      == is_missed_at(@machine, @kind, 0, code.value, @position)
+  }
+
+  machine
 }
 
 // Returns none once the code, or all of its typos, can no longer be valid.
 fn Site.step(self, memory: Memory, digit: Int, at: Int) -> Memory? {
+  require 0 <= digit < @machine.radix, 0 <= at < @width, @can_remember(memory, at)
+  claim never panics
+  claim terminates
+  claim if result is some(next) { @can_remember(next, at + 1) }
+  claim every rest: AnyNumber {
+    if @is_rest(at, rest.value) {
+      @is_risky(memory, at, digit + @machine.radix * rest.value)
+        == (result is some(next) and @is_risky(next, at + 1, rest.value))
+    }
+  }
+
   (gathered, unread) = (at + 1 - @position, @width - at - 1)
   if gathered <= 0 {
     state = @machine.next(memory.state, digit)
+    proof reading_before(self, memory, digit, at)
     return if @shortest.fits(state, unread) { Memory { state } } else { none }
   }
 
   if gathered > @kind.span {
     typos = memory.typos.map(typo => @machine.next(typo, digit))
+    proof reading_after(self, memory, digit, at, typos)
     return @after_slip(@machine.next(memory.state, digit), typos, unread)
   }
 
-  window = memory.window + digit * @machine.radix.pow(gathered - 1)
+  window = memory.window + digit * @unit(gathered - 1)
+  proof reading_within(self, memory, digit, at, window)
   state = @machine.after(memory.state, window, gathered)
   if not @shortest.fits(state, unread) { return none }
   if gathered < @kind.span { return Memory { state: memory.state, window } }
 
   retyped = @kind.retyped(@machine.radix, window)
-  @after_slip(state, retyped.map(typed => @machine.after(memory.state, typed, gathered)), unread)
+  proof slips.keeps_higher_digits(@kind, @machine.radix, window, 0)
+  typos = retyped.map(typed => @machine.after(memory.state, typed, gathered))
+  proof reading_slip(self, memory.state, window, typos)
+  @after_slip(state, typos, unread)
+}
+
+fn Site.accepts(self, memory: Memory) -> Bool {
+  require @can_remember(memory, @width)
+  claim never panics
+  claim result == @is_risky(memory, @width, 0)
+
+  @machine.accepts[memory.state] and memory.typos.any(typo => @machine.accepts[typo])
+}
+
+// What a 1 is worth at this position of the window.
+fn Site.unit(self, position: Int) -> Int {
+  claim if 0 <= position <= 2 { result == power(@machine.radix, position) }
+
+  if position == 0 {
+    1
+  } else if position == 1 {
+    @machine.radix
+  } else {
+    @machine.radix * @machine.radix
+  }
+}
+
+fn Site.can_remember(self, memory: Memory, at: Int) -> Bool {
+  gathered = if @position < at < @position + @kind.span { at - @position } else { 0 }
+  0 <= memory.window < @unit(gathered)
+    and memory.state < @machine.size()
+    and memory.typos.all(typo => typo < @machine.size())
 }
 
 fn Site.after_slip(self, state: State, typos: [State], unread: Int) -> Memory? {
+  proved require state < @machine.size(),
+    0 <= unread <= @width,
+    every typo in typos { typo < @machine.size() }
+  claim never panics
+  claim terminates
+  claim if result is some(next) {
+    next.state == state and next.window == 0 and every typo in next.typos { typo < @machine.size() }
+  }
+
+  claim every rest: AnyNumber {
+    if rest.value < power(@machine.radix, unread) {
+      is_missed(@machine, state, typos, rest.value)
+        == (result is some(next) and is_missed(@machine, state, next.typos, rest.value))
+    }
+  } by {
+    shortest.member_fits(@shortest, @machine, @width, state, rest.value, unread)
+    prove every typo in typos {
+      if @machine.holds(typo, rest.value) and rest.value < power(@machine.radix, unread) {
+        @shortest.length(typo) <= unread
+      }
+    } by {
+      shortest.member_fits(@shortest, @machine, @width, typo, rest.value, unread)
+    }
+  }
+
   var hopeful = typos.filter(typo => @shortest.fits(typo, unread))
   if hopeful.is_empty() or not @shortest.fits(state, unread) { return none }
 

@@ -1,21 +1,41 @@
 // How few digits each state needs to reach a member. A search of a fixed width uses that to drop a
 // state as soon as too few digits are left for it.
 
+import big { power }
 import ./digits { Width }
-import ./machine { Machine, State }
+import ./machine { Machine, State, reads_digit }
 
 // A state that needs more digits than the width has the largest Int.
 pub type Shortest { lengths: List<Int> }
 
 pub fn Shortest.of(machine: Machine, width: Width) -> Shortest {
+  claim result.is_for(machine, width)
+
   var lengths = machine.accepts.map(has_zero => if has_zero { 0 } else { Int.max_value() })
 
   // Each pass settles the states that need one more digit. Most digits lead to a later state, so
   // going backward often settles them all at once.
   loop {
+    invariant has_zeros(machine, lengths)
+
     var is_settled = true
     for state in reverse 0..machine.size() {
+      invariant has_zeros(machine, lengths)
+      invariant if is_settled {
+        every later in state..machine.size() {
+          is_row_settled(machine, width, lengths, later, machine.radix)
+        }
+      }
+
       for digit in 0..machine.radix {
+        invariant has_zeros(machine, lengths)
+        invariant if is_settled {
+          is_row_settled(machine, width, lengths, state, digit)
+            and every later in state + 1..machine.size() {
+              is_row_settled(machine, width, lengths, later, machine.radix)
+            }
+        }
+
         rest = lengths[machine.next(state, digit)]
         if rest >= width or lengths[state] <= rest + 1 { continue }
         lengths[state] = rest + 1
@@ -28,4 +48,59 @@ pub fn Shortest.of(machine: Machine, width: Width) -> Shortest {
 }
 
 // Returns false if the state's set has no member that can be written with `length` digits.
-pub fn Shortest.fits(self, state: State, length: Int) -> Bool { @lengths[state] <= length }
+pub fn Shortest.fits(self, state: State, length: Int) -> Bool {
+  claim result == (@length(state) <= length)
+
+  @lengths[state] <= length
+}
+
+pub spec fn Shortest.length(self, state: Int) -> Int { @lengths.get(state) else 0 }
+
+pub spec fn Shortest.is_for(self, machine: Machine, width: Int) -> Bool {
+  opaque
+
+  claim if result { @lengths.size == machine.accepts.size }
+
+  has_zeros(machine, @lengths) and every state in 0..machine.accepts.size {
+    is_row_settled(machine, width, @lengths, state, machine.radix)
+  }
+}
+
+spec fn has_zeros(machine: Machine, lengths: [Int]) -> Bool {
+  lengths.size == machine.accepts.size
+    and every state, length in lengths { not machine.accepts[state] or length <= 0 }
+}
+
+// No digit below `end` is a shorter way to a member.
+spec fn is_row_settled(machine: Machine, width: Int, lengths: [Int], state: Int, end: Int) -> Bool {
+  require lengths.size == machine.accepts.size, 0 <= state < lengths.size
+
+  every digit in 0..end {
+    rest = lengths[machine.target(state, digit)]
+    rest >= width or lengths[state] <= rest + 1
+  }
+}
+
+// A state isn't dropped while it has a member that's short enough.
+pub proof fn member_fits(
+  shortest: Shortest,
+  machine: Machine,
+  width: Int,
+  state: Int,
+  number: Int,
+  length: Int,
+) {
+  require shortest.is_for(machine, width), 0 <= state < machine.accepts.size, 0 <= length <= width
+  claim if machine.holds(state, number) and number < power(machine.radix, length) {
+    shortest.length(state) <= length
+  }
+
+  decreases length
+
+  if length > 0 and number >= 0 {
+    (digit, rest) = (number % machine.radix, number / machine.radix)
+    reads_digit(machine, state, digit, rest)
+    member_fits(shortest, machine, width, machine.target(state, digit), rest, length - 1)
+    prove is_row_settled(machine, width, shortest.lengths, state, machine.radix)
+  }
+}

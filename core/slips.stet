@@ -1,6 +1,7 @@
 // The kinds of typing mistake, and the typos that each can make of a code.
 
-import ./digits { Radix }
+import big { division_is_unique, power }
+import ./digits { Radix, lengths_add, powers_multiply }
 
 // `span` is how many adjacent digits a slip involves.
 pub table Slip | span: Int {
@@ -28,6 +29,8 @@ pub spec fn Slip.typos_at(self, radix: Radix, code: Int, position: Int) -> List<
 
 // Those in which the slip takes in the last digit. The code ends in the digits c, b and a.
 pub spec fn Slip.lowest_typos(self, radix: Radix, code: Int) -> List<Int> {
+  opaque
+
   (a, b, c) = (code % radix, code / radix % radix, code / radix / radix % radix)
   others = range_list(0, radix).filter(digit => digit != a)
   match self {
@@ -46,22 +49,137 @@ pub fn Slip.ways_to_begin(self, radix: Radix) -> Int {
 
 // Returns all that the slip can make of a window, which is a number of `span` digits.
 pub fn Slip.retyped(self, radix: Radix, window: Int) -> List<Int> {
+  claim if 0 <= window < power(radix, @span) { result == @lowest_typos(radix, window) }
+
+  proof if 0 <= window < power(radix, @span) { window_digits(self, radix, window, 0) }
   (high, low) = (window / radix, window % radix)
   match self {
-    :wrong_digit => other_digits(radix, low)
+    :wrong_digit => other_digits(radix, low, times: 1)
     :swap => if high != low { [low * radix + high] } else { [] }
     :jump_swap => {
       (top, middle) = (high / radix, high % radix)
       if top != low { [(low * radix + middle) * radix + top] } else { [] }
     }
-    :twin => if high == low {
-      other_digits(radix, low).map(digit => digit * (radix + 1))
-    } else {
-      []
-    }
+    :twin => if high == low { other_digits(radix, low, times: u32(radix + 1)) } else { [] }
   }
 }
 
-fn other_digits(radix: Radix, digit: Int) -> List<Int> {
-  List.filled_by(radix, other => other).filter(other => other != digit)
+// Returns each digit but this one, times a factor.
+fn other_digits(radix: Radix, digit: Int, times: u32) -> List<Int> {
+  claim result == range_list(0, radix).filter(other => other != digit).map(other => other * times)
+  claim never panics
+
+  var multiples = List<Int>()
+  for other in 0..radix {
+    invariant multiples
+      == range_list(0, other).filter(each => each != digit).map(each => each * times)
+
+    if other != digit { multiples.push(other * times) }
+  }
+
+  multiples
+}
+
+// A window has the same digits with more to its left.
+proof fn window_digits(kind: Slip, radix: Radix, window: Int, high: Int) {
+  require 0 <= window < power(radix, kind.span), high >= 0
+
+  spec code = window + power(radix, kind.span) * high
+  spec (a, b, c) = (window % radix, window / radix % radix, window / radix / radix % radix)
+  claim code % radix == a
+  claim if kind.span >= 2 { code / radix % radix == b }
+  claim if kind.span == 3 { code / radix / radix % radix == c }
+  claim if kind.span == 1 { window == a }
+  claim if kind.span == 2 { window == a + radix * b and window / radix == b }
+  claim if kind.span == 3 {
+    window == a + radix * (b + radix * c) and window / radix / radix == c
+  }
+
+  lowest_digit(radix, window, kind.span, high)
+  if kind.span >= 2 { lowest_digit(radix, window / radix, kind.span - 1, high) }
+  if kind.span == 3 { lowest_digit(radix, window / radix / radix, 1, high) }
+}
+
+proof fn lowest_digit(radix: Radix, low: Int, length: Int, high: Int) {
+  require length >= 1, 0 <= low < power(radix, length), high >= 0
+
+  spec code = low + power(radix, length) * high
+  claim code % radix == low % radix
+    and code / radix == low / radix + power(radix, length - 1) * high
+  claim 0 <= low / radix < power(radix, length - 1)
+
+  division_is_unique(code, radix, low / radix + power(radix, length - 1) * high, low % radix)
+}
+
+// A slip stays within its window.
+pub proof fn keeps_higher_digits(kind: Slip, radix: Radix, window: Int, high: Int) {
+  require 0 <= window < power(radix, kind.span), high >= 0
+
+  spec (typos, above) = (kind.lowest_typos(radix, window), power(radix, kind.span) * high)
+  claim kind.lowest_typos(radix, window + above) == typos.map(typo => typo + above) by {
+    cases kind
+  }
+
+  claim every typo in typos { 0 <= typo < power(radix, kind.span) and typo != window } by {
+    cases kind
+  }
+
+  window_digits(kind, radix, window, high)
+}
+
+pub proof fn keeps_lower_digits(kind: Slip, radix: Radix, low: Int, position: Int, high: Int) {
+  require position >= 0, 0 <= low < power(radix, position), high >= 0
+  claim kind.typos_at(radix, low + power(radix, position) * high, position)
+    == kind.lowest_typos(radix, high).map(typo => low + power(radix, position) * typo)
+  decreases position
+
+  if position > 0 {
+    lowest_digit(radix, low, position, high)
+    keeps_lower_digits(kind, radix, low / radix, position - 1, high)
+  }
+}
+
+// A typo is never the code itself, and never has more digits than the width.
+pub proof fn typos_are_codes(kind: Slip, radix: Radix, code: Int, width: Int, end: Int) {
+  require 0 <= code < power(radix, width), end <= width
+  claim every typo in kind.typos(radix, code, end) {
+    0 <= typo < power(radix, width) and typo != code
+  }
+
+  decreases end
+
+  if end >= kind.span {
+    typos_are_codes(kind, radix, code, width, end - 1)
+    typos_at_are_codes(kind, radix, code, width, end - kind.span)
+  }
+}
+
+pub proof fn typos_at_are_codes(kind: Slip, radix: Radix, code: Int, width: Int, position: Int) {
+  require 0 <= code < power(radix, width), 0 <= position <= width - kind.span
+  claim every typo in kind.typos_at(radix, code, position) {
+    0 <= typo < power(radix, width) and typo != code
+  }
+
+  decreases position
+
+  if position > 0 {
+    lowest_digit(radix, code, width, 0)
+    typos_at_are_codes(kind, radix, code / radix, width - 1, position - 1)
+    prove every rest in kind.typos_at(radix, code / radix, position - 1) {
+      0 <= code % radix + radix * rest < power(radix, width) and code % radix + radix * rest != code
+    }
+
+    return
+  }
+
+  size = power(radix, kind.span)
+  (window, high) = (code % size, code / size)
+  powers_multiply(radix, kind.span, width - kind.span)
+  prove code == window + size * high and 0 <= high < power(radix, width - kind.span)
+  keeps_higher_digits(kind, radix, window, high)
+  prove every typo in kind.lowest_typos(radix, window) {
+    typo + size * high < power(radix, width)
+  } by {
+    lengths_add(radix, typo, kind.span, high, width - kind.span)
+  }
 }
