@@ -107,7 +107,8 @@ fn Search.tally(self, kind: Slip) -> Tally {
   proof starts_slipped(self, slipped, kind)
   for position in 0..@width - kind.span + 1 {
     invariant clean.length == max(position - 1, 0) and slipped.length == position + kind.span - 1
-    invariant @has_states(clean) and @is_paired(clean) and @has_states(slipped)
+
+    // One layer has the digits below the slip with no mistake, and the other has each slip so far.
     invariant @is_clean(clean) and @is_slipped(slipped, kind, slipped.length)
 
     spec (was_clean, was_slipped) = (clean, slipped)
@@ -153,7 +154,6 @@ fn Search.advanced(self, layer: Layer) -> Layer {
     invariant next.length == layer.length + 1
       and @has_states(next)
       and @has_rows(next, layer, digit)
-    invariant if @is_paired(layer) { @is_paired(next) }
 
     @extend(edit next, layer, digit, digit)
   }
@@ -221,13 +221,8 @@ fn Search.extend(self, edit longer: Layer, shorter: Layer, code: Int, typed: Int
   unit = place(@code.machine.radix, shorter.length)
   code_worth = unit.mul(Nat.from_u64(u64(code)))
   typed_worth = unit.mul(Nat.from_u64(u64(typed)))
-  proof extending_starts(self, longer, shorter, code, typed)
   for at in 0..shorter.tallies.size {
-    invariant longer.length == old longer.length and @has_states(longer)
     invariant @is_extended(longer, old longer, shorter, code, typed, at)
-    invariant if code == typed and @is_paired(old longer) and @is_paired(shorter) {
-      @is_paired(longer)
-    }
 
     pair = shorter.tallies.key_at(at)
     code_state = @code.machine.after(pair.0, code, span)
@@ -267,13 +262,6 @@ fn Layer.add(edit self, pair: (State, State), other: Tally, code: Nat, typed: Na
 
   at = @tallies.position_or_insert(pair, Tally {})
   @tallies.value_at(at).add(other, code, typed)
-  prove gains_at(
-    (old @tallies).entry_list(),
-    @tallies.entry_list(),
-    pair,
-    other.findings().moved(code.value(), typed.value()),
-    at,
-  )
 }
 
 fn Tally.of_no_digits() -> Tally {

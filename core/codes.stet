@@ -4,7 +4,7 @@ part proofs/codes
 
 import big { power }
 import ./digits { Digit, Radix, Width, padded }
-import ./machine { AnyList, AnyNumber, Machine, StateLimit, TooManyStates, explore, reads_digit }
+import ./machine { AnyList, AnyNumber, Machine, StateLimit, TooManyStates, explore }
 import ./reader { Trace }
 
 // Partway through a code, the rule has a memory. After that, a valid code can only go on with

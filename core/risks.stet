@@ -6,8 +6,8 @@ import big { power }
 import ./algebra
 import ./auditing
 import ./codes
-import ./digits { Width, lengths_add, padded }
-import ./machine { AnyNumber, Machine, State, StateLimit, TooManyStates, reads_digit, reads_digits }
+import ./digits { Width, padded }
+import ./machine { AnyNumber, Machine, State, StateLimit, TooManyStates, reads_digits }
 import ./minimize { minimized }
 import ./reader { Trace }
 import ./shortest { Shortest }
@@ -44,7 +44,6 @@ pub fn machine_for(machine: Machine, kind: Slip, width: Width, limit: StateLimit
 
   shortest = Shortest.of(machine, width)
   for position in 0..width - kind.span + 1 {
-    invariant risky.radix == machine.radix and risky.size() <= limit and risky.is_breadth_first()
     invariant every code: AnyNumber {
       risky.holds(0, code.value)
         == is_at_risk(machine, kind, width, position + kind.span - 1, code.value)
@@ -52,12 +51,6 @@ pub fn machine_for(machine: Machine, kind: Slip, width: Width, limit: StateLimit
 
     found = minimized(Site { machine, shortest, kind, width, position }.risky_codes(limit))
     risky = minimized(algebra.combined(:union, risky, found.machine, limit)).machine
-    prove every code: AnyNumber {
-      risky.holds(0, code.value)
-        == is_at_risk(machine, kind, width, position + kind.span, code.value)
-    } by {
-      one_more_position(machine, kind, width, position, code.value)
-    }
   }
 
   risky

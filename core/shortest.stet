@@ -3,7 +3,7 @@
 
 import big { power }
 import ./digits { Width }
-import ./machine { Machine, State, reads_digit }
+import ./machine { Machine, State }
 
 // A state that needs more digits than the width has the largest Int.
 pub type Shortest { lengths: List<Int> }
@@ -20,15 +20,7 @@ pub fn Shortest.of(machine: Machine, width: Width) -> Shortest {
 
     var is_settled = true
     for state in reverse 0..machine.size() {
-      invariant has_zeros(machine, lengths)
-      invariant if is_settled {
-        every later in state..machine.size() {
-          is_row_settled(machine, width, lengths, later, machine.radix)
-        }
-      }
-
       for digit in 0..machine.radix {
-        invariant has_zeros(machine, lengths)
         invariant if is_settled {
           is_row_settled(machine, width, lengths, state, digit)
             and every later in state + 1..machine.size() {
@@ -99,8 +91,6 @@ pub proof fn member_fits(
 
   if length > 0 and number >= 0 {
     (digit, rest) = (number % machine.radix, number / machine.radix)
-    reads_digit(machine, state, digit, rest)
     member_fits(shortest, machine, width, machine.target(state, digit), rest, length - 1)
-    prove is_row_settled(machine, width, shortest.lengths, state, machine.radix)
   }
 }

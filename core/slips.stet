@@ -1,7 +1,7 @@
 // The kinds of typing mistake, and the typos that each can make of a code.
 
-import big { division_is_unique, power }
-import ./digits { Radix, lengths_add, powers_multiply }
+import big { power }
+import ./digits { Radix, powers_multiply }
 
 // `span` is how many adjacent digits a slip involves.
 pub table Slip | span: Int {
@@ -71,9 +71,6 @@ fn other_digits(radix: Radix, digit: Int, times: u32) -> List<Int> {
 
   var multiples = List<Int>()
   for other in 0..radix {
-    invariant multiples
-      == range_list(0, other).filter(each => each != digit).map(each => each * times)
-
     if other != digit { multiples.push(other * times) }
   }
 
@@ -97,7 +94,6 @@ proof fn window_digits(kind: Slip, radix: Radix, window: Int, high: Int) {
 
   lowest_digit(radix, window, kind.span, high)
   if kind.span >= 2 { lowest_digit(radix, window / radix, kind.span - 1, high) }
-  if kind.span == 3 { lowest_digit(radix, window / radix / radix, 1, high) }
 }
 
 proof fn lowest_digit(radix: Radix, low: Int, length: Int, high: Int) {
@@ -107,8 +103,6 @@ proof fn lowest_digit(radix: Radix, low: Int, length: Int, high: Int) {
   claim code % radix == low % radix
     and code / radix == low / radix + power(radix, length - 1) * high
   claim 0 <= low / radix < power(radix, length - 1)
-
-  division_is_unique(code, radix, low / radix + power(radix, length - 1) * high, low % radix)
 }
 
 // A slip stays within its window.
@@ -163,11 +157,7 @@ pub proof fn typos_at_are_codes(kind: Slip, radix: Radix, code: Int, width: Int,
   decreases position
 
   if position > 0 {
-    lowest_digit(radix, code, width, 0)
     typos_at_are_codes(kind, radix, code / radix, width - 1, position - 1)
-    prove every rest in kind.typos_at(radix, code / radix, position - 1) {
-      0 <= code % radix + radix * rest < power(radix, width) and code % radix + radix * rest != code
-    }
 
     return
   }
@@ -175,11 +165,5 @@ pub proof fn typos_at_are_codes(kind: Slip, radix: Radix, code: Int, width: Int,
   size = power(radix, kind.span)
   (window, high) = (code % size, code / size)
   powers_multiply(radix, kind.span, width - kind.span)
-  prove code == window + size * high and 0 <= high < power(radix, width - kind.span)
   keeps_higher_digits(kind, radix, window, high)
-  prove every typo in kind.lowest_typos(radix, window) {
-    typo + size * high < power(radix, width)
-  } by {
-    lengths_add(radix, typo, kind.span, high, width - kind.span)
-  }
 }

@@ -279,10 +279,6 @@ spec fn Search.has_windows(
 
 // Extending a layer
 
-proof fn extending_starts(search: Search, longer: Layer, shorter: Layer, code: Int, typed: Int) {
-  claim search.is_extended(longer, longer, shorter, code, typed, 0)
-}
-
 // One more entry of the shorter layer counts just for the rests that its new states accept.
 proof fn reading_entry(
   search: Search,
@@ -458,7 +454,6 @@ proof fn layer_gains(
 
   (earlier, later) = (before.tallies.entry_list(), after.tallies.entry_list())
   at = range_list(0, later.size).find_where(at => gains_at(earlier, later, pair, gain, at)) else 0
-  prove gains_at(earlier, later, pair, gain, at)
   entries_gain(search, earlier, later, pair, gain, at, later.size, rests)
 }
 
@@ -482,13 +477,6 @@ proof fn entries_gain(
 
   if end == 0 { return }
   entries_gain(search, before, after, pair, gain, at, end - 1, rests)
-  if end <= before.size {
-    regrouping(
-      search.in_entries(before, end - 1, rests.code, rests.typed),
-      before[end - 1].value.findings(),
-      gain,
-    )
-  }
 }
 
 // Reading a digit that's typed correctly
@@ -500,13 +488,6 @@ proof fn starts_clean(search: Search, layer: Layer) {
   require entries[0].value.findings() == just(0, 0)
 
   claim search.is_clean(layer)
-
-  prove every rests: Pair {
-    search.in_layer(layer, rests.code, rests.typed) == search.in_run(rests.code, rests.typed, 1)
-  } by {
-    prove search.in_entries(entries, 0, rests.code, rests.typed) == nothing()
-    prove search.in_run(rests.code, rests.typed, 0) == nothing()
-  }
 }
 
 proof fn starts_slipped(search: Search, layer: Layer, kind: Slip) {
@@ -538,12 +519,6 @@ proof fn ends_slipped(search: Search, layer: Layer, kind: Slip) {
   if search.width < kind.span {
     too_short(search, kind, search.width, 0, search.power(search.width))
   }
-
-  rest = AnyNumber { value: 0 }
-  prove if layer.length == search.width {
-    search.in_layer(layer, rest.value, rest.value)
-      == search.in_codes(kind, search.width, 0, search.power(search.width))
-  }
 }
 
 proof fn runs_join(search: Search, code: Int, typed: Int, size: Int, more: Int) {
@@ -554,11 +529,6 @@ proof fn runs_join(search: Search, code: Int, typed: Int, size: Int, more: Int) 
 
   if more == 0 { return }
   runs_join(search, code, typed, size, more - 1)
-  regrouping(
-    search.in_run(code, typed, size),
-    search.in_run(code + size, typed + size, more - 1),
-    search.in_pair(code + size + more - 1, typed + size + more - 1),
-  )
 }
 
 proof fn stays_clean(search: Search, layer: Layer, next: Layer) {
@@ -594,15 +564,8 @@ proof fn clean_rows(search: Search, layer: Layer, rests: Pair, end: Int) {
 
   if end == 0 { return }
   clean_rows(search, layer, rests, end - 1)
-  longer = Pair {
-    code: end - 1 + search.radix() * rests.code,
-    typed: end - 1 + search.radix() * rests.typed,
-  }
-
   digit_on_rest(search, layer.length, end - 1, rests.code)
   digit_on_rest(search, layer.length, end - 1, rests.typed)
-  prove search.in_layer(layer, longer.code, longer.typed)
-    == search.in_run(unit * longer.code, unit * longer.typed, unit)
   runs_join(search, code, typed, unit * (end - 1), unit)
 }
 
@@ -621,12 +584,6 @@ proof fn codes_join(search: Search, kind: Slip, length: Int, start: Int, middle:
 
   if end == middle { return }
   codes_join(search, kind, length, start, middle, end - 1)
-  typos = kind.typos(search.code.machine.radix, end - 1, length)
-  regrouping(
-    search.in_codes(kind, length, start, middle),
-    search.in_codes(kind, length, middle, end - 1),
-    search.in_typos(end - 1, typos, typos.size),
-  )
 }
 
 proof fn stays_slipped(search: Search, layer: Layer, next: Layer, kind: Slip) {
@@ -641,9 +598,6 @@ proof fn stays_slipped(search: Search, layer: Layer, next: Layer, kind: Slip) {
         == search.in_codes(kind, layer.length, unit * rest.value, unit * rest.value + unit)
     }
   } by {
-    rests = Pair { code: rest.value, typed: rest.value }
-    prove search.in_layer(next, rests.code, rests.typed)
-      == search.in_rows(layer, rests.code, rests.typed, search.radix())
     slipped_rows(search, layer, kind, rest.value, search.radix())
   }
 }
@@ -660,10 +614,7 @@ proof fn slipped_rows(search: Search, layer: Layer, kind: Slip, rest: Int, end: 
 
   if end == 0 { return }
   slipped_rows(search, layer, kind, rest, end - 1)
-  longer = AnyNumber { value: end - 1 + search.radix() * rest }
   digit_on_rest(search, layer.length, end - 1, rest)
-  prove search.in_layer(layer, longer.value, longer.value)
-    == search.in_codes(kind, layer.length, unit * longer.value, unit * longer.value + unit)
   codes_join(search, kind, layer.length, start, start + unit * (end - 1), start + unit * end)
 }
 
@@ -701,19 +652,7 @@ proof fn typo_is_added(
     }
   } by {
     if search.is_rest(first.length, rest.value) {
-      (above, rests) = (size * rest.value, Pair { code: rest.value, typed: rest.value })
       slips.keeps_higher_digits(kind, radix, window, rest.value)
-      added = search.in_layer(clean, window + above, typos[done] + above)
-      prove search.in_layer(after, rests.code, rests.typed)
-        == search.in_layer(before, rests.code, rests.typed).plus(added)
-      prove search.in_retyped(clean, kind, window + above, done + 1)
-        == search.in_retyped(clean, kind, window + above, done).plus(added)
-      regrouping(
-        search.in_layer(first, rest.value, rest.value)
-          .plus(search.in_windows(clean, kind, above, window)),
-        search.in_retyped(clean, kind, window + above, done),
-        added,
-      )
     }
   }
 }
@@ -740,13 +679,7 @@ proof fn window_is_done(
           .plus(search.in_windows(clean, kind, size * rest.value, window + 1))
     }
   } by {
-    above = size * rest.value
     slips.keeps_higher_digits(kind, radix, window, rest.value)
-    regrouping(
-      search.in_layer(first, rest.value, rest.value),
-      search.in_windows(clean, kind, above, window),
-      search.in_retyped(clean, kind, window + above, count),
-    )
   }
 }
 
@@ -808,13 +741,6 @@ proof fn typos_join(search: Search, code: Int, one: [Int], other: [Int], end: In
 
   if end == 0 { return }
   typos_join(search, code, one, other, end - 1)
-  if end > one.size {
-    regrouping(
-      search.in_typos(code, one, one.size),
-      search.in_typos(code, other, end - 1 - one.size),
-      search.in_pair(code, other[end - 1 - one.size]),
-    )
-  }
 }
 
 proof fn codes_at_join(
@@ -833,12 +759,6 @@ proof fn codes_at_join(
 
   if end == middle { return }
   codes_at_join(search, kind, position, start, middle, end - 1)
-  typos = kind.typos_at(search.code.machine.radix, end - 1, position)
-  regrouping(
-    search.in_codes_at(kind, position, start, middle),
-    search.in_codes_at(kind, position, middle, end - 1),
-    search.in_typos(end - 1, typos, typos.size),
-  )
 }
 
 proof fn clean_windows(search: Search, clean: Layer, kind: Slip, rest: Int, end: Int) {
@@ -860,8 +780,6 @@ proof fn clean_windows(search: Search, clean: Layer, kind: Slip, rest: Int, end:
   slips.typos_at_are_codes(kind, radix, longer, unread, 0)
   clean_retyped(search, clean, kind, longer, typos.size)
   codes_are_runs(search, kind, clean.length, longer, unit)
-  prove unit * longer == unit * above + unit * (end - 1)
-    and unit * longer + unit == unit * above + unit * end
   codes_at_join(search, kind, clean.length, unit * above, unit * longer, unit * longer + unit)
 }
 
@@ -878,9 +796,6 @@ proof fn clean_retyped(search: Search, clean: Layer, kind: Slip, rest: Int, end:
 
   if end == 0 { return }
   clean_retyped(search, clean, kind, rest, end - 1)
-  rests = Pair { code: rest, typed: typos[end - 1] }
-  prove search.in_layer(clean, rests.code, rests.typed)
-    == search.in_run(unit * rests.code, unit * rests.typed, unit)
 }
 
 // Trying each code and then each typo is the same as trying each typo and then each code.
@@ -931,8 +846,6 @@ proof fn runs_grow(
   if end == 0 { return }
   runs_grow(search, unit, rest, typos, whole, end - 1, low)
   (code, typed) = (unit * rest, unit * typos[end - 1])
-  prove search.in_run(code, typed, low + 1)
-    == search.in_run(code, typed, low).plus(search.in_pair(code + low, whole[end - 1]))
   exchanging(
     search.in_runs(unit, rest, typos, end - 1, low),
     search.in_typos(code + low, whole, end - 1),

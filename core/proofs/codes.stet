@@ -112,9 +112,7 @@ proof fn ends_with_verdict<Memory: Key + Copy + Owned>(
     verdict_is_final(machine, keys, width, state, number)
   } else if number >= 0 {
     (digit, rest) = (number % machine.radix, number / machine.radix)
-    reads_digit(machine, state, digit, rest)
     ends_with_verdict(machine, keys, width, machine.target(state, digit), rest, unread - 1)
-    prove (number < power(machine.radix, unread)) == (rest < power(machine.radix, unread - 1))
   }
 }
 

@@ -13,13 +13,6 @@ spec fn is_missed(machine: Machine, state: Int, typos: [State], rest: Int) -> Bo
   machine.holds(state, rest) and any typo in typos { machine.holds(typo, rest) }
 }
 
-proof fn one_more_position(machine: Machine, kind: Slip, width: Int, position: Int, code: Int) {
-  require position >= 0
-  claim is_at_risk(machine, kind, width, position + kind.span, code)
-    == (is_at_risk(machine, kind, width, position + kind.span - 1, code)
-      or (code < power(machine.radix, width) and is_missed_at(machine, kind, 0, code, position)))
-}
-
 // What a memory means: whether the code is at risk, if `rest` is all that's left after `at` digits.
 spec fn Site.is_risky(self, memory: Memory, at: Int, rest: Int) -> Bool {
   if at >= @position + @kind.span { return is_missed(@machine, memory.state, memory.typos, rest) }
@@ -99,17 +92,6 @@ proof fn slip_moves_closer(
 
   claim is_missed_at(machine, kind, state, number, position)
     == is_missed_at(machine, kind, machine.target(state, digit), rest, position - 1)
-
-  big.division_is_unique(number, machine.radix, rest, digit)
-  reads_digit(machine, state, digit, rest)
-  longer = kind.typos_at(machine.radix, number, position)
-  shorter = kind.typos_at(machine.radix, rest, position - 1)
-  prove longer.size == shorter.size
-  prove every at, typo in shorter {
-    machine.holds(state, longer[at]) == machine.holds(machine.target(state, digit), typo)
-  } by {
-    reads_digit(machine, state, digit, typo)
-  }
 }
 
 proof fn reading_within(site: Site, memory: Memory, digit: Int, at: Int, window: Int) {
@@ -132,8 +114,6 @@ proof fn reading_within(site: Site, memory: Memory, digit: Int, at: Int, window:
     }
   } by {
     if site.is_rest(at, rest.value) {
-      prove memory.window + unit * (digit + machine.radix * rest.value)
-        == window + power(machine.radix, gathered) * rest.value
       reads_digits(machine, memory.state, window, gathered, rest.value)
       shortest.member_fits(
         site.shortest,
@@ -161,9 +141,7 @@ proof fn reading_slip(site: Site, state: Int, window: Int, typos: [State]) {
     }
   } by {
     slips.keeps_higher_digits(kind, machine.radix, window, rest.value)
-    reads_digits(machine, state, window, kind.span, rest.value)
     whole = kind.typos_at(machine.radix, window + size * rest.value, 0)
-    prove whole.size == typos.size
     prove every at, typo in typos {
       machine.holds(state, whole[at]) == machine.holds(typo, rest.value)
     } by {
@@ -186,13 +164,5 @@ proof fn reading_after(site: Site, memory: Memory, digit: Int, at: Int, typos: [
   claim every rest: AnyNumber {
     site.is_risky(memory, at, digit + machine.radix * rest.value)
       == is_missed(machine, machine.target(memory.state, digit), typos, rest.value)
-  } by {
-    reads_digit(machine, memory.state, digit, rest.value)
-    prove every index, typo in memory.typos {
-      machine.holds(typo, digit + machine.radix * rest.value)
-        == machine.holds(typos[index], rest.value)
-    } by {
-      reads_digit(machine, typo, digit, rest.value)
-    }
   }
 }
