@@ -1,9 +1,10 @@
 // Builds sets from generated recipes, and compares them with a plain reading of each recipe.
 
 import big { Integer, Nat }
-import digitsets { Base, DigitSet }
+import digitsets { Base, DigitSet, Slip }
 import random
-import ./written { has_repeated_neighbors, written }
+import ./typos { mistakes_in }
+import ./written { has_repeated_neighbors, printed, written }
 
 type Radix = Int where 2 <= it <= 12
 type Small = Int where 0 <= it <= 8
@@ -20,6 +21,8 @@ type Condition =
   | without_digit(Small)
   | checksum(Weights, Small, Small)
   | highest_digit(Small)
+  | unrepeated_code(Small)
+  | pattern_of_odds(Small)
   | exactly(Numbers)
   | below(Amount)
   | at_least(Amount)
@@ -55,6 +58,10 @@ fn Condition.holds(self, number: i128, radix: Int) -> Bool {
       (sum - remainder) % (remainder + more + 1) == 0
     }
     :highest_digit(digit) => digits[0] == digit
+    :unrepeated_code(more) => {
+      digits.size <= more + 1 and not has_repeated_neighbors(printed(Int(number), radix, more + 1))
+    }
+    :pattern_of_odds(more) => digits.size == more + 1 and digits.all(digit => digit % 2 == 1)
     :exactly(numbers) => numbers.any(listed => Int(listed) == number)
     :below(end) => number < end
     :at_least(start) => number >= start
@@ -98,6 +105,10 @@ fn Condition.set(self, base: Base) -> DigitSet {
       base.checksum(weights.map(weight => Int(weight)), remainder + more + 1, remainder)
     }
     :highest_digit(wanted) => base.custom(0, (_, digit) => digit, highest => highest == wanted)
+    :unrepeated_code(more) => base.no_repeated_neighbors(width: more + 1)
+    :pattern_of_odds(more) => {
+      base.pattern(List.filled(more + 1, List.filled_by(base.radix / 2, half => 2 * half + 1)))
+    }
     :exactly(numbers) => base.exactly(numbers.map(listed => Int(listed)))
     :below(end) => base.below(end)
     :at_least(start) => base.at_least(start)
@@ -227,4 +238,32 @@ test "a tight limit gives the same set or a refusal" (radix: Radix, recipe: Reci
 
   expect set.base.max_states == max_states
   expect set.state_count() <= max_states and set.equals(recipe.set(Base(radix)))
+}
+
+test "a tight limit gives the right audit and codes at risk, or a refusal" (
+  radix: Radix,
+  recipe: Recipe,
+  kind: Slip,
+  limit: u8,
+) {
+  var width = 1
+  while radix.pow(width + 1) <= 150 { width += 1 }
+  valid = List.filled_by(radix.pow(width), code => holds(recipe.first, recipe.steps, code, radix))
+  mistakes = mistakes_in(valid, kind, radix, width)
+  missed = mistakes.filter(((_, typed)) => valid[typed])
+
+  max_states = Int(limit) + 1
+  {
+    set = recipe.set(Base(radix, max_states))
+    audit = set.audit(kind, width)
+    expect audit.mistakes == nat(mistakes.size) and audit.missed == nat(missed.size)
+    expect audit.first_miss.map(miss => (miss.code, miss.typed))
+      == missed.first().map(((code, typed)) => (nat(code), nat(typed)))
+
+    risky = set.codes_at_risk(kind, width)
+    expect risky.base.max_states == max_states and risky.state_count() <= max_states
+    expect risky.equals(Base(radix).exactly(missed.map(((code, _)) => code)))
+  } catch digitsets.TooManyStates(refusal) {
+    expect refusal.limit == max_states
+  }
 }
