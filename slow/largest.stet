@@ -77,9 +77,38 @@ fn largest_base() {
   confirm(timed("sum them, to 50 digits", () => odd.sum(0, count.add(count))) == count.mul(count))
 }
 
+fn audits() {
+  // This has up to 997 * 996 pairs of states, which is just within the default limit.
+  ids = Base(10).remainder(997, 0)
+  audit = timed("audit the multiples of 997 at width 80", () => ids.audit(:wrong_digit, 80))
+  confirm(audit.missed.is_zero() and audit.mistakes == ids.count(0, nat(10).pow(80)).mul(nat(720)))
+
+  nines = Base(10).remainder(9, 0)
+  wide = timed("audit the multiples of 9 at width 10,000", () => nines.audit(:swap, 10_000))
+  confirm(wide.missed == wide.mistakes)
+
+  all = timed("audit all numbers in base 8000", () => Base(8000).everything().audit(:twin, 2))
+  confirm(all.missed == nat(8000 * 7999))
+
+  // Only the codes whose digits are all the same have no swap.
+  risky = timed("find the codes at risk at width 500", () => nines.codes_at_risk(:swap, 500))
+  confirm(risky.count(0, nat(10).pow(500)).add(nat(2)) == nines.count(0, nat(10).pow(500)))
+}
+
+fn large_widths() {
+  codes = timed("make codes of width 99,999", () => Base(10).no_repeated_neighbors(width: 99_999))
+  confirm(codes.state_count() == 999_983)
+
+  positions = List.filled(999_998, List.filled_by(9, digit => digit + 1))
+  pattern = timed("make a pattern of width 999,998", () => Base(10).pattern(positions))
+  confirm(pattern.state_count() == 1_000_000)
+}
+
 fn main() {
   typical_scheme()
   large_machines()
   long_numbers()
   largest_base()
+  large_widths()
+  audits()
 }
