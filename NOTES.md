@@ -33,4 +33,6 @@
 - A negative index has no member, and a negative digit sum gives the empty set.
 - The state limit isn't part of a set's identity, so sets with different limits can be equal. Nor is
   a width: a set doesn't remember the one that it was made at.
+- The codes at risk are refused whenever the audit is, or the width is above the state limit, even
+  if no code is at risk.
 - A pattern may list a position's digits in any order, and may repeat them.

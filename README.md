@@ -3,7 +3,8 @@
 A Stet package for sets of whole numbers that are described by their digits and remainders, in any
 base. You can combine, shift and compare such sets, and count, sum or index their members over
 ranges of any size. Each set is kept as the smallest machine that reads a number's digits, so the
-answers are exact and no number is ever visited.
+answers are exact and no number is ever visited. You can also describe codes of a fixed width, and
+ask which typing mistakes a scheme misses.
 
 Add it to your program with `stet add DIR local/digitsets`, where DIR is this folder.
 
@@ -27,7 +28,8 @@ A number that you pass may be an `Int`, a `big.Nat` or a `big.Integer`, and one 
 is a `big.Nat`. Sets hold only numbers from 0 up. A range has its `start` and not its `end`.
 
 ## Making sets
-`Base(radix)` takes a radix from 2 to 2^24. Leading zeros never count, and 0 is the one digit 0.
+`Base(radix)` takes a radix from 2 to 2^24. Without a width, leading zeros never count, and 0 is the
+one digit 0.
 
 | On a Base | The numbers |
 |-|-|
@@ -40,6 +42,7 @@ is a `big.Nat`. Sets hold only numbers from 0 up. A range has its `start` and no
 | `only_digits(digit => …)` | In which every digit passes your test |
 | `checksum(weights, modulus, remainder)` | Whose weighted digit sum leaves this remainder. The weights start at the lowest digit, and repeat |
 | `custom(start, step, accepts)` | That pass a rule of your own, which reads the lowest digit first |
+| `pattern(positions)` | With one of the listed digits at each position, from left to right as printed |
 
 For example, these are the valid card numbers, by Luhn's rule:
 
@@ -62,6 +65,21 @@ memory before the state limit stops it. These are the numbers whose digits multi
 set = Base(10).custom(1, (product, digit) => min(product * digit, 25), product => product == 24)
 ```
 
+### Codes of a fixed width
+A code of width W is a number below radix^W, written with exactly W digits. Each condition on
+digits, from `digit_sum` to `custom` in the table, takes a `width` as its last argument. It then
+sees all W digits, leading zeros included, and has no member that needs more. A pattern's width is
+its length.
+
+```stet
+accounts = Base(10).no_repeated_neighbors(width: 4)  // This has 0101, but not 0012 or 10101.
+gates = Base(10).pattern([[0, 4], [1, 3, 5]])  // These are 01, 03, 05, 41, 43 and 45.
+```
+
+The result is an ordinary set of numbers, which doesn't remember its width. It combines and compares
+with any set in its base, and its complement has all other whole numbers, however long. To cut a
+remainder or a bound to a width, intersect it with a set of that width.
+
 ## Using them
 | On a DigitSet | Gives |
 |-|-|
@@ -74,6 +92,40 @@ set = Base(10).custom(1, (product, digit) => min(product * digit, 25), product =
 | `equals(other)` | Whether the sets have the same members |
 | `first_difference(other)` | The smallest number that's in just one of them, or none |
 | `state_count()` | The size of the set's machine |
+| `audit(kind, width)` | How many typing mistakes there are, how many are missed, and the first miss |
+| `codes_at_risk(kind, width)` | The set of valid codes that have a missed mistake |
+
+## Auditing a scheme
+Any set can be audited at a width. Its members that fit the width are the valid codes, and larger
+ones play no part. A mistake is a valid code together with a code that one slip makes of it, and
+it's missed if that code is valid too. So 07 to 70 and 70 to 07 are two mistakes.
+
+| Kind | The slip |
+|-|-|
+| `:wrong_digit` | One digit becomes another |
+| `:swap` | Two unequal neighbors change places, as in 12 to 21 |
+| `:jump_swap` | Two unequal digits with one between them change places, as in 132 to 231 |
+| `:twin` | Two equal neighbors both become the same other digit, as in 11 to 22 |
+
+```stet
+import local/digitsets { Base }
+
+fn main() {
+  bar_codes = Base(10).checksum([1, 3], 10, 0)
+  audit = bar_codes.audit(:swap, width: 13)
+  Console.print("{audit.missed} of {audit.mistakes}")  // 1200000000000 of 10800000000000
+  if audit.first_miss is some(miss) { Console.print("{miss.code} to {miss.typed}") }  // 55 to 505
+
+  risky = bar_codes.codes_at_risk(:swap, width: 13)
+  Console.print("{risky.count(0, 10_000_000_000_000)}")  // 717570463195
+}
+```
+
+The first miss is the smallest valid code that has a missed mistake, and the smallest valid code
+that it can so become. Here that's 0000000000055, typed as 0000000000505. If the width is too short
+for the kind, there are no mistakes.
+
+The codes at risk can need far more states than the audit, so they may be refused when it isn't.
 
 ## Refusals
 - `TooManyStates`: an operation needed more states than the limit, counted before its result is
@@ -95,11 +147,20 @@ These limits are always enough, and many sets need less:
 | `only_digits` | 4 |
 | `checksum` | Twice the modulus for each weight, and 2 more |
 | `custom` | 2 for each different memory, and 2 more |
+| A condition at a width | The width for each memory, and 2 more. A digit sum has the total and 1 more as its memories, `neighbors` the radix and 1 more, `only_digits` just 1, and `checksum` the modulus for each weight |
+| `pattern` | Its width, and 2 more |
 | A combination of two sets | The product of their state counts |
 | `shift` | Twice the set's state count for each digit of the amount, and 1 more |
+| `audit`, at any width | With n as the set's state count, the larger of n × n and n × radix. For `:jump_swap`, the larger of n × n and n × radix × radix |
+
+An audit's states are those that it has to tell apart at any one position: the pairs of the set's
+states that a code and its typo can be in, and the ways to be partway through a slip. The first
+example's scheme needs about 3,000,000 at width 12. `codes_at_risk` begins with an audit, needs at
+least a state for each position, and has no simple limit that's always enough.
 
 It's a caller's mistake, and a panic, to give a remainder outside `0..modulus`, a checksum with no
-weights, or a negative number to `exactly`.
+weights, a negative number to `exactly`, a width below 1, or a pattern with no positions or with a
+digit outside the base.
 
 ## Speed
 A count, a sum or an index takes a few big additions for each state, each digit of the base and each
@@ -112,10 +173,17 @@ millionth power of ten has a million digits. For an index that you don't control
 That counts its whole range first, even for an early member, so keep the range no longer than you
 need. For just the smallest member, `set.first_difference(set.base.nothing())` counts nothing.
 
+With `max_states: 3_000_000`, an audit of the first example's scheme at width 12 takes at most
+about 15 s and 700 MB. The state limit bounds an audit's work at each position, but not its width,
+so be careful with a width that you don't control. The time grows with the square of the width, and
+even a simple set takes 30 s at width 10,000. `codes_at_risk` grows in the same way, and takes 4 s
+for the multiples of 9 at width 500.
+
 ## What's proved and what's tested
 These are proved for numbers of any size, for each call that doesn't panic or run for ever:
-- Each call under Making sets gives exactly the numbers that it says, as `has` sees them. A union,
-  an intersection, either difference, a complement and a shift have just the members they should.
+- Each call under Making sets gives exactly the numbers that it says, as `has` sees them, with or
+  without a width. A union, an intersection, either difference, a complement and a shift have just
+  the members they should.
 - `count` and `sum` give what you'd get by trying `has` on each number in the range.
 - `member_at` and `member_in` give a member with exactly `index` members before it, and give none
   only if there's no such member. Their search always ends.
@@ -123,6 +191,8 @@ These are proved for numbers of any size, for each call that doesn't panic or ru
   none.
 - `first_difference` gives the smallest number that's in just one of the sets, and gives none only
   if there's no such number.
+- An audit's two counts, its first miss and the codes at risk are what you'd get by trying each slip
+  on each valid code. The first miss is two different valid codes that fit the width.
 - No machine for a set has fewer states than `state_count`, among those that read the lowest digit
   first and give the same answer with or without leading zeros.
 - A set has the radix and the limit that you gave its Base, or the lower limit of two sets that were
@@ -137,13 +207,17 @@ Where the proofs stop:
 - `neighbors`, `only_digits` and `custom` are proved for a test or a rule that's a lookup in any
   table, with an `Int` as the memory (proved.stet), and for the package's own conditions. The same
   code runs your closure, but nothing is proved about one that can panic.
+- The audit's proofs take the slips from a plain definition, `Slip.typos` in core/slips.stet. That
+  it says what the table of kinds does, and lists no mistake twice, is only tested.
 - The claims of Stet's own `big`, `graph` and standard library are assumed.
 
 The rest is only tested:
 - that valid calls end without a panic, and that a caller's mistake does panic
 - the default limit
 - the table's limit for `exactly`
-- that no number is visited, by counting, summing and indexing over ranges of hundreds of digits
+- that an audit is refused when it passes the limit, and which limits do for `codes_at_risk`
+- that no number is visited, by counting, summing and indexing over ranges of hundreds of digits,
+  and auditing codes of 100
 
 The tests also compare every operation with a plain version that visits each number. They use random
 machines, and random recipes of all the conditions, both near 0 and past 64 bits.

@@ -1,5 +1,5 @@
 #!/bin/sh
-# Adds the package to a new program as README.md says, and runs README.md's first example there.
+# Adds the package to a new program as README.md says, and runs README.md's programs there.
 set -eu
 
 package=$PWD
@@ -8,10 +8,21 @@ trap 'rm -rf "$scratch"' EXIT
 cd "$scratch"
 stet new . tool empty
 stet add "$package" local/digitsets
-awk '/^```stet/ { on = 1; next } /^```/ { exit } on' "$package/README.md" > src/main.stet
 
-stet run src/main.stet > printed
+# Runs the example with this number, among those that have a main.
+run_example() {
+  awk -v wanted="$1" '/^import / { on = ++seen == wanted } /^```/ { on = 0 } on' \
+    "$package/README.md" > src/main.stet
+  stet run src/main.stet > printed
+
+  # Each line's comment says what it prints.
+  sed -n 's|.*  // ||p' src/main.stet | diff - printed
+}
+
+run_example 1
 printf '45360358\n5172067840\n' | diff - printed
+run_example 2
+test "$(wc -l < printed)" -eq 3
 
 # The program has no claims, so any that are proved here are the package's, which take a minute.
 stet prove > verdict 2>&1

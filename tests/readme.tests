@@ -43,3 +43,9 @@ test "a product of digits, with a cap" {
     expect set.has(number) == (product == 24)
   }
 }
+
+test "codes of a fixed width" {
+  accounts = Base(10).no_repeated_neighbors(width: 4)
+  expect accounts.has(101) and not accounts.has(12) and not accounts.has(10_101)
+  expect Base(10).pattern([[0, 4], [1, 3, 5]]).equals(Base(10).exactly([1, 3, 5, 41, 43, 45]))
+}
