@@ -213,6 +213,7 @@ fn Search.extend(self, edit longer: Layer, shorter: Layer, code: Int, typed: Int
       and @is_extended(longer, old longer, shorter, code, typed, shorter.tallies.size)
   }
 
+  claim if succeeds and (old longer).tallies.size <= @limit { longer.tallies.size <= @limit }
   claim if succeeds and code == typed and @is_paired(old longer) and @is_paired(shorter) {
     @is_paired(longer)
   }

@@ -58,6 +58,15 @@ test "a width that's too short for the kind has no mistakes, at any limit" {
   expect summary(Base(10, max_states: 1).everything().audit(kind, kind.span - 1)) == "0 of 0, none"
 }
 
+test "an audit takes a state for each pair that a code and its typo can be in" {
+  // After enough digits, a typo can leave any remainder but the code's.
+  pairs = 97 * 96
+  expect Base(10, max_states: pairs).remainder(97, 1).audit(:wrong_digit, 30).missed.is_zero()
+  expect Base(10, max_states: pairs - 1)
+    .remainder(97, 1)
+    .audit(:wrong_digit, 30) fails TooManyStates { limit: 9311 }
+}
+
 test "an audit that needs too many states is refused" {
   expect Base(10, max_states: 200).remainder(97, 1).audit(:wrong_digit, 12) fails TooManyStates {
     limit: 200,
