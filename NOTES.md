@@ -1,14 +1,9 @@
 # Notes
 
 ## Open questions about the spec
-- **Are a remainder, a bound and a list "conditions on digits", which take a width?** I took it that
-  they aren't, since leading zeros can't change what they say. To cut one to a width, intersect it
-  with any set of that width.
-- **What counts as a state in an audit, which makes no set?** I took it to be what the audit has to
-  tell apart at any one position: the pairs of states that a code and its typo can be in, and the
-  ways to be partway through a slip. So a wider audit takes longer, as a wider count does, but there
-  is a limit that's enough at every width. And in a very large base, even a simple set's audit is
-  refused at the default limit.
+- **What if a new limit is below the states that the set already has?** Any set may be asked for
+  under any limit, but rule 7 says that no set has more states than its limit. I kept rule 7, so
+  that's refused as `TooManyStates`. The multiples of 7 can be given a limit of 7, but not one of 6.
 
 ## Rules that must always hold
 1. A set has exactly the numbers that I described, however I combined or shifted it. One that's made
@@ -27,6 +22,11 @@
     minimized, would have fit.
 11. Counts, sums and indexes have no limit.
 12. No set has a negative member, so a shift downward drops those that would fall below 0.
+13. A remainder, a bound and a list take no width.
+14. An audit's states are those that it has to tell apart at any one position.
+15. A set under a new limit has exactly the members that it had, and equals the set that it came
+    from. All later work on it goes by the new limit.
+16. Giving a set a new limit leaves the set that I started from as it was, with its own limit.
 
 ## Other rules that a user would notice
 - A range that ends at or before its start is empty, and any part of one below 0 has no members.
