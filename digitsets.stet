@@ -549,6 +549,13 @@ pub fn DigitSet.state_count(self) -> Size {
   @minimal.machine.size()
 }
 
+// The same set under another state limit, higher or lower, which all later work on it goes by. It's
+// refused if the set already has more states than that.
+pub fn DigitSet.with_max_states(self, max_states: StateLimit) -> DigitSet fails TooManyStates {
+  if @state_count() > max_states { fail TooManyStates { limit: max_states } }
+  DigitSet { base: Base(@base.radix, max_states), minimal: @minimal }
+}
+
 // The numbers from 0 up that aren't in this set.
 pub fn DigitSet.complement(self) -> DigitSet {
   claim result.base == @base

@@ -45,6 +45,13 @@ test "a width below 1 is a panic" {
     == expected
 }
 
+test "a state limit outside 1 to 2^32 - 1 is a panic, for a base or for a set" {
+  limit = each(Int.min_value(), -1, 0, 1, 0xffff_ffff, 0x1_0000_0000, Int.max_value())
+  expected: Text? = if 1 <= limit <= 0xffff_ffff { none } else { "Where" }
+  expect panic_of(() => Base(10, max_states: limit).everything()) == expected
+  expect panic_of(() => Base(10).everything().with_max_states(limit)) == expected
+}
+
 test "a pattern with no positions is a panic" {
   expect panic_of(() => Base(10).pattern([])) == "Requires"
 }
