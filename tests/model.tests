@@ -1,7 +1,7 @@
 // Builds sets from generated recipes, and compares them with a plain reading of each recipe.
 
 import big { Integer, Nat }
-import digitsets { Base, DigitSet, Slip }
+import digitsets { Base, DigitSet, Slip, TooManyStates }
 import random
 import ./typos { mistakes_in }
 import ./written { has_repeated_neighbors, printed, written }
@@ -231,7 +231,7 @@ test "a set that's taken apart and put together again is equal to itself" (
 
 test "a tight limit gives the same set or a refusal" (radix: Radix, recipe: Recipe, limit: u8) {
   max_states = Int(limit) + 1
-  set = recipe.set(Base(radix, max_states)) catch digitsets.TooManyStates(refusal) {
+  set = recipe.set(Base(radix, max_states)) catch TooManyStates(refusal) {
     expect refusal.limit == max_states
     return
   }
@@ -263,7 +263,50 @@ test "a tight limit gives the right audit and codes at risk, or a refusal" (
     risky = set.codes_at_risk(kind, width)
     expect risky.base.max_states == max_states and risky.state_count() <= max_states
     expect risky.equals(Base(radix).exactly(missed.map(((code, _)) => code)))
-  } catch digitsets.TooManyStates(refusal) {
+  } catch TooManyStates(refusal) {
     expect refusal.limit == max_states
+  }
+}
+
+test "a set keeps its members under any new limit that it fits" (radix: Radix, recipe: Recipe) {
+  first = recipe.set(Base(radix))
+  states = first.state_count()
+  if states > 1 {
+    expect first.with_max_states(states - 1) fails TooManyStates { limit: states - 1 }
+  }
+
+  members = recipe.members(radix)
+  for max_states in [states, states + 1, 0xffff_ffff] {
+    set = first.with_max_states(max_states)
+    expect set.base.radix == radix and set.base.max_states == max_states
+    expect set.equals(first) and first.base.max_states == Base(radix).max_states
+    for number in 0..checked { expect set.has(number) == members.has(number) }
+  }
+}
+
+// Says what the work gave, or the limit that refused it.
+fn outcome(work: fn() -> DigitSet fails TooManyStates) -> Text {
+  set = work() catch refusal { return "refused at {refusal.limit}" }
+  "{set.count(0, checked)} members, {set.state_count()} states, limit {set.base.max_states}"
+}
+
+test "later work goes just as if the set had been made under its new limit" (
+  radix: Radix,
+  recipe: Recipe,
+  amount: Amount,
+  kind: Slip,
+  limit: u8,
+) {
+  max_states = Int(limit) + 1
+  made = recipe.set(Base(radix, max_states)) catch TooManyStates(_) { return }
+
+  // One of these has its limit lowered, and the other raised from the least that it can have.
+  roomy = recipe.set(Base(radix))
+  for first in [roomy, roomy.with_max_states(roomy.state_count())] {
+    given = first.with_max_states(max_states)
+    expect outcome(() => given.complement()) == outcome(() => made.complement())
+    expect outcome(() => given.shift(amount)) == outcome(() => made.shift(amount))
+    expect outcome(() => given.codes_at_risk(kind, 3)) == outcome(() => made.codes_at_risk(kind, 3))
+    expect outcome(() => given.base.digit_sum(30)) == outcome(() => made.base.digit_sum(30))
   }
 }
