@@ -552,6 +552,20 @@ pub fn DigitSet.state_count(self) -> Size {
 // The same set under another state limit, higher or lower, which all later work on it goes by. It's
 // refused if the set already has more states than that.
 pub fn DigitSet.with_max_states(self, max_states: StateLimit) -> DigitSet fails TooManyStates {
+  claim fails == (@state_count() > max_states)
+  claim if fails TooManyStates(refusal) { refusal.limit == max_states }
+  claim if succeeds {
+    result.base.radix == @base.radix and result.base.max_states == max_states
+  }
+
+  claim if succeeds {
+    every number: AnyNumber { result.contains(number.value) == @contains(number.value) }
+  }
+
+  // Nobody gets a set that's larger than the limit they named, or that compares as another set.
+  claim if succeeds { result.state_count() <= max_states }
+  claim if succeeds { result.equals(self) returns is_equal and is_equal }
+
   if @state_count() > max_states { fail TooManyStates { limit: max_states } }
   DigitSet { base: Base(@base.radix, max_states), minimal: @minimal }
 }
