@@ -92,6 +92,7 @@ remainder or a bound to a width, intersect it with a set of that width.
 | `equals(other)` | Whether the sets have the same members |
 | `first_difference(other)` | The smallest number that's in just one of them, or none |
 | `state_count()` | The size of the set's machine |
+| `with_max_states(limit)` | The same set under another state limit, higher or lower |
 | `audit(kind, width)` | How many typing mistakes there are, how many are missed, and the first miss |
 | `codes_at_risk(kind, width)` | The set of valid codes that have a missed mistake |
 
@@ -130,7 +131,8 @@ The codes at risk can need far more states than the audit, so they may be refuse
 ## Refusals
 - `TooManyStates`: an operation needed more states than the limit, counted before its result is
   minimized. The limit is a million, or 64,000,000 / radix above base 64. Choose another with
-  `Base(10, max_states: 5000)`. A combination of two sets keeps to the lower of their limits.
+  `Base(10, max_states: 5000)`, or for a finished set with `set.with_max_states(5000)`. A limit is
+  from 1 to 2^32 - 1. A combination of two sets keeps to the lower of their limits.
   Complements, comparisons, counts, sums and indexes are never refused for their size.
 - `DifferentBases`: two sets in different bases can't be combined or compared.
 
@@ -150,6 +152,7 @@ These limits are always enough, and many sets need less:
 | A condition at a width | The width for each memory, and 2 more. A digit sum has the total and 1 more as its memories, `neighbors` the radix and 1 more, `only_digits` just 1, and `checksum` the modulus for each weight |
 | `pattern` | Its width, and 2 more |
 | A combination of two sets | The product of their state counts |
+| `with_max_states` | The set's state count. Any less is refused |
 | `shift` | Twice the set's state count for each digit of the amount, and 1 more |
 | `audit`, at any width | With n as the set's state count, the larger of n × n and n × radix. For `:jump_swap`, the larger of n × n and n × radix × radix |
 
@@ -159,14 +162,41 @@ example's scheme needs about 3,000,000 at width 12. `codes_at_risk` begins with 
 least a state for each position, and has no simple limit that's always enough.
 
 It's a caller's mistake, and a panic, to give a remainder outside `0..modulus`, a checksum with no
-weights, a negative number to `exactly`, a width below 1, or a pattern with no positions or with a
-digit outside the base.
+weights, a negative number to `exactly`, a width below 1, a state limit outside its range, or a
+pattern with no positions or with a digit outside the base.
+
+### Changing a set's limit
+If an audit is refused, give the set a higher limit and ask again. You don't need its recipe.
+
+```stet
+import local/digitsets { Base, TooManyStates }
+
+fn main() {
+  ids = Base(10, max_states: 200).remainder(97, 1)
+  audit = ids.audit(:swap, width: 12) catch TooManyStates(refusal) {
+    Console.print("refused at {refusal.limit}")  // refused at 200
+    ids.with_max_states(10_000).audit(:swap, width: 12)
+  }
+
+  Console.print("{audit.missed} of {audit.mistakes}")  // 0 of 102061855667
+  Console.print("{ids.base.max_states}")  // 200
+}
+```
+
+The new set equals the old one, which keeps its own limit. All later work on the new one goes by
+the new limit, and so do the sets that you make from its `base`. To raise the limit of a
+combination, raise it for both sets.
+
+You can lower a limit too, as far as the set's `state_count()`. Below that it's refused as
+`TooManyStates`, since no set has more states than its limit. Any code that has the set can raise
+its limit again, and a limit doesn't bound a count's range or an audit's width: see Speed.
 
 ## Speed
 A count, a sum or an index takes a few big additions for each state, each digit of the base and each
 digit of the range. The first example runs in under 0.1 s. At the default limit of a million states,
 an intersection takes about 3 s. A count, a sum or an index to 100 digits then takes 15 to 40 s, and
-up to 3 GB. slow/largest.stet times these.
+up to 3 GB. slow/largest.stet times these. `with_max_states` only copies the set's machine, which
+for a million states takes about 10 ms in base 10, and up to 0.2 s in base 64.
 
 The time for `member_at` grows with the length of its answer, which in a sparse set can be vast: the
 millionth power of ten has a million digits. For an index that you don't control, use `member_in`.
@@ -195,8 +225,11 @@ These are proved for numbers of any size, for each call that doesn't panic or ru
   on each valid code. The first miss is two different valid codes that fit the width.
 - No machine for a set has fewer states than `state_count`, among those that read the lowest digit
   first and give the same answer with or without leading zeros.
-- A set has the radix and the limit that you gave its Base, or the lower limit of two sets that were
-  combined. It never has more states than that.
+- A set has the radix and the limit that you gave its Base, or the limit that you gave
+  `with_max_states`, or the lower limit of two sets that were combined. It never has more states
+  than that.
+- A set under a new limit has the same radix and members, and equals the set that it came from. The
+  new limit is refused just when the set has more states than that.
 - Nothing is refused for its size at a limit that the table under Refusals calls enough. For
   `exactly`, the proof needs more: 2 for each digit in the list, and 4 more.
 - Two sets are refused as `DifferentBases` just when their radixes differ.
@@ -214,6 +247,7 @@ Where the proofs stop:
 The rest is only tested:
 - that valid calls end without a panic, and that a caller's mistake does panic
 - the default limit
+- that `with_max_states` is quick
 - the table's limit for `exactly`
 - that an audit is refused when it passes the limit, and which limits do for `codes_at_risk`
 - that no number is visited, by counting, summing and indexing over ranges of hundreds of digits,

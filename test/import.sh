@@ -23,6 +23,8 @@ run_example 1
 printf '45360358\n5172067840\n' | diff - printed
 run_example 2
 test "$(wc -l < printed)" -eq 3
+run_example 3
+test "$(wc -l < printed)" -eq 3
 
 # The program has no claims, so any that are proved here are the package's, which take a minute.
 stet prove > verdict 2>&1
