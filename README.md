@@ -210,10 +210,12 @@ even a simple set takes 30 s at width 10,000. `codes_at_risk` grows in the same 
 for the multiples of 9 at width 500.
 
 ## What's proved and what's tested
-These are proved for numbers of any size, for each call that doesn't panic or run for ever:
-- Each call under Making sets gives exactly the numbers that it says, as `has` sees them, with or
-  without a width. A union, an intersection, either difference, a complement and a shift have just
-  the members they should.
+These are proved for numbers of any size, for each call that doesn't panic or run for ever. Nothing
+is proved about how long a call takes, or how much memory.
+- Each call under Making sets gives exactly the numbers that it says, with or without a width. For a
+  closure of your own, see Where the proofs stop.
+- A union, an intersection, either difference, a complement and a shift have just the members they
+  should.
 - `count` and `sum` give what you'd get by trying `has` on each number in the range.
 - `member_at` and `member_in` give a member with exactly `index` members before it, and give none
   only if there's no such member. Their search always ends.
@@ -228,20 +230,20 @@ These are proved for numbers of any size, for each call that doesn't panic or ru
 - A set has the radix and the limit that you gave its Base, or the limit that you gave
   `with_max_states`, or the lower limit of two sets that were combined. It never has more states
   than that.
-- A set under a new limit has the same radix and members, and equals the set that it came from. The
-  new limit is refused just when the set has more states than that.
-- Nothing is refused for its size at a limit that the table under Refusals calls enough. For
-  `exactly`, the proof needs more: 2 for each digit in the list, and 4 more.
+- A set under a new limit has the same radix and members, and equals the set that it came from. A
+  new limit is refused just when it's below the set's `state_count`.
+- The limits in the table under Refusals are enough, apart from the one for `exactly`. There, only a
+  larger limit is proved: 2 for each digit in the list, and 4 more.
 - Two sets are refused as `DifferentBases` just when their radixes differ.
 
 Where the proofs stop:
-- Minimizing is proved to merge all states that are alike. That it merges no others is checked on
-  every call, and is a panic if it's false. Everything above relies on that check.
-- `neighbors`, `only_digits` and `custom` are proved for a test or a rule that's a lookup in any
-  table, with an `Int` as the memory (proved.stet), and for the package's own conditions. The same
-  code runs your closure, but nothing is proved about one that can panic.
-- The audit's proofs take the slips from a plain definition, `Slip.typos` in core/slips.stet. That
-  it says what the table of kinds does, and lists no mistake twice, is only tested.
+- Shrinking a machine to its smallest form mustn't change its members. That isn't proved, but is
+  checked on every call, which panics if it's false. Everything above relies on that check.
+- `neighbors`, `only_digits` and `custom` aren't proved for your own closure. They're proved for the
+  package's own conditions, and for a closure that looks its answer up in any table, with an `Int`
+  as the memory (proved.stet). Yours is run by the same code.
+- The proofs of audits and codes at risk take the slips from a plain definition, `Slip.typos` in
+  core/slips.stet. That it matches the table of kinds, and lists no mistake twice, is only tested.
 - The claims of Stet's own `big`, `graph` and standard library are assumed.
 
 The rest is only tested:
@@ -249,7 +251,9 @@ The rest is only tested:
 - the default limit
 - that `with_max_states` is quick
 - the table's limit for `exactly`
-- that an audit is refused when it passes the limit, and which limits do for `codes_at_risk`
+- that an audit is refused when it needs more states than the limit
+- that `codes_at_risk` gives an answer at all: its answers are proved right, but no limit is proved
+  to be enough for it
 - that no number is visited, by counting, summing and indexing over ranges of hundreds of digits,
   and auditing codes of 100
 
