@@ -53,3 +53,75 @@ All of it ran from a separate program that imports the package. The bases are 10
   time to compare the times.
 - slow/largest.stet and the two programs in test/programs, which pass in about the times that
   README.md gives.
+
+## 2027-01-09, second review, at aa87590
+I found two bugs, one about memory and one about time. I found no wrong answer, and no panic. The
+code hasn't changed since the review above, so its bug and its questions stand.
+
+### Bug 1: counting a wide set, or one with a long bound, takes gigabytes where megabytes would do
+This set is within the default limit, and slow/largest.stet makes it, but never counts it:
+
+```stet
+codes = Base(10).no_repeated_neighbors(width: 99_999)
+count = codes.count(0, Nat.from_u64(10).pow(99_999))
+```
+
+- **The right answer** is 10 × 9^99,998, in a few megabytes. README.md offers counts over "ranges of
+  any size", NOTES.md's rule 11 says that they have no limit, and the most memory that README.md
+  names is 3 GB. The same condition with no width is counted over the same range in 10 MB and 28 s.
+- **What it did:** it passed 12 GB after 28 s, with no answer or refusal, and I stopped it. The
+  memory grows with the square of the width, so it was on its way to about 20 GB. It took 0.2 GB at
+  width 10,000, 0.85 GB at 20,000 and 3.3 GB at 40,000.
+- **A bound does it too, as do `sum` and `member_in`.** It takes numbers of thousands of digits.
+  These calls are in base 10, and all of them finished.
+
+| Call | Memory | Without the bound |
+|-|-|-|
+| `below(10^10000).intersection(remainder(97, 1)).sum(0, 10^10000)` | 6.6 GB | The same sum takes 10 MB |
+| `below(7^100000).sum(0, 7^100001)` | 9.3 GB | |
+| `below(7^100000).count(0, 7^100001)` | 3 GB | `everything().count(0, 7^100000)` takes 5 MB |
+| `below(7^100000).member_in(0, 7^100000, 5)`, which is 5 | 3 GB | |
+
+### Bug 2: the codes at risk from a wrong digit take minutes in base 256
+These are the 16-byte ids in which no byte is next to an equal one:
+
+```stet
+ids = Base(256).no_repeated_neighbors(width: 16)
+risky = ids.codes_at_risk(:wrong_digit, width: 16)
+```
+
+- **The right answer** is `ids` itself, within seconds, since any byte can become another that
+  differs from its neighbors. The set has 3,843 states, and is at the default limit. The same call
+  takes 1.6 s in base 64, and 0.04 s for ids of 32 hex digits.
+- **What it did:** it gave that answer after 4 min 21 s. With no width on the set, even a width of 4
+  took 32 s.
+- **It isn't the first review's bug.** There's no jump swap, and the audit takes only 30 s of it.
+
+### For the owner to decide
+README.md can be read as allowing each of these, but a user could be hurt.
+1. **The times under Speed are for base 10, and don't say so.** Base 64 has the same default limit.
+   With a million states there, an intersection took 20 s, where README.md has 3 s. For the multiples
+   of 999,983 below 10^100, a count took 53 s and a sum 127 s, where it has 15 to 40 s.
+2. **"30 s at width 10,000" doesn't hold for jump swaps.** The audit of the multiples of 9 took 26 s
+   for `:swap`, and 196 s for `:jump_swap`.
+3. **A refusal can be slow to come.** `Base(62).no_repeated_neighbors()` is refused its codes at risk
+   from jump swaps at width 22, but only after 30 s.
+4. **In a large base, the default limit refuses even the simplest work.** `everything()` is refused
+   an audit for jump swaps in base 401, and one for a wrong digit in base 8,001.
+   `Base(1 << 24).exactly([5])` is refused too.
+
+### What I tried
+All of it ran from separate programs that import the package. Up to four ran at once, on four cores.
+- 7,000 cases built from known answers, which all agreed, and none of which was refused:
+  - 3,000 lists for `exactly`, in bases up to 1,000, each at just the limit in README.md's table
+  - 1,500 lists of codes with planted misses, up to 40 digits wide in bases up to 36, whose audits
+    and codes at risk I compared with a Python model of the four slips
+  - 2,500 shifted remainders in bases up to 4,096, whose counts, sums and indexes I compared with
+    formulas, around powers of the base and of 2^64
+- `custom` with a list, a text, a record, a variant and a `Nat` as its memory, and with a rule that
+  calls another set. Verhoeff's check misses no wrong digit or swap, 4.4% of twins and 5.8% of jump
+  swaps, which are its known rates.
+- An importer's `stet release` and `stet prove deps`, which pass. Six sets, some with the largest
+  Ints, give the same answers in native, JavaScript and Wasm builds. 64 tasks used one set at once.
+- About 90 probes of time and memory, mostly of codes at risk, and of counting at long widths and
+  bounds. Luhn's rule, bar codes and ISBNs get their codes at risk in under 0.1 s.
