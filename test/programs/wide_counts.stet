@@ -1,0 +1,50 @@
+// Counts, sums and indexes a set with a long width or bound, in about the memory that makes it.
+
+import digitsets { Base }
+import ./costs { confirm, nat, peak_megabytes }
+
+// Call this once the set is made. The work may take as much memory again.
+fn measured<T: Owned>(name: Str, work: fn() -> T) -> T {
+  made = peak_megabytes()
+  result = work()
+  Console.print("{name}: {made} MB to make, and {peak_megabytes()} MB in all")
+  if peak_megabytes() > 2 * made { panic("too much memory") }
+  result
+}
+
+fn wide_codes() {
+  codes = Base(10).no_repeated_neighbors(width: 20_000)
+  count = measured("codes of width 20,000", () => codes.count(0, nat(10).pow(20_000)))
+  confirm(count == nat(10).mul(nat(9).pow(19_999)))
+  if peak_megabytes() >= 100 { panic("too much memory") }
+}
+
+fn long_bound() {
+  bound = nat(10).pow(3000)
+  set = Base(10).below(bound).intersection(Base(10).remainder(97, 1))
+  end = nat(10).pow(3001)
+  (count, sum) = measured("a bound of 10^3000", () => (set.count(0, end), set.sum(0, end)))
+
+  // Twice the sum is 2n + 97n(n - 1).
+  n = (bound.add(nat(95)).div_rem(nat(97)) else panic("97 isn't zero")).quotient
+  confirm(count == n)
+  confirm(sum.mul(nat(2)).add(n.mul(nat(95))) == n.mul(n).mul(nat(97)))
+  if peak_megabytes() >= 150 { panic("too much memory") }
+}
+
+fn early_member() {
+  bound = nat(7).pow(100_000)
+  set = Base(10).below(bound)
+  member = measured("a bound of 7^100000", () => set.member_in(0, bound, 5))
+  confirm(member == nat(5))
+}
+
+fn main() {
+  [name] = Env.args() else panic("name one case")
+  match "{name}" {
+    "wide_codes" => wide_codes()
+    "long_bound" => long_bound()
+    "early_member" => early_member()
+    else => panic("there's no such case")
+  }
+}
