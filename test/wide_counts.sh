@@ -7,7 +7,7 @@ trap 'rm -rf "$scratch"' EXIT
 stet build test/programs/wide_counts.stet -o "$scratch/wide_counts"
 
 status=0
-for name in wide_codes long_bound early_member; do
+for name in wide_codes long_bound early_member $(seq 12); do
   "$scratch/wide_counts" "$name" || status=1
 done
 exit $status

@@ -1,14 +1,16 @@
 // Counts, sums and indexes a set with a long width or bound, in about the memory that makes it.
 
-import digitsets { Base }
+import digitsets { Base, DigitSet }
+import random
 import ./costs { confirm, nat, peak_megabytes }
 
-// Call this once the set is made. The work may take as much memory again.
+// Call this once the set is made. The work may take as much memory again, and a little for the
+// range's own digits.
 fn measured<T: Owned>(name: Str, work: fn() -> T) -> T {
   made = peak_megabytes()
   result = work()
   Console.print("{name}: {made} MB to make, and {peak_megabytes()} MB in all")
-  if peak_megabytes() > 2 * made { panic("too much memory") }
+  if peak_megabytes() > 2 * made + 3 { panic("too much memory") }
   result
 }
 
@@ -39,12 +41,44 @@ fn early_member() {
   confirm(member == nat(5))
 }
 
+// The ways in which a set comes to need different states at each position.
+type Shape = width | pattern | bound | shift | list | repeating_weights
+
+fn Shape.set(self, base: Base, length: Size, edit rng: random.Rng) -> DigitSet {
+  radix = base.radix
+  number = nat(radix).pow(length).add(nat(radix + 1).pow(length / 2))
+  match self {
+    :width => base.checksum([1], 3, rng.below(3), width: length)
+    :pattern => base.pattern(List.filled_by(length, _ => [0, rng.between(1, radix - 1)]))
+    :bound => base.at_least(number)
+    :shift => base.everything().difference(base.exactly([1])).shift(number)
+    :list => base.exactly([number]).complement()
+
+    // These states come round again, so they're out of use for a while and not for good.
+    :repeating_weights => base.checksum(List.filled_by(length / 2, _ => rng.below(2)), 2, 0)
+  }
+}
+
+fn drawn(seed: Int) {
+  var rng = random.new(u64(seed))
+  shape = Shape.all[seed % Shape.all.size]
+  (radix, length) = (rng.between(2, 12), Size(rng.between(9000, 12_000)))
+  set = shape.set(Base(radix), length, edit rng)
+  end = nat(radix).pow(length + 2)
+  measured("{shape} of {length} digits in base {radix}", () => {
+    // All of the members but the last add up to the total without it.
+    count = set.count(0, end)
+    last = set.member_in(0, end, count.to_integer().sub_int(1)) else panic("it has members")
+    confirm(set.sum(0, last).add(last) == set.sum(0, end))
+  })
+}
+
 fn main() {
   [name] = Env.args() else panic("name one case")
   match "{name}" {
     "wide_codes" => wide_codes()
     "long_bound" => long_bound()
     "early_member" => early_member()
-    else => panic("there's no such case")
+    else => drawn(name.to_int() else panic("a case is a name or a seed"))
   }
 }
