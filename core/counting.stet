@@ -41,6 +41,28 @@ pub proof fn totals_in_range(machine: Machine, start: Int, end: Int) {
 // What's known of one state's set: whether it has the prefix, and its members below that.
 type Tally { has_prefix: Bool, count: Counter = Counter.zero(), sum: Counter = Counter.zero() }
 
+// The tallies of one layer's states, in its order, and where to find each state's. A tally can be
+// as long as the bound, so there mustn't be one for every state of the machine.
+type Tallies { items: List<Tally>, slots: List<u32> }
+
+fn Tallies.of(self, state: State) -> read Tally { @items[@slots[state]] }
+
+// Notes that the items are those of this layer. The slots of other states then mean nothing.
+fn Tallies.assign_to(edit self, layer: [State]) {
+  claim @items == old @items
+  claim every state in layer {
+    state < @slots.size and @slots[state] < layer.size and layer[@slots[state]] == state
+  }
+
+  for at, state in layer {
+    invariant every done in layer[..at] {
+      done < @slots.size and @slots[done] < layer.size and layer[@slots[done]] == done
+    }
+
+    @slots[state] = u32(at)
+  }
+}
+
 pub fn count_below(machine: Machine, bound: Nat) -> Nat {
   claim result.value() == plain_count(machine, 0, bound.value())
 
@@ -61,18 +83,18 @@ fn tally_below(machine: Machine, bound: Nat, with_sum: Bool) -> Tally {
   layers = layers_of(machine, digits.size)
 
   // The prefix starts as 0, which has nothing below it.
-  var tallies = machine.accepts.map(has_zero => Tally { has_prefix: has_zero })
-  var spare = copy tallies, prefix = Counter.zero()
+  deepest = layers[digits.size]
+  var tallies = Tallies {
+    items: deepest.map(state => Tally { has_prefix: machine.accepts[state] }),
+    slots: List<u32>.filled(machine.size(), 0),
+  }
+
+  tallies.assign_to(deepest)
+  var spare = List<Tally>(), prefix = Counter.zero()
   for position, digit in reverse digits {
     invariant if with_sum { prefix.value() == spelled(digits[position..], machine.radix) }
     invariant every state in layers[position] {
-      state < tallies.size
-        and tallies[state].is_right(
-          machine,
-          state,
-          spelled(digits[position..], machine.radix),
-          with_sum,
-        )
+      tallies.is_right(machine, state, spelled(digits[position..], machine.radix), with_sum)
     }
 
     spec shorter = spelled(digits[position + 1..], machine.radix)
@@ -81,21 +103,24 @@ fn tally_below(machine: Machine, bound: Nat, with_sum: Bool) -> Tally {
     // The longer prefix is the shorter one with this digit on its end.
     prove longer == digit + machine.radix * shorter
 
-    for at, state in layers[position] {
-      invariant every done in layers[position][..at] {
-        done < spare.size and spare[done].is_right(machine, done, longer, with_sum)
-      }
+    layer = layers[position]
+    spare.truncate(layer.size)
+    spare.grow_to(layer.size, Tally { has_prefix: false })
+    for at, state in layer {
+      invariant spare.size == layer.size
+        and every done in 0..at { spare[done].is_right(machine, layer[done], longer, with_sum) }
 
-      spare[state].recount(machine, state, digit, tallies)
-      if with_sum { spare[state].resum(machine, state, digit, tallies, prefix) }
-      proof tally_follows(spare[state], machine, state, digit, tallies, shorter, with_sum)
+      spare[at].recount(machine, state, digit, tallies)
+      if with_sum { spare[at].resum(machine, state, digit, tallies, prefix) }
+      proof tally_follows(spare[at], machine, state, digit, tallies, shorter, with_sum)
     }
 
-    swap(edit tallies, edit spare)
+    swap(edit tallies.items, edit spare)
+    tallies.assign_to(layer)
     if with_sum { prefix = with_digit(prefix, machine.radix, digit) }
   }
 
-  tallies[0]
+  tallies.of(0)
 }
 
 fn with_digit(prefix: Counter, radix: Radix, digit: Digit) -> Counter {
@@ -109,22 +134,23 @@ fn with_digit(prefix: Counter, radix: Radix, digit: Digit) -> Counter {
 
 // A number is below the longer prefix if the rest of it is below the shorter one, or if the rest
 // equals that and its lowest digit is below `last_digit`.
-fn Tally.recount(edit self, machine: Machine, state: State, last_digit: Digit, shorter: [Tally]) {
-  require shorter.size == machine.size()
-  claim @has_prefix == shorter[machine.target(state, last_digit)].has_prefix
+fn Tally.recount(edit self, machine: Machine, state: State, last_digit: Digit, shorter: Tallies) {
+  claim @has_prefix == shorter.lookup(machine.target(state, last_digit)).has_prefix
   claim @count.value()
     == tied_count(machine, state, shorter, last_digit)
       + lower_count(machine, state, shorter, machine.radix)
 
   var ties = 0
-  for digit in 0..Int(last_digit) { ties += Int(shorter[machine.next(state, digit)].has_prefix) }
+  for digit in 0..Int(last_digit) {
+    ties += Int(shorter.of(machine.next(state, digit)).has_prefix)
+  }
 
-  @has_prefix = shorter[machine.next(state, last_digit)].has_prefix
+  @has_prefix = shorter.of(machine.next(state, last_digit)).has_prefix
   @count.reset(ties)
   for digit in 0..machine.radix {
     invariant @count.value() == ties + lower_count(machine, state, shorter, digit)
 
-    @count.add(shorter[machine.next(state, digit)].count)
+    @count.add(shorter.of(machine.next(state, digit)).count)
   }
 }
 
@@ -134,10 +160,9 @@ fn Tally.resum(
   machine: Machine,
   state: State,
   last_digit: Digit,
-  shorter: [Tally],
+  shorter: Tallies,
   prefix: Counter,
 ) {
-  require shorter.size == machine.size()
   claim @has_prefix == old @has_prefix and @count.value() == (old @count).value()
   claim @sum.value()
     == tied_sum(machine, state, shorter, last_digit, prefix.value())
@@ -148,7 +173,7 @@ fn Tally.resum(
     invariant tied_digits + ties * machine.radix * prefix.value()
       == tied_sum(machine, state, shorter, digit, prefix.value())
 
-    if not shorter[machine.next(state, digit)].has_prefix { continue }
+    if not shorter.of(machine.next(state, digit)).has_prefix { continue }
     ties += 1
     tied_digits += digit
   }
@@ -160,7 +185,7 @@ fn Tally.resum(
       == tied_sum(machine, state, shorter, last_digit, prefix.value())
         + lower_sum(machine, state, shorter, digit)
 
-    rest = shorter[machine.next(state, digit)]
+    rest = shorter.of(machine.next(state, digit))
     @sum.add(rest.count, digit)
     @sum.add(rest.sum, machine.radix)
   }

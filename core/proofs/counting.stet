@@ -8,21 +8,25 @@ spec fn Tally.is_right(self, machine: Machine, state: Int, prefix: Int, with_sum
     and (not with_sum or @sum.value() == plain_sum(machine, state, prefix))
 }
 
+// What `of` gives, wherever it doesn't panic.
+spec fn Tallies.lookup(self, state: Int) -> Tally {
+  @items.get(@slots.get(state) else 0) else Tally { has_prefix: false }
+}
+
+spec fn Tallies.is_right(self, machine: Machine, state: Int, prefix: Int, with_sum: Bool) -> Bool {
+  @lookup(state).is_right(machine, state, prefix, with_sum)
+}
+
 // The tallies are right for each state that this one leads to.
 spec fn row_is_right(
   machine: Machine,
   state: Int,
-  tallies: [Tally],
+  tallies: Tallies,
   prefix: Int,
   with_sum: Bool,
 ) -> Bool {
-  tallies.size == machine.accepts.size and every digit in 0..machine.radix {
-    tallies[machine.target(state, digit)].is_right(
-      machine,
-      machine.target(state, digit),
-      prefix,
-      with_sum,
-    )
+  every digit in 0..machine.radix {
+    tallies.is_right(machine, machine.target(state, digit), prefix, with_sum)
   }
 }
 
@@ -36,36 +40,28 @@ spec fn leads_into(machine: Machine, layer: [State], next: [State]) -> Bool {
 
 // These four are about the members whose lowest digit is below `end`. The rest of a "tied" one
 // equals the prefix, and the rest of a "lower" one is below it.
-spec fn tied_count(machine: Machine, state: Int, tallies: [Tally], end: Int) -> Int {
-  require tallies.size == machine.accepts.size
-
+spec fn tied_count(machine: Machine, state: Int, tallies: Tallies, end: Int) -> Int {
   if end <= 0 { return 0 }
-  rest = tallies[machine.target(state, end - 1)]
+  rest = tallies.lookup(machine.target(state, end - 1))
   tied_count(machine, state, tallies, end - 1) + if rest.has_prefix { 1 } else { 0 }
 }
 
-spec fn lower_count(machine: Machine, state: Int, tallies: [Tally], end: Int) -> Int {
-  require tallies.size == machine.accepts.size
-
+spec fn lower_count(machine: Machine, state: Int, tallies: Tallies, end: Int) -> Int {
   if end <= 0 { return 0 }
-  rest = tallies[machine.target(state, end - 1)]
+  rest = tallies.lookup(machine.target(state, end - 1))
   lower_count(machine, state, tallies, end - 1) + rest.count.value()
 }
 
-spec fn tied_sum(machine: Machine, state: Int, tallies: [Tally], end: Int, prefix: Int) -> Int {
-  require tallies.size == machine.accepts.size
-
+spec fn tied_sum(machine: Machine, state: Int, tallies: Tallies, end: Int, prefix: Int) -> Int {
   if end <= 0 { return 0 }
-  rest = tallies[machine.target(state, end - 1)]
+  rest = tallies.lookup(machine.target(state, end - 1))
   tied_sum(machine, state, tallies, end - 1, prefix)
     + if rest.has_prefix { end - 1 + machine.radix * prefix } else { 0 }
 }
 
-spec fn lower_sum(machine: Machine, state: Int, tallies: [Tally], end: Int) -> Int {
-  require tallies.size == machine.accepts.size
-
+spec fn lower_sum(machine: Machine, state: Int, tallies: Tallies, end: Int) -> Int {
   if end <= 0 { return 0 }
-  rest = tallies[machine.target(state, end - 1)]
+  rest = tallies.lookup(machine.target(state, end - 1))
   lower_sum(machine, state, tallies, end - 1)
     + (end - 1) * rest.count.value()
     + machine.radix * rest.sum.value()
@@ -126,7 +122,7 @@ pub proof fn lower_is_below_multiple(machine: Machine, state: Int, prefix: Int) 
 proof fn row_totals(
   machine: Machine,
   state: Int,
-  tallies: [Tally],
+  tallies: Tallies,
   prefix: Int,
   with_sum: Bool,
   end: Int,
@@ -155,13 +151,13 @@ proof fn tally_follows(
   machine: Machine,
   state: Int,
   digit: Int,
-  tallies: [Tally],
+  tallies: Tallies,
   prefix: Int,
   with_sum: Bool,
 ) {
   require 0 <= state < machine.accepts.size, 0 <= prefix, 0 <= digit < machine.radix
   require row_is_right(machine, state, tallies, prefix, with_sum)
-  require tally.has_prefix == tallies[machine.target(state, digit)].has_prefix
+  require tally.has_prefix == tallies.lookup(machine.target(state, digit)).has_prefix
   require tally.count.value()
     == tied_count(machine, state, tallies, digit)
       + lower_count(machine, state, tallies, machine.radix)
