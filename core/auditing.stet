@@ -3,11 +3,11 @@
 // A code and its typo are read side by side, from the lowest digit. Those that have reached the
 // same two states have the same future, so they're tallied together and never visited one by one.
 
-part proofs/auditing
+part jumps, proofs/auditing
 
 import big { Nat, power }
 import ./algebra
-import ./counter { Counter }
+import ./counter { Counter, Factor }
 import ./digits { Width, lengths_add, place, powers_multiply }
 import ./machine { AnyNumber, Machine, State, StateLimit, TooManyStates, all_pairs, reads_digits }
 import ./shortest { Shortest }
@@ -178,6 +178,12 @@ fn Search.add_slips(self, edit slipped: Layer, clean: Layer, kind: Slip) {
     fail TooManyStates { limit: @limit }
   }
 
+  // With nearly as many states as digits, the groups would be too small to pay for themselves.
+  if kind is :jump_swap and clean.tallies.size <= radix / 2 {
+    @add_jump_swaps(edit slipped, clean)
+    return
+  }
+
   for window in 0..radix.pow(kind.span) {
     invariant slipped.length == old slipped.length and @has_states(slipped)
     invariant @has_windows(slipped, old slipped, clean, kind, window, 0)
@@ -252,7 +258,14 @@ fn Search.extend(self, edit longer: Layer, shorter: Layer, code: Int, typed: Int
   }
 }
 
-fn Layer.add(edit self, pair: (State, State), other: Tally, code: Nat, typed: Nat) {
+fn Layer.add(
+  edit self,
+  pair: (State, State),
+  other: Tally,
+  code: Nat,
+  typed: Nat,
+  times: Factor = 1,
+) {
   claim @length == old @length
   claim gains(
     (old @tallies).entry_list(),
@@ -262,7 +275,7 @@ fn Layer.add(edit self, pair: (State, State), other: Tally, code: Nat, typed: Na
   )
 
   at = @tallies.position_or_insert(pair, Tally {})
-  @tallies.value_at(at).add(other, code, typed)
+  @tallies.value_at(at).add(other, code, typed, times)
 }
 
 fn Tally.of_no_digits() -> Tally {
@@ -274,11 +287,11 @@ fn Tally.of_no_digits() -> Tally {
 }
 
 // Adds the other's mistakes, with these amounts added to their codes and their typos.
-fn Tally.add(edit self, other: Tally, code: Nat, typed: Nat) {
+fn Tally.add(edit self, other: Tally, code: Nat, typed: Nat, times: Factor = 1) {
   claim @findings()
     == (old self).findings().plus(other.findings().moved(code.value(), typed.value()))
 
-  @count.add(other.count)
+  @count.add(other.count, times)
   lower = other.first else return
   mistake = Mistake { code: lower.code.add(code), typed: lower.typed.add(typed) }
   if @first is some(first) and not mistake.is_before(first) { return }
