@@ -3,13 +3,15 @@
 // A code and its typo are read side by side, from the lowest digit. Those that have reached the
 // same two states have the same future, so they're tallied together and never visited one by one.
 
-part jumps, proofs/auditing
+part jumps, proofs/auditing, proofs/jumps
 
 import big { Nat, power }
 import ./algebra
 import ./counter { Counter, Factor }
 import ./digits { Width, lengths_add, place, powers_multiply }
-import ./machine { AnyNumber, Machine, State, StateLimit, TooManyStates, all_pairs, reads_digits }
+import ./machine {
+  AnyNumber, Machine, State, StateLimit, TooManyStates, all_pairs, reads_digit, reads_digits,
+}
 import ./shortest { Shortest }
 import ./slips { Slip }
 
@@ -271,7 +273,7 @@ fn Layer.add(
     (old @tallies).entry_list(),
     @tallies.entry_list(),
     pair,
-    other.findings().moved(code.value(), typed.value()),
+    other.findings().times(times).moved(code.value(), typed.value()),
   )
 
   at = @tallies.position_or_insert(pair, Tally {})
@@ -286,10 +288,10 @@ fn Tally.of_no_digits() -> Tally {
   Tally { count, first: Mistake { code: Nat.zero(), typed: Nat.zero() } }
 }
 
-// Adds the other's mistakes, with these amounts added to their codes and their typos.
+// Adds the other's mistakes several times over. These amounts are added to its first one.
 fn Tally.add(edit self, other: Tally, code: Nat, typed: Nat, times: Factor = 1) {
   claim @findings()
-    == (old self).findings().plus(other.findings().moved(code.value(), typed.value()))
+    == (old self).findings().plus(other.findings().times(times).moved(code.value(), typed.value()))
 
   @count.add(other.count, times)
   lower = other.first else return

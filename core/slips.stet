@@ -105,6 +105,19 @@ proof fn lowest_digit(radix: Radix, low: Int, length: Int, high: Int) {
   claim 0 <= low / radix < power(radix, length - 1)
 }
 
+// A jump swap exchanges a window's outer digits, unless they're equal.
+pub proof fn jump_swap_of(radix: Radix, low: Int, middle: Int, top: Int, rest: Int) {
+  require 0 <= low < radix, 0 <= middle < radix, 0 <= top < radix, rest >= 0
+
+  spec code = low + radix * (middle + radix * (top + radix * rest))
+  claim Slip.jump_swap.lowest_typos(radix, code)
+    == if low != top { [top + radix * (middle + radix * (low + radix * rest))] } else { [] }
+
+  big.division_is_unique(code, radix, middle + radix * (top + radix * rest), low)
+  big.division_is_unique(code / radix, radix, top + radix * rest, middle)
+  big.division_is_unique(code / radix / radix, radix, rest, top)
+}
+
 // A slip stays within its window.
 pub proof fn keeps_higher_digits(kind: Slip, radix: Radix, window: Int, high: Int) {
   require 0 <= window < power(radix, kind.span), high >= 0

@@ -36,6 +36,10 @@ spec fn Findings.moved(self, code: Int, typed: Int) -> Findings {
   Findings { count: @count, first: Pair { code: first.code + code, typed: first.typed + typed } }
 }
 
+spec fn Findings.times(self, factor: Int) -> Findings {
+  Findings { count: @count * factor, first: @first }
+}
+
 spec fn Tally.findings(self) -> Findings {
   first = @first else return Findings { count: @count.value(), first: none }
   Findings {
