@@ -1,6 +1,8 @@
 // Finds the codes at risk from a wrong digit in base 256, for sets with a state for each byte.
 
+import big { Nat }
 import digitsets { Base, DigitSet, Width }
+import random
 import ./costs { confirm, nat, timed }
 
 fn at_risk(name: Str, set: DigitSet, width: Width) -> DigitSet {
@@ -24,7 +26,51 @@ fn sixteen_bytes() {
   confirm(at_risk("the 16-byte ids", ids, 16).equals(ids))
 }
 
+// Sorts of rule for which bytes may be neighbors.
+type Rule = far_apart | close_together | rising | falling | random_table
+
+fn drawn(seed: Int) {
+  var rng = random.new(u64(seed))
+  (rule, amount) = (Rule.all[seed % Rule.all.size], rng.between(60, 90))
+  rolls = List.filled_by(256 * 256, _ => rng.below(100))
+  is_wide = rng.chance(0.5)
+  width: Width? = if is_wide { 4 } else { none }
+  regular = Base(256).neighbors(
+    (left, right) => match rule {
+      :far_apart => (left - right).abs() > amount / 10
+      :close_together => (left - right).abs() <= amount
+      :rising => left <= right
+      :falling => left > right
+      :random_table => rolls[left * 256 + right] < amount
+    },
+    width,
+  )
+
+  // Members that break the rule may have no missed mistake.
+  strays = [0, rng.below(1 << 32)]
+  set = regular.union(Base(256).exactly(strays))
+  risky = at_risk("{rule}, {if is_wide { "at a" } else { "with no" }} width", set, 4)
+
+  size = small(set.count(0, 1 << 32))
+  for _ in 0..20 {
+    code = small(set.member_at(rng.below(size)) else panic("it has that many"))
+    confirm(risky.has(code) == has_valid_typo(set, code))
+  }
+
+  for code in strays { confirm(risky.has(code) == has_valid_typo(set, code)) }
+  confirm(risky.difference(set).is_empty())
+}
+
+fn small(number: Nat) -> Int { number.to_integer().to_int() else panic("it's at most 2^32") }
+
+fn has_valid_typo(set: DigitSet, code: Int) -> Bool {
+  any position in 0..4 {
+    any change in 1..256 { set.has(code ^ (change << (8 * position))) }
+  }
+}
+
 fn main() {
+  for seed in 0..Rule.all.size { drawn(seed) }
   four_bytes()
   sixteen_bytes()
 }
