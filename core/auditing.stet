@@ -83,6 +83,24 @@ pub fn audit(machine: Machine, kind: Slip, width: Width, limit: StateLimit) -> A
   Audit { mistakes: all.count.to_nat(), missed: missed.count.to_nat(), first_miss: missed.first }
 }
 
+// The half of an audit that looks for misses. It's refused whenever the whole is, since the other
+// half has only one pair for each state.
+pub fn has_miss(machine: Machine, kind: Slip, width: Width, limit: StateLimit) -> Bool
+    fails TooManyStates {
+  claim if succeeds and not result {
+    every code in 0..power(machine.radix, width) {
+      every typed in kind.typos(machine.radix, code, width) {
+        not (machine.holds(0, code) and machine.holds(0, typed))
+      }
+    }
+  }
+
+  strict = Reader { machine, shortest: Shortest.of(machine, width) }
+  search = Search { code: strict, typed: strict, width, limit }
+  proof finds_first(search, kind, width, power(machine.radix, width))
+  search.tally(kind).first is not none
+}
+
 type Reader { machine: Machine, shortest: Shortest }
 
 // A search for the mistakes whose code and typo are each accepted by their own reader. A layer may
@@ -295,7 +313,11 @@ fn Tally.add(edit self, other: Tally, code: Nat, typed: Nat, times: Factor = 1) 
 
   @count.add(other.count, times)
   lower = other.first else return
-  mistake = Mistake { code: lower.code.add(code), typed: lower.typed.add(typed) }
+
+  // The code nearly always settles which is first, so the typo can wait.
+  whole_code = lower.code.add(code)
+  if @first is some(known) and known.code.compare(whole_code) < 0 { return }
+  mistake = Mistake { code: whole_code, typed: lower.typed.add(typed) }
   if @first is some(first) and not mistake.is_before(first) { return }
   @first = mistake
 }

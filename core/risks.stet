@@ -40,7 +40,7 @@ pub fn machine_for(machine: Machine, kind: Slip, width: Width, limit: StateLimit
   // An audit is far cheaper, and a good scheme misses nothing. It also refuses a base in which the
   // slips at a position would be too many to list.
   var risky = algebra.constant(machine.radix, false)
-  if auditing.audit(machine, kind, width, limit).first_miss is none { return risky }
+  if not auditing.has_miss(machine, kind, width, limit) { return risky }
 
   shortest = Shortest.of(machine, width)
   for position in 0..width - kind.span + 1 {
@@ -149,7 +149,41 @@ fn Site.step(self, memory: Memory, digit: Int, at: Int) -> Memory? {
   proof slips.keeps_higher_digits(@kind, @machine.radix, window, 0)
   typos = retyped.map(typed => @machine.after(memory.state, typed, gathered))
   proof reading_slip(self, memory.state, window, typos)
+
+  // Each digit can leave its own list of typos. Where those make no difference, they're forgotten
+  // now, before each list becomes a state.
+  if typos.size > 1 and unread > 0 and @will_rejoin(state, typos, unread) {
+    return Memory { state, typos: [state] }
+  }
+
   @after_slip(state, typos, unread)
+}
+
+// Returns true if each next digit that the code can have leads some typo to the code's own state.
+// The code is then at risk if it's valid at all.
+fn Site.will_rejoin(self, state: State, typos: [State], unread: Int) -> Bool {
+  proved require state < @machine.size(),
+    1 <= unread <= @width,
+    every typo in typos { typo < @machine.size() }
+  claim never panics
+  claim terminates
+  claim every rest: AnyNumber {
+    if result and rest.value < power(@machine.radix, unread) {
+      is_missed(@machine, state, typos, rest.value) == @machine.holds(state, rest.value)
+    }
+  } by {
+    if result { rejoining(self, state, typos, unread, rest.value) }
+  }
+
+  for digit in 0..@machine.radix {
+    invariant every lower in 0..digit { @rejoins_at(state, typos, unread, lower) }
+
+    next = @machine.next(state, digit)
+    if not @shortest.fits(next, unread - 1) { continue }
+    if not typos.any(typo => @machine.next(typo, digit) == next) { return false }
+  }
+
+  true
 }
 
 fn Site.accepts(self, memory: Memory) -> Bool {
@@ -208,6 +242,9 @@ fn Site.after_slip(self, state: State, typos: [State], unread: Int) -> Memory? {
 
   var hopeful = typos.filter(typo => @shortest.fits(typo, unread))
   if hopeful.is_empty() or not @shortest.fits(state, unread) { return none }
+
+  // A typo in the code's own state is valid whenever the code is, so the others don't matter.
+  if hopeful.has(state) { return Memory { state, typos: [state] } }
 
   // The same states in another order would be another memory.
   hopeful.sort()

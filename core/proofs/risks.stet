@@ -166,3 +166,30 @@ proof fn reading_after(site: Site, memory: Memory, digit: Int, at: Int, typos: [
       == is_missed(machine, machine.target(memory.state, digit), typos, rest.value)
   }
 }
+
+// This digit ends the code, or leads one of its typos to the same state.
+spec fn Site.rejoins_at(self, state: Int, typos: [State], unread: Int, digit: Int) -> Bool {
+  next = @machine.target(state, digit)
+  @shortest.length(next) >= unread or any typo in typos { @machine.target(typo, digit) == next }
+}
+
+proof fn rejoining(site: Site, state: Int, typos: [State], unread: Int, rest: Int) {
+  spec machine = site.machine
+
+  require 0 <= state < machine.accepts.size, 1 <= unread <= site.width
+  require every typo in typos { typo < machine.accepts.size }
+  require every digit in 0..machine.radix { site.rejoins_at(state, typos, unread, digit) }
+
+  claim if rest < power(machine.radix, unread) and machine.holds(state, rest) {
+    any typo in typos { machine.holds(typo, rest) }
+  }
+
+  if rest < 0 { return }
+  (digit, higher) = (rest % machine.radix, rest / machine.radix)
+  next = machine.target(state, digit)
+  shortest.member_fits(site.shortest, machine, site.width, next, higher, unread - 1)
+  prove site.rejoins_at(state, typos, unread, digit)
+  prove every typo in typos {
+    machine.holds(typo, rest) == machine.holds(machine.target(typo, digit), higher)
+  }
+}
