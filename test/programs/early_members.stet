@@ -2,6 +2,7 @@
 
 import big { Nat }
 import digitsets { Base, DigitSet }
+import random
 import ./costs { confirm, nat, timed }
 
 fn found(name: Str, set: DigitSet, start: Nat, end: Nat, index: Nat) -> Nat? {
@@ -23,7 +24,35 @@ fn powers_of_ten() {
   confirm(found("a vast power", set, nat(0), end, nat(10).pow(12)) is none)
 }
 
+// Sorts of set, from dense to sparse.
+type Sort = remainder | unrepeated | shifted | digit_sum | power
+
+fn Sort.set(self, base: Base, edit rng: random.Rng) -> DigitSet {
+  match self {
+    :remainder => base.remainder(rng.between(100, 1000), 1)
+    :unrepeated => base.no_repeated_neighbors().intersection(base.remainder(7, 0))
+    :shifted => base.remainder(97, 0).shift(rng.below(1 << 40))
+    :digit_sum => base.digit_sum(rng.between(5, 30))
+    :power => base.digit_sum(1)
+  }
+}
+
+// The wait goes by the shorter of the member and the range's end, however long the other is.
+fn drawn(seed: Int) {
+  var rng = random.new(u64(seed))
+  (sort, radix) = (Sort.all[seed % Sort.all.size], rng.between(3, 36))
+  (name, set) = ("{sort} in base {radix}", sort.set(Base(radix), edit rng))
+  (start, index) = (nat(rng.below(1 << 50)), nat(rng.below(100)))
+  member = set.member_at(set.count(0, start).add(index)) else panic("it never ends")
+
+  vast = nat(1).shl(Size(rng.between(1_000_000, 10_000_000)))
+  confirm(found("{name}, with a vast end", set, start, vast, index) == member)
+  confirm(found("{name}, with a vast index", set, start, member, vast) is none)
+  confirm(found("{name}, with a large index", set, start, member, nat(1 << 60)) is none)
+}
+
 fn main() {
+  for seed in 0..20 { drawn(seed) }
   multiples()
   powers_of_ten()
 }
