@@ -759,7 +759,8 @@ pub fn DigitSet.member_at(self, index: any Numeric) -> Nat? {
   indexing.member_at(@minimal, try natural(index))
 }
 
-// Like `member_at`, but among only the members from `start` up to `end`, without `end` itself.
+// Like `member_at`, but among only the members from `start` up to `end`, without `end` itself. The
+// time goes by the length of the answer or of `end`, whichever is shorter.
 pub fn DigitSet.member_in(self, start: any Numeric, end: any Numeric, index: any Numeric) -> Nat? {
   claim if result is some(member) {
     start.exact() <= member.value() < end.exact()
@@ -773,22 +774,19 @@ pub fn DigitSet.member_in(self, start: any Numeric, end: any Numeric, index: any
   wanted = try natural(index)
   range = Range.of(start.as_integer(), end.as_integer())
   overall = counting.count_below(@minimal.machine, range.start).add(wanted)
-  if overall.compare(counting.count_below(@minimal.machine, range.end)) >= 0 { return none }
-  prove counting.plain_count(@minimal.machine, 0, AnyNumber { value: end.exact() }.value)
-    > overall.value()
-  member = try indexing.member_at(@minimal, overall)
+  member = try indexing.member_at(@minimal, overall, range.end)
   proof {
     counting.totals_in_range(@minimal.machine, start.exact(), member.value())
-    if member.value() < start.exact() {
-      counting.count_grows(@minimal.machine, 0, member.value() + 1, start.exact())
+    if member.value() < range.start.value() {
+      counting.count_grows(@minimal.machine, 0, member.value() + 1, range.start.value())
     }
 
-    if member.value() >= end.exact() {
-      counting.count_grows(@minimal.machine, 0, end.exact(), member.value())
+    if member.value() >= range.end.value() {
+      counting.count_grows(@minimal.machine, 0, range.end.value(), member.value())
     }
   }
 
-  member
+  if member.compare(range.end) < 0 { member } else { none }
 }
 
 // Each code that one slip of this kind can make of a code, for claims.

@@ -53,13 +53,16 @@ spec fn are_digits_of(digits: [Digit], number: Int, radix: Radix) -> Bool {
 // Returns the digits of a number, with no leading zeros. So 0 has none.
 pub fn digits_of(number: Nat, radix: Radix) -> List<Digit> {
   claim are_digits_of(result, number.value(), radix)
+  claim terminates
+  decreases number.value()
 
   if number.to_u64() is some(small) { return digits_of_small(small, radix) }
 
   half = Size(number.bit_length() / u64(radix).bit_width() / 2)
+  proof half_splits(radix, u64(radix).bit_width(), number.value(), number.bit_length(), half)
   parts = number.div_rem(place(radix, half)) else panic("a power of the radix isn't zero")
 
-  // allow(may-not-terminate): each part has about half of the number's bits.
+  // allow(deep-input): each part has about half of the number's bits.
   var digits = digits_of(parts.remainder, radix)
   spec low = digits
   proof length_is_bounded(low, radix, half)
@@ -109,6 +112,30 @@ pub fn place(radix: Radix, position: Size) -> Nat {
   claim result.value() == power(radix, position)
 
   Nat.from_u64(u64(radix)).pow(position)
+}
+
+// Both parts of a long number are smaller than the whole, if it's split at half of its bits.
+proof fn half_splits(radix: Radix, digit_bits: Int, number: Int, bits: Int, half: Int) {
+  require 1 <= digit_bits <= 25, radix < 1 << digit_bits, half == bits / digit_bits / 2
+  require number > 0xffff_ffff_ffff_ffff, power(2, bits - 1) <= number < power(2, bits)
+  claim 2 <= power(radix, half) <= number
+
+  big.power_of_two_is_shift(digit_bits)
+  big.power_of_two_is_shift(60)
+  if bits <= 60 { big.power_of_two_is_monotonic(bits, 60) }
+  prove half >= 1 and digit_bits * half < bits
+  digits_fit_bits(radix, digit_bits, half)
+  big.power_of_two_is_monotonic(digit_bits * half, bits - 1)
+}
+
+proof fn digits_fit_bits(radix: Radix, digit_bits: Int, length: Int) {
+  require digit_bits >= 0, length >= 0, radix <= power(2, digit_bits)
+  claim power(radix, length) <= power(2, digit_bits * length)
+  decreases length
+
+  if length == 0 { return }
+  digits_fit_bits(radix, digit_bits, length - 1)
+  big.exponents_add(2, digit_bits, digit_bits * (length - 1))
 }
 
 proof fn spelled_in_parts(digits: [Digit], at: Int, radix: Radix) {

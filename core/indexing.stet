@@ -8,8 +8,8 @@ part proofs/indexing
 import big { Nat, power }
 import ./canonical { is_reduced }
 import ./counter { Counter }
-import ./counting { plain_count }
-import ./digits { Digit, number_of, spelled }
+import ./counting { count_below, plain_count }
+import ./digits { Digit, Radix, number_of, spelled }
 import ./machine { AnyNumber, Machine, State, reads_digit }
 import ./minimize { Minimal }
 import ./pumping
@@ -19,12 +19,15 @@ import ./pumping
 type Layer = List<Paths>
 type Paths { state: State, count: Counter }
 
-// Returns none if the set has no more than `index` members.
-pub fn member_at(minimal: Minimal, index: Nat) -> Nat? {
+// Returns none if the set has no more than `index` members. Given an `end`, it may also give up on
+// a member that isn't below that, and never searches much further.
+pub fn member_at(minimal: Minimal, index: Nat, end: Nat? = none) -> Nat? {
   claim terminates
   claim if result is some(member) {
     minimal.machine.holds(0, member.value())
       and plain_count(minimal.machine, 0, member.value()) == index.value()
+  } else if end is some(last) {
+    plain_count(minimal.machine, 0, last.value()) <= index.value()
   } else {
     every bound: AnyNumber {
       plain_count(minimal.machine, 0, bound.value) <= index.value()
@@ -57,6 +60,16 @@ pub fn member_at(minimal: Minimal, index: Nat) -> Nat? {
 
     if layer.all(paths => walker.is_exhausted(paths.state)) {
       proof nothing_is_longer(machine, layer, length)
+      prove if end is some(last) {
+        plain_count(machine, 0, AnyNumber { value: last.value() }.value) <= index.value()
+      }
+
+      return none
+    }
+
+    if end is some(last)
+        and length == length_to_count_at(machine.radix, index, last)
+        and count_below(machine, last).compare(index) <= 0 {
       return none
     }
 
@@ -98,6 +111,17 @@ pub fn member_at(minimal: Minimal, index: Nat) -> Nat? {
   }
 
   number_of(search.prefix.reversed(), machine.radix)
+}
+
+// How many digits to search before counting whether the member is below `end` at all. That count
+// takes about as long as a search to the end. Made early, it would hold up a short member, and made
+// late, it would double the wait for none.
+//
+// A member is at least its index. So a long index is counted at once, and for any other, the search
+// first goes a quarter of the end's length further.
+fn length_to_count_at(radix: Radix, index: Nat, end: Nat) -> Int {
+  if index.bit_length() > end.bit_length() / 2 { return 0 }
+  (index.bit_length() + end.bit_length() / 4) / u64(radix - 1).bit_width()
 }
 
 // The empty string leads to the start.
