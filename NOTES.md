@@ -1,9 +1,7 @@
 # Notes
 
 ## Open questions about the spec
-- **What if a new limit is below the states that the set already has?** Any set may be asked for
-  under any limit, but rule 7 says that no set has more states than its limit. I kept rule 7, so
-  that's refused as `TooManyStates`. The multiples of 7 can be given a limit of 7, but not one of 6.
+None.
 
 ## Rules that must always hold
 1. A set has exactly the numbers that I described, however I combined or shifted it. One that's made
@@ -27,6 +25,8 @@
 15. A set under a new limit has exactly the members that it had, and equals the set that it came
     from. All later work on it goes by the new limit.
 16. Giving a set a new limit leaves the set that I started from as it was, with its own limit.
+17. A new limit below the set's own states is refused.
+18. Nothing bounds a call's time.
 
 ## Other rules that a user would notice
 - A range that ends at or before its start is empty, and any part of one below 0 has no members.
