@@ -161,6 +161,10 @@ states that a code and its typo can be in, and the ways to be partway through a 
 example's scheme needs about 3,000,000 at width 12. `codes_at_risk` begins with an audit, needs at
 least a state for each position, and has no simple limit that's always enough.
 
+The default limit allows an audit for `:wrong_digit`, `:swap` or `:twin` up to base 8,000, and one
+for `:jump_swap` up to base 400. In a larger base, even `everything()` is refused, at any width
+that's long enough for the slip. Near those bases, only the simplest sets fit.
+
 It's a caller's mistake, and a panic, to give a remainder outside `0..modulus`, a checksum with no
 weights, a negative number to `exactly`, a width below 1, a state limit outside its range, or a
 pattern with no positions or with a digit outside the base.
@@ -192,22 +196,72 @@ You can lower a limit too, as far as the set's `state_count()`. Below that it's 
 its limit again, and a limit doesn't bound a count's range or an audit's width: see Speed.
 
 ## Speed
-A count, a sum or an index takes a few big additions for each state, each digit of the base and each
-digit of the range. The first example runs in under 0.1 s. At the default limit of a million states,
-an intersection takes about 3 s. A count, a sum or an index to 100 digits then takes 15 to 40 s, and
-up to 3 GB. slow/largest.stet times these. `with_max_states` only copies the set's machine, which
-for a million states takes about 10 ms in base 10, and up to 0.2 s in base 64.
+Nothing bounds a call's time, and **a refusal can be slow to come**, since it comes only when the
+work reaches the limit. In base 62, the numbers with no repeated neighbors are refused their codes
+at risk from jump swaps at width 22, but only after 30 s and 500 MB. A higher limit can also turn a
+quick refusal into a long wait.
+
+These figures are from one core of one computer, and vary by a third or so from run to run. Each
+memory figure includes making the set. slow/largest.stet times many of the largest cases.
+
+### Sets, counts and indexes
+A set's machine has an entry for each state and each digit of the base. So for the same number of
+states, the time and memory to make it grow in proportion to the base. A count, a sum or an index
+takes a few big additions for each such entry, at each digit of the range. A larger base has fewer
+digits in the same range, but that makes up for only a little of it.
+
+| With a million states | Base 10 | Base 64 |
+|-|-|-|
+| Intersect the multiples of 997 and of 1,003 | 4 s, 150 MB | 28 s, 800 MB |
+| Count the multiples of 999,983 below 10^100 | 22 s, 700 MB | 56 s, 800 MB |
+| Sum them | 36 s, 900 MB | 130 s, 1 GB |
+| Find the one at index 10^94 | 32 s, 1.8 GB | 130 s, 1.3 GB |
+| `with_max_states`, which only copies the machine | 15 ms | 0.1 s |
+
+The first example, in base 10, runs in under 0.1 s.
+
+A count or a sum keeps big numbers only for the states that one position can be in. So with a long
+width or bound, it takes about the memory that making the set does. In base 10, the codes of width
+40,000 with no repeated neighbors are counted in 5 s and 65 MB, and those of width 99,999 in 30 s
+and 150 MB. A long member takes more: one of those 99,999 digits is found in 60 s and 350 MB.
 
 The time for `member_at` grows with the length of its answer, which in a sparse set can be vast: the
 millionth power of ten has a million digits. For an index that you don't control, use `member_in`.
-That counts its whole range first, even for an early member, so keep the range no longer than you
-need. For just the smallest member, `set.first_difference(set.base.nothing())` counts nothing.
+It counts up to the range's start, and then its time goes by the length of the answer or of the
+range's end, whichever is shorter. In base 10, the sixth multiple of 997 below 10^10000 takes about
+1 ms. For just the smallest member, `set.first_difference(set.base.nothing())` counts nothing.
 
-With `max_states: 3_000_000`, an audit of the first example's scheme at width 12 takes at most
-about 15 s and 700 MB. The state limit bounds an audit's work at each position, but not its width,
-so be careful with a width that you don't control. The time grows with the square of the width, and
-even a simple set takes 30 s at width 10,000. `codes_at_risk` grows in the same way, and takes 4 s
-for the multiples of 9 at width 500.
+### Audits
+At each position, an audit's time grows with the set's states there, times the square of the base.
+For jump swaps it's the cube of the base, unless the set has just a few states at each position. Its
+memory goes by the pairs of states, and the base adds little. The state limit bounds the work at
+each position, but not the width, so be careful with a width that you don't control. For long codes,
+the time grows with the square of the width.
+
+| Set | Base | Width | `:wrong_digit` | `:swap` | `:jump_swap` | `:twin` |
+|-|-|-|-|-|-|-|
+| The first example, with a limit of 3,000,000 | 10 | 12 | 16 s, 700 MB | 8 s, 400 MB | 10 s, 330 MB | 0.3 s |
+| The multiples of 9 | 10 | 10,000 | 38 s | 30 s | 220 s | 32 s |
+| Digits that add up to a multiple of the base | 16 | 64 | 0.04 s | 0.03 s | 0.6 s | 0.04 s |
+| The same | 64 | 64 | 1.6 s | 1.8 s | 110 s | 2.3 s |
+| The same | 256 | 64 | 150 s | 110 s | Refused | 170 s |
+| Hex characters, as ASCII bytes | 256 | 64 | 1.4 s | 1.6 s | 0.2 s | 1.5 s |
+
+Those with no memory figure take under 40 MB.
+
+### Codes at risk
+`codes_at_risk` does about half of an audit, and then builds and shrinks machines for each position.
+Its time grows with the square of the width. Both its time and its memory grow with the base, as
+those machines can have a state for each way to be partway through a slip, and each state has an
+entry for each digit.
+
+| Set | Base | Width | Kind | Takes |
+|-|-|-|-|-|
+| The multiples of 9 | 10 | 500 | `:swap` | 4 s, 3 MB |
+| No repeated neighbors, at that width | 64 | 16 | `:wrong_digit` | 0.5 s, 2 MB |
+| The same | 256 | 16 | `:wrong_digit` | 25 s, 30 MB |
+| A digit sum of at most 200 | 256 | 4 | `:wrong_digit` | 18 s, 140 MB |
+| Everything | 256 | 8 | `:jump_swap` | Refused after 18 s and 730 MB |
 
 ## What's proved and what's tested
 These are proved for numbers of any size, for each call that doesn't panic or run for ever. Nothing
@@ -248,8 +302,10 @@ Where the proofs stop:
 
 The rest is only tested:
 - that valid calls end without a panic, and that a caller's mistake does panic
-- the default limit
-- that `with_max_states` is quick
+- the default limit, and the largest bases in which it allows an audit
+- that `with_max_states` is quick, and so are an early member of a long range, a small set's jump
+  swaps in a large base, and the codes at risk from a wrong byte under a rule on neighbors
+- that a set with a long width or bound is counted and summed in about the memory that makes it
 - the table's limit for `exactly`
 - that an audit is refused when it needs more states than the limit
 - that `codes_at_risk` gives an answer at all: its answers are proved right, but no limit is proved

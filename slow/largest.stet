@@ -2,7 +2,7 @@
 // numbers. Each answer is checked against a formula or against another operation.
 
 import big { Nat }
-import digitsets { Base }
+import digitsets { Base, Slip }
 
 fn nat(value: u64) -> Nat { Nat.from_u64(value) }
 
@@ -87,8 +87,13 @@ fn audits() {
   wide = timed("audit the multiples of 9 at width 10,000", () => nines.audit(:swap, 10_000))
   confirm(wide.missed == wide.mistakes)
 
-  all = timed("audit all numbers in base 8000", () => Base(8000).everything().audit(:twin, 2))
-  confirm(all.missed == nat(8000 * 7999))
+  for kind in [Slip.wrong_digit, :swap, :twin] {
+    all = timed("audit base 8000 for {kind}", () => Base(8000).everything().audit(kind, kind.span))
+    confirm(all.missed == nat(8000 * 7999))
+  }
+
+  jumps = timed("audit base 400 for jump_swap", () => Base(400).everything().audit(:jump_swap, 3))
+  confirm(jumps.missed == nat(400 * 400 * 399))
 
   // Only the codes whose digits are all the same have no swap.
   risky = timed("find the codes at risk at width 500", () => nines.codes_at_risk(:swap, 500))
@@ -98,6 +103,8 @@ fn audits() {
 fn large_widths() {
   codes = timed("make codes of width 99,999", () => Base(10).no_repeated_neighbors(width: 99_999))
   confirm(codes.state_count() == 999_983)
+  count = timed("count them", () => codes.count(0, nat(10).pow(99_999)))
+  confirm(count == nat(10).mul(nat(9).pow(99_998)))
 
   positions = List.filled(999_998, List.filled_by(9, digit => digit + 1))
   pattern = timed("make a pattern of width 999,998", () => Base(10).pattern(positions))

@@ -75,3 +75,12 @@ test "an audit that needs too many states is refused" {
   // It would take days to try each digit in place of each other one.
   expect Base(1 << 24).everything().audit(each(Slip.all), 3) fails TooManyStates { limit: 3 }
 }
+
+test "the default limit allows audits up to base 8,000, or 400 for jump swaps" {
+  kind = each(Slip.all)
+  largest = if kind is :jump_swap { 400 } else { 8000 }
+
+  // A limit this high is proved to be enough for one state. slow/largest.stet runs these audits.
+  expect Base(largest).max_states >= if kind is :jump_swap { largest * largest } else { largest }
+  expect Base(largest + 1).everything().audit(kind, kind.span) fails TooManyStates { .. }
+}
