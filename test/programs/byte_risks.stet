@@ -29,22 +29,32 @@ fn sixteen_bytes() {
 // Sorts of rule for which bytes may be neighbors.
 type Rule = far_apart | close_together | rising | falling | random_table
 
+fn Rule.allowed_pairs(self, edit rng: random.Rng) -> Set<(Int, Int)> {
+  amount = rng.between(60, 90)
+  var pairs = Set<(Int, Int)>()
+  for left in 0..256 {
+    for right in 0..256 {
+      is_allowed = match self {
+        :far_apart => (left - right).abs() > amount / 10
+        :close_together => (left - right).abs() <= amount
+        :rising => left <= right
+        :falling => left > right
+        :random_table => rng.below(100) < amount
+      }
+
+      if is_allowed { pairs.add((left, right)) }
+    }
+  }
+
+  pairs
+}
+
 fn drawn(seed: Int) {
   var rng = random.new(u64(seed))
-  (rule, amount) = (Rule.all[seed % Rule.all.size], rng.between(60, 90))
-  rolls = List.filled_by(256 * 256, _ => rng.below(100))
-  is_wide = rng.chance(0.5)
+  rule = Rule.all[seed % Rule.all.size]
+  (allowed, is_wide) = (rule.allowed_pairs(edit rng), rng.chance(0.5))
   width: Width? = if is_wide { 4 } else { none }
-  regular = Base(256).neighbors(
-    (left, right) => match rule {
-      :far_apart => (left - right).abs() > amount / 10
-      :close_together => (left - right).abs() <= amount
-      :rising => left <= right
-      :falling => left > right
-      :random_table => rolls[left * 256 + right] < amount
-    },
-    width,
-  )
+  regular = Base(256).neighbors((left, right) => allowed.has((left, right)), width)
 
   // Members that break the rule may have no missed mistake.
   strays = [0, rng.below(1 << 32)]
