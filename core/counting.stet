@@ -54,13 +54,7 @@ fn Tallies.assign_to(edit self, layer: [State]) {
     state < @slots.size and @slots[state] < layer.size and layer[@slots[state]] == state
   }
 
-  for at, state in layer {
-    invariant every done in layer[..at] {
-      done < @slots.size and @slots[done] < layer.size and layer[@slots[done]] == done
-    }
-
-    @slots[state] = u32(at)
-  }
+  for at, state in layer { @slots[state] = u32(at) }
 }
 
 pub fn count_below(machine: Machine, bound: Nat) -> Nat {

@@ -120,10 +120,7 @@ proof fn half_splits(radix: Radix, digit_bits: Int, number: Int, bits: Int, half
   require number > 0xffff_ffff_ffff_ffff, power(2, bits - 1) <= number < power(2, bits)
   claim 2 <= power(radix, half) <= number
 
-  big.power_of_two_is_shift(digit_bits)
-  big.power_of_two_is_shift(60)
   if bits <= 60 { big.power_of_two_is_monotonic(bits, 60) }
-  prove half >= 1 and digit_bits * half < bits
   digits_fit_bits(radix, digit_bits, half)
   big.power_of_two_is_monotonic(digit_bits * half, bits - 1)
 }

@@ -25,12 +25,11 @@ fn Search.add_jump_swaps(self, edit slipped: Layer, clean: Layer) {
   radix = @code.machine.radix
   unit = place(radix, clean.length)
   for top in 0..radix {
-    invariant slipped.length == old slipped.length and @has_states(slipped)
     invariant @has_windows(slipped, old slipped, clean, :jump_swap, radix * radix * top, 0)
 
     proof block_begins(self, old slipped, slipped, clean, top)
     for at in 0..clean.tallies.size {
-      invariant slipped.length == old slipped.length and @has_states(slipped)
+      // The windows with this highest digit are on top of the entries so far.
       invariant @has_blocks(slipped, old slipped, clean, top, at)
 
       spec before = slipped
@@ -57,9 +56,6 @@ fn Search.add_routes(self, edit slipped: Layer, tally: Tally, unit: Nat, routes:
   }
 
   for at in 0..routes.size {
-    invariant slipped.length == old slipped.length and @has_states(slipped)
-    invariant @has_routes(slipped, old slipped, tally.findings(), routes, at)
-
     spec before = slipped
     ways = routes.value_at(at)
     code_worth = unit.mul(Nat.from_u64(u64(ways.code)))
@@ -127,9 +123,6 @@ fn Search.close(self, edit routes: Routes, middles: Routes, top: Int, low: Int, 
 
   radix = @code.machine.radix
   for at in 0..middles.size {
-    invariant @leads_to_states(routes)
-      and @has_closed(routes, old routes, middles, top, low, length, at)
-
     spec before = routes
     ways = middles.value_at(at).moved(low + radix * radix * top, top + radix * radix * low)
     @follow(edit routes, middles.key_at(at), top, low, length, ways)

@@ -176,8 +176,6 @@ fn Site.will_rejoin(self, state: State, typos: [State], unread: Int) -> Bool {
   }
 
   for digit in 0..@machine.radix {
-    invariant every lower in 0..digit { @rejoins_at(state, typos, unread, lower) }
-
     next = @machine.next(state, digit)
     if not @shortest.fits(next, unread - 1) { continue }
     if not typos.any(typo => @machine.next(typo, digit) == next) { return false }

@@ -113,9 +113,7 @@ pub proof fn jump_swap_of(radix: Radix, low: Int, middle: Int, top: Int, rest: I
   claim Slip.jump_swap.lowest_typos(radix, code)
     == if low != top { [top + radix * (middle + radix * (low + radix * rest))] } else { [] }
 
-  big.division_is_unique(code, radix, middle + radix * (top + radix * rest), low)
   big.division_is_unique(code / radix, radix, top + radix * rest, middle)
-  big.division_is_unique(code / radix / radix, radix, rest, top)
 }
 
 // A slip stays within its window.

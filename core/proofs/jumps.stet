@@ -222,7 +222,6 @@ proof fn following(
   }
 
   reads_digit(search.code.machine, pair.0, code, rests.code)
-  reads_digit(search.typed.machine, pair.1, typed, rests.typed)
   shortest.member_fits(
     search.code.shortest, search.code.machine, search.width, code_state, rests.code, unread,
   )
@@ -346,26 +345,6 @@ proof fn middle_is_closed(
   require search.has_followed(after, before, route.key, top, low, length, gain)
 
   claim search.has_closed(after, first, middles, top, low, length, at + 1)
-
-  prove every rest: AnyNumber {
-    (code, typed) = (top + search.radix() * rest.value, low + search.radix() * rest.value)
-    if search.is_rest(length, rest.value) {
-      search.in_all(after, rest.value, rest.value)
-        == search.in_all(first, rest.value, rest.value).plus(
-          search.between(search.in_routes(middles.entry_list(), at + 1, code, typed), top, low)
-        )
-    }
-  } by {
-    rests = Pair { code: rest.value, typed: rest.value }
-    (code, typed) = (top + search.radix() * rests.code, low + search.radix() * rests.typed)
-    earlier = search.in_routes(middles.entry_list(), at, code, typed)
-    between_adds(search, earlier, route.value.findings(), top, low)
-    regrouping(
-      search.in_all(first, rests.code, rests.typed),
-      search.between(earlier, top, low),
-      gain,
-    )
-  }
 }
 
 proof fn between_adds(search: Search, a: Findings, b: Findings, top: Int, low: Int) {
@@ -401,15 +380,7 @@ proof fn low_is_done(
       search.in_all(after, rest.value, rest.value) == search.in_lows(pair, top, rest.value, low + 1)
     }
   } by {
-    rests = Pair {
-      code: top + search.radix() * rest.value,
-      typed: low + search.radix() * rest.value,
-    }
-
-    digit_on_rest(search, length - 1, top, rest.value)
     digit_on_rest(search, length - 1, low, rest.value)
-    prove search.in_all(middles, rests.code, rests.typed)
-      == search.in_middles(code_state, typed_state, rests, search.radix())
   }
 }
 
@@ -444,10 +415,7 @@ proof fn topped_adds(
   claim search.topped(tally, length, nothing(), rest) == nothing()
 
   unit = search.power(length)
-  if a.first is some(one) and b.first is some(other) {
-    keeps_order(unit, one.code, other.code)
-    keeps_order(unit, one.typed, other.typed)
-  }
+  if a.first is some(one) and b.first is some(other) { keeps_order(unit, one.code, other.code) }
 }
 
 proof fn keeps_order(unit: Int, a: Int, b: Int) {
@@ -501,19 +469,12 @@ proof fn route_is_added(
         .plus(search.topped(tally, length, windows, rest.value))
   } by {
     earlier = search.in_routes(routes.entry_list(), at, rest.value, rest.value)
-    above = search.power(first.length) * rest.value
     layer_gains(search, before, after, route.key, gain, Pair {
       code: rest.value,
       typed: rest.value,
     })
 
     topped_adds(search, tally, length, earlier, ways.findings(), rest.value)
-    prove search.topped(tally, length, ways.findings(), rest.value) == gain.moved(above, above)
-    regrouping(
-      search.in_layer(first, rest.value, rest.value),
-      search.topped(tally, length, earlier, rest.value),
-      gain.moved(above, above),
-    )
   }
 }
 
@@ -584,7 +545,6 @@ proof fn window_is_worth(search: Search, length: Int, low: Int, middle: Int, top
     == unit * (radix * middle + (low + radix * radix * top)) + search.power(length + 3) * rest
 
   powers_multiply(search.code.machine.radix, length, 3)
-  prove search.power(3) == radix * radix * radix
 }
 
 proof fn cell_grows(search: Search, block: Block, low: Int, middle: Int) {
@@ -726,8 +686,6 @@ proof fn cell_is_window(search: Search, block: Block, middle: Int, low: Int) {
   (radix, top, rest) = (search.code.machine.radix, block.top, block.rest)
   (code, typed) = (search.spelled(low, middle, top, rest), search.spelled(top, middle, low, rest))
   prove search.power(3) == radix * radix * radix
-  prove low + radix * (middle + radix * top) >= 0
-  prove low + radix * (middle + radix * top) + search.power(3) * rest == code
   slips.jump_swap_of(radix, low, middle, top, rest)
   prove search.in_retyped(
     block.clean,
@@ -753,12 +711,6 @@ proof fn columns_gain_row(search: Search, block: Block, middle: Int, lows: Int) 
 
   if lows <= 0 { return }
   columns_gain_row(search, block, middle, lows - 1)
-  exchanging(
-    search.in_columns(block, lows - 1, middle),
-    search.in_row(block, middle, lows - 1),
-    search.in_column(block, lows - 1, middle),
-    search.in_cell(block, lows - 1, middle),
-  )
 }
 
 proof fn row_is_windows(search: Search, block: Block, middle: Int, lows: Int) {
@@ -773,7 +725,6 @@ proof fn row_is_windows(search: Search, block: Block, middle: Int, lows: Int) {
   if lows == 0 { return }
   row_is_windows(search, block, middle, lows - 1)
   cell_is_window(search, block, middle, lows - 1)
-  regrouping(first, search.in_row(block, middle, lows - 1), search.in_cell(block, lows - 1, middle))
 }
 
 proof fn block_is_windows(search: Search, block: Block, middles: Int) {
@@ -794,13 +745,6 @@ proof fn block_is_windows(search: Search, block: Block, middles: Int) {
   block_is_windows(search, block, middles - 1)
   row_is_windows(search, block, middles - 1, radix)
   columns_gain_row(search, block, middles - 1, radix)
-  regrouping(
-    first,
-    search.in_columns(block, radix, middles - 1),
-    search.in_row(block, middles - 1, radix),
-  )
-  prove radix + radix * (middles - 1 + radix * block.top)
-    == 0 + radix * (middles + radix * block.top)
 }
 
 // `slipped` is `first`, and the windows whose highest digit is below `top`, and those with `top` on
@@ -833,7 +777,6 @@ proof fn block_begins(search: Search, first: Layer, slipped: Layer, clean: Layer
 
   claim search.has_blocks(slipped, first, clean, top, 0)
 
-  prove 0 + radix * (0 + radix * top) == radix * radix * top
   prove every rest: AnyNumber {
     search.in_columns(Block { clean, entries: 0, top, rest: rest.value }, radix, radix) == nothing()
   } by {
@@ -872,15 +815,7 @@ proof fn entry_is_added(
     }
   } by {
     block = Block { clean, entries: at, top, rest: rest.value }
-    windows = search.in_lows(entry.key, top, rest.value, radix)
     columns_grow(search, block, radix)
-    prove search.in_all(routes, rest.value, rest.value) == windows
-    regrouping(
-      search.in_layer(first, rest.value, rest.value)
-        .plus(search.in_earlier(clean, rest.value, top, 0, 0)),
-      search.in_columns(block, radix, radix),
-      search.topped(entry.value.findings(), clean.length, windows, rest.value),
-    )
   }
 }
 
@@ -891,7 +826,6 @@ proof fn block_ends(search: Search, first: Layer, slipped: Layer, clean: Layer, 
 
   claim search.has_windows(slipped, first, clean, :jump_swap, radix * radix * (top + 1), 0)
 
-  prove 0 + radix * (radix + radix * top) == radix * radix * (top + 1)
   prove every rest: AnyNumber {
     if search.is_rest(first.length, rest.value) {
       search.in_layer(slipped, rest.value, rest.value)
@@ -901,10 +835,5 @@ proof fn block_ends(search: Search, first: Layer, slipped: Layer, clean: Layer, 
   } by {
     block = Block { clean, entries: clean.tallies.size, top, rest: rest.value }
     block_is_windows(search, block, radix)
-    regrouping(
-      search.in_layer(first, rest.value, rest.value),
-      search.in_earlier(clean, rest.value, top, 0, 0),
-      search.in_columns(block, radix, radix),
-    )
   }
 }

@@ -188,8 +188,4 @@ proof fn rejoining(site: Site, state: Int, typos: [State], unread: Int, rest: In
   (digit, higher) = (rest % machine.radix, rest / machine.radix)
   next = machine.target(state, digit)
   shortest.member_fits(site.shortest, machine, site.width, next, higher, unread - 1)
-  prove site.rejoins_at(state, typos, unread, digit)
-  prove every typo in typos {
-    machine.holds(typo, rest) == machine.holds(machine.target(typo, digit), higher)
-  }
 }
