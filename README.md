@@ -201,7 +201,7 @@ work reaches the limit. In base 62, the numbers with no repeated neighbors are r
 at risk from jump swaps at width 22, but only after 30 s and 500 MB. A higher limit can also turn a
 quick refusal into a long wait.
 
-These figures are from one core of one computer, and vary by a third or so from run to run. Each
+These figures are from one core of a busy computer, and a quiet one can be twice as fast. Each
 memory figure includes making the set. slow/largest.stet times many of the largest cases.
 
 ### Sets, counts and indexes
