@@ -1,7 +1,6 @@
 import ../tests/machines { SmallRadix, is_member, random_machine }
+import ../tests/numbers { nat }
 import ../tests/typos { mistakes_in }
-
-fn nat(value: Int) -> Nat { Nat.from_u64(u64(value)) }
 
 test "an audit finds what trying each mistake does" (radix: SmallRadix, seed: u64, kind: Slip) {
   machine = random_machine(radix, 6, seed)

@@ -1,10 +1,8 @@
 // Times each operation on the largest machines that the default limit allows, and on very long
 // numbers. Each answer is checked against a formula or against another operation.
 
-import big { Nat }
 import digitsets { Base, Slip }
-
-fn nat(value: u64) -> Nat { Nat.from_u64(value) }
+import /tests/numbers { nat }
 
 fn timed<T: Owned, E>(name: Str, work: fn() -> T fails E) -> T fails E {
   start = Clock.monotonic()

@@ -1,23 +1,9 @@
 // Audits, in the cases that the owner gave.
 
 import big { Nat }
-import digitsets { Audit, Base, DigitSet, Slip, TooManyStates }
-
-pub fn cards() -> DigitSet {
-  Base(10).custom(
-    (false, 0),
-    ((is_doubled, sum), digit) => {
-      worth = if is_doubled { digit * 2 % 10 + digit / 5 } else { digit }
-      (not is_doubled, (sum + worth) % 10)
-    },
-    ((_, sum)) => sum == 0,
-  )
-}
-
-pub fn summary(audit: Audit) -> Text {
-  first = if audit.first_miss is some(miss) { "{miss.code} to {miss.typed}" } else { "none" }
-  "{audit.missed} of {audit.mistakes}, {first}"
-}
+import digitsets { Base, Slip, TooManyStates }
+import ./schemes { cards }
+import ./summaries { summary }
 
 test "Luhn's rule at width 16" {
   set = cards()

@@ -3,13 +3,12 @@
 import big { Nat }
 import digitsets { Base, DigitSet, TooManyStates }
 import random
+import ./summaries { member_count }
 import ./written { has_repeated_neighbors, printed }
 
 type Radix = Int where 2 <= it <= 5
 type Width = Int where 1 <= it <= 4
 type Total = Int where -1 <= it <= 9
-
-fn member_count(set: DigitSet) -> Text { "{set.count(0, Nat.from_u64(10).pow(30))}" }
 
 // Tries each code, and makes sure that nothing larger is a member.
 fn expect_codes(set: DigitSet, width: Int, is_valid: fn([Int]) -> Bool) {

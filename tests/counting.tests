@@ -1,7 +1,5 @@
-import big { Nat }
 import digitsets { Base }
-
-fn nat(value: u64) -> Nat { Nat.from_u64(value) }
+import ./numbers { nat }
 
 test "a range has its start and not its end" {
   sevens = Base(10).remainder(7, 0)

@@ -1,7 +1,5 @@
-import big { Nat }
 import digitsets { Base }
-
-fn nat(value: u64) -> Nat { Nat.from_u64(value) }
+import ./numbers { nat }
 
 test "indexes start at 0, and may be huge" {
   set = Base(each(2, 10, 1000)).remainder(7, 3)

@@ -1,8 +1,9 @@
 // Builds sets from generated recipes, and compares them with a plain reading of each recipe.
 
-import big { Integer, Nat }
+import big { Integer }
 import digitsets { Base, DigitSet, Slip, TooManyStates }
 import random
+import ./numbers { nat }
 import ./typos { mistakes_in }
 import ./written { has_repeated_neighbors, printed, written }
 
@@ -132,8 +133,6 @@ fn Recipe.set(self, base: Base) -> DigitSet {
 
   set
 }
-
-fn nat(value: i128) -> Nat { Integer.from_i128(value).magnitude }
 
 test "a set answers as its list of members does" (
   radix: Radix,

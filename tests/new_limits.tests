@@ -2,7 +2,7 @@
 
 import big { Nat }
 import digitsets { Base, TooManyStates }
-import ./audits { summary }
+import ./summaries { summary }
 
 test "a higher limit allows an audit that was refused, and the first set keeps its own" {
   first = Base(10, max_states: 200).remainder(97, 1)

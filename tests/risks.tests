@@ -1,10 +1,8 @@
 // The codes at risk.
 
-import big { Nat }
-import digitsets { Base, DigitSet, Slip, TooManyStates }
-import ./audits { cards, summary }
-
-fn member_count(set: DigitSet) -> Text { "{set.count(0, Nat.from_u64(10).pow(200))}" }
+import digitsets { Base, Slip, TooManyStates }
+import ./schemes { cards }
+import ./summaries { member_count, summary }
 
 test "Luhn's rule is at risk from a swap where a 0 is next to a 9" {
   base = Base(10)

@@ -3,7 +3,8 @@
 import big { Nat }
 import digitsets { Audit, Base, DigitSet, Mistake, Width }
 import random
-import ./costs { confirm, nat, timed }
+import /tests/numbers { nat }
+import ./costs { confirm, timed }
 
 fn audited(name: Str, set: DigitSet, width: Width) -> Audit {
   timed(name, 5s, () => set.audit(:jump_swap, width))

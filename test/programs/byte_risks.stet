@@ -3,7 +3,8 @@
 import big { Nat }
 import digitsets { Base, DigitSet, Width }
 import random
-import ./costs { confirm, nat, timed }
+import /tests/numbers { nat }
+import ./costs { confirm, timed }
 
 fn at_risk(name: Str, set: DigitSet, width: Width) -> DigitSet {
   timed(name, if width <= 4 { 10s } else { 1m }, () => set.codes_at_risk(:wrong_digit, width))

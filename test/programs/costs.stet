@@ -1,10 +1,7 @@
 // Measures what the programs in this folder use.
 
-import big { Nat }
 import tasks
 import unix
-
-pub fn nat(value: Int) -> Nat { Nat.from_u64(u64(value)) }
 
 pub fn confirm(is_right: Bool) {
   if not is_right { panic("a wrong answer") }

@@ -3,7 +3,8 @@
 import big { Nat }
 import digitsets { Base, DigitSet }
 import random
-import ./costs { confirm, nat, timed }
+import /tests/numbers { nat }
+import ./costs { confirm, timed }
 
 fn found(name: Str, set: DigitSet, start: Nat, end: Nat, index: Nat) -> Nat? {
   timed(name, 1s, () => set.member_in(start, end, index))

@@ -2,7 +2,8 @@
 
 import digitsets { Base, DigitSet }
 import random
-import ./costs { confirm, nat, peak_megabytes }
+import /tests/numbers { nat }
+import ./costs { confirm, peak_megabytes }
 
 // Call this once the set is made. The work may take as much memory again, and a little for the
 // range's own digits.
