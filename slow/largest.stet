@@ -2,18 +2,8 @@
 // numbers. Each answer is checked against a formula or against another operation.
 
 import digitsets { Base, Slip }
+import /test/programs/costs { confirm, timed }
 import /tests/numbers { nat }
-
-fn timed<T: Owned, E>(name: Str, work: fn() -> T fails E) -> T fails E {
-  start = Clock.monotonic()
-  result = work()
-  Console.print("{name.pad_end(56)} {(Clock.monotonic() - start).ms()} ms")
-  result
-}
-
-fn confirm(is_right: Bool) {
-  if not is_right { panic("a wrong answer") }
-}
 
 fn large_machines() {
   base = Base(10)

@@ -4,10 +4,10 @@ import big { Nat }
 import digitsets { Audit, Base, DigitSet, Mistake, Width }
 import random
 import /tests/numbers { nat }
-import ./costs { confirm, timed }
+import ./costs { confirm, timed_within }
 
 fn audited(name: Str, set: DigitSet, width: Width) -> Audit {
-  timed(name, 5s, () => set.audit(:jump_swap, width))
+  timed_within(name, 5s, () => set.audit(:jump_swap, width))
 }
 
 fn hex_characters() {

@@ -4,10 +4,14 @@ import big { Nat }
 import digitsets { Base, DigitSet, Width }
 import random
 import /tests/numbers { nat }
-import ./costs { confirm, timed }
+import ./costs { confirm, timed_within }
 
 fn at_risk(name: Str, set: DigitSet, width: Width) -> DigitSet {
-  timed(name, if width <= 4 { 10s } else { 1m }, () => set.codes_at_risk(:wrong_digit, width))
+  timed_within(
+    name,
+    if width <= 4 { 10s } else { 1m },
+    () => set.codes_at_risk(:wrong_digit, width),
+  )
 }
 
 fn four_bytes() {

@@ -1,4 +1,4 @@
-// Measures what the programs in this folder use.
+// Checks the answers of the programs in this folder and in slow/, and measures what they use.
 
 import tasks
 import unix
@@ -13,21 +13,27 @@ pub fn peak_megabytes() -> Int {
   bytes / 1_000_000
 }
 
-// Stops work that takes too long. The limit is on CPU time, since the scripts run side by side.
-pub fn timed<T: Copy + Owned, E: Copy>(
+// Prints how long the work took.
+pub fn timed<T: Owned, E>(name: Str, work: fn() -> T fails E) -> T fails E {
+  start = Clock.monotonic()
+  result = work()
+  Console.print("{name.pad_end(56)} {(Clock.monotonic() - start).ms()} ms")
+  result
+}
+
+// Also stops work that takes too long. The limit is on CPU time, as the programs run side by side.
+pub fn timed_within<T: Copy + Owned, E: Copy>(
   name: Str,
   limit: Duration,
   work: concurrent fn() -> T fails E,
 ) -> T fails E {
-  start = Clock.monotonic()
-  result = tasks.isolated(
-    limits: tasks.Limits { cpu: :total(limit) },
-    () => work(),
-  ) catch tasks.StopReport(report) {
-    Console.print("{name}: {report}")
-    panic("it didn't finish in time")
-  }
-
-  Console.print("{name}: {(Clock.monotonic() - start).ms()} ms")
-  result
+  timed(name, () => {
+    tasks.isolated(
+      limits: tasks.Limits { cpu: :total(limit) },
+      () => work(),
+    ) catch tasks.StopReport(report) {
+      Console.print("{name}: {report}")
+      panic("it didn't finish in time")
+    }
+  })
 }

@@ -4,10 +4,10 @@ import big { Nat }
 import digitsets { Base, DigitSet }
 import random
 import /tests/numbers { nat }
-import ./costs { confirm, timed }
+import ./costs { confirm, timed_within }
 
 fn found(name: Str, set: DigitSet, start: Nat, end: Nat, index: Nat) -> Nat? {
-  timed(name, 1s, () => set.member_in(start, end, index))
+  timed_within(name, 1s, () => set.member_in(start, end, index))
 }
 
 fn multiples() {

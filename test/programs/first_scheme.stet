@@ -1,6 +1,7 @@
 // Audits README.md's first scheme at width 12, which has to take under a minute for each kind.
 
 import digitsets { Base, Slip }
+import ./costs { confirm, timed_within }
 
 // These came from a separate program, which counts from the highest digit with no machine.
 table mistakes_for(kind: Slip) -> Str {
@@ -17,16 +18,10 @@ fn main() {
     .intersection(decimal.remainder(97, 1))
 
   for kind in Slip.all {
-    start = Clock.monotonic()
-    audit = ids.audit(kind, width: 12)
-    time = Clock.monotonic() - start
-    Console.print("{kind}: {audit.missed} of {audit.mistakes} are missed, in {time}")
+    audit = timed_within("the first scheme, for {kind}", 1m, () => ids.audit(kind, width: 12))
+    confirm("{audit.mistakes}" == mistakes_for(kind))
 
     // No slip changes a code by a multiple of 97.
-    if "{audit.mistakes}" != mistakes_for(kind) or not audit.missed.is_zero() {
-      panic("a wrong answer")
-    }
-
-    if time > 1m { panic("too slow") }
+    confirm(audit.missed.is_zero())
   }
 }
