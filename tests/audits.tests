@@ -32,6 +32,14 @@ test "the multiples of 3 in base 2" {
   expect summary(set.audit(:jump_swap, 4)) == "8 of 8, 3 to 6"
 }
 
+test "a book's check digit misses only twins" {
+  books = Base(10).checksum([1, 2, 3, 4, 5, 6, 7, 8, 9, 10], 11, 0)
+  expect summary(books.audit(:wrong_digit, 10)) == "0 of 81818181900, none"
+  expect summary(books.audit(:swap, 10)) == "0 of 7363636370, none"
+  expect summary(books.audit(:jump_swap, 10)) == "0 of 6545454560, none"
+  expect summary(books.audit(:twin, 10)) == "818181900 of 7363636380, 0 to 110000"
+}
+
 test "a first miss can be past 64 bits" {
   high = Nat.from_u64(10).pow(30)
   set = Base(10).at_least(high)

@@ -31,3 +31,11 @@ test "an index can be within a range" {
 test "a range bounds the search in a sparse set" {
   expect Base(10).digit_sum(1).member_in(0, nat(10).pow(50), Int.max_value()) is none
 }
+
+test "a long range has a member just below its end, and not one at it" {
+  powers = Base(2).digit_sum(1)
+  (start, end) = (nat(10).pow(30).to_integer().neg(), nat(2).pow(1000))
+  expect powers.member_in(start, end, 999) == nat(2).pow(999)
+  expect powers.member_in(start, end, 1000) is none
+  expect powers.member_in(start, end.add(nat(1)), 1000) == end
+}

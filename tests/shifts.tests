@@ -11,6 +11,10 @@ test "a shift up leaves a gap at the bottom, and a shift down drops members" {
   expect base.everything().shift(Int.min_value()).equals(base.everything())
 }
 
+test "a member that a shift down has dropped doesn't come back" {
+  expect Base(10).exactly([5, 7]).shift(-6).shift(6).equals(Base(10).exactly([7]))
+}
+
 test "a huge shift can be undone" {
   set = Base(10).no_repeated_neighbors()
   amount = Integer.from_int(7).pow(200)
