@@ -165,7 +165,7 @@ The default limit allows an audit for `:wrong_digit`, `:swap` or `:twin` up to b
 for `:jump_swap` up to base 400. In a larger base, even `everything()` is refused, at any width
 that's long enough for the slip. Near those bases, only the simplest sets fit.
 
-It's a caller's mistake, and a panic, to give a remainder outside `0..modulus`, a checksum with no
+It's a panic to give a remainder outside `0..modulus`, a checksum with no
 weights, a negative number to `exactly`, a width below 1, a state limit outside its range, or a
 pattern with no positions or with a digit outside the base.
 
@@ -301,7 +301,7 @@ Where the proofs stop:
 - The claims of Stet's own `big`, `graph` and standard library are assumed.
 
 The rest is only tested:
-- that valid calls end without a panic, and that a caller's mistake does panic
+- that valid calls end without a panic, and that an invalid argument does panic
 - the default limit, and the largest bases in which it allows an audit
 - that `with_max_states` is quick, and so are an early member of a long range, a small set's jump
   swaps in a large base, and the codes at risk from a wrong byte under a rule on neighbors

@@ -68,7 +68,7 @@ pub fn audit(machine: Machine, kind: Slip, width: Width, limit: StateLimit) -> A
     }
   }
 
-  strict = Reader { machine, shortest: Shortest.of(machine, width) }
+  strict = Acceptor { machine, shortest: Shortest.of(machine, width) }
   for_misses = Search { code: strict, typed: strict, width, limit }
   missed = for_misses.tally(kind)
   proof counts_missed(for_misses, machine, kind, power(machine.radix, width))
@@ -76,7 +76,7 @@ pub fn audit(machine: Machine, kind: Slip, width: Width, limit: StateLimit) -> A
 
   // A set that took any typo would miss every mistake.
   everything = algebra.constant(machine.radix, true)
-  lenient = Reader { machine: everything, shortest: Shortest.of(everything, width) }
+  lenient = Acceptor { machine: everything, shortest: Shortest.of(everything, width) }
   for_all = Search { code: strict, typed: lenient, width, limit }
   all = for_all.tally(kind)
   proof counts_all(for_all, machine, kind, power(machine.radix, width))
@@ -95,24 +95,25 @@ pub fn has_miss(machine: Machine, kind: Slip, width: Width, limit: StateLimit) -
     }
   }
 
-  strict = Reader { machine, shortest: Shortest.of(machine, width) }
+  strict = Acceptor { machine, shortest: Shortest.of(machine, width) }
   search = Search { code: strict, typed: strict, width, limit }
   proof finds_first(search, kind, width, power(machine.radix, width))
   search.tally(kind).first is not none
 }
 
-type Reader { machine: Machine, shortest: Shortest }
+// A machine, with how few digits each of its states needs to accept.
+type Acceptor { machine: Machine, shortest: Shortest }
 
-// A search for the mistakes whose code and typo are each accepted by their own reader. A layer may
-// have at most `limit` pairs of states.
-type Search { code: Reader, typed: Reader, width: Width, limit: StateLimit }
+// A search for the mistakes whose code and typo are each accepted by their own acceptor. A layer
+// may have at most `limit` pairs of states.
+type Search { code: Acceptor, typed: Acceptor, width: Width, limit: StateLimit }
 
 // How many mistakes there are of some sort, and the first of them.
 type Tally { count: Counter = Counter.zero(), first: Mistake? = none }
 
 // The lowest digits of some codes and their typos, tallied by the states that they lead to.
 // `length` is how many digits those are.
-type Layer { length: Size, tallies: Map<(State, State), Tally> = Map() }
+type PairLayer { length: Size, tallies: Map<(State, State), Tally> = Map() }
 
 fn Search.tally(self, kind: Slip) -> Tally {
   proved require @is_ready()
@@ -121,7 +122,7 @@ fn Search.tally(self, kind: Slip) -> Tally {
     result.findings() == @in_codes(kind, @width, 0, @power(@width))
   }
 
-  var clean = Layer { length: 0 }, slipped = Layer { length: kind.span - 1 }
+  var clean = PairLayer { length: 0 }, slipped = PairLayer { length: kind.span - 1 }
   clean.tallies[(0, 0)] = Tally.of_no_digits()
   proof starts_clean(self, clean)
   proof starts_slipped(self, slipped, kind)
@@ -159,7 +160,7 @@ fn Search.tally(self, kind: Slip) -> Tally {
 }
 
 // Reads one more digit, which is typed correctly.
-fn Search.advanced(self, layer: Layer) -> Layer {
+fn Search.advanced(self, layer: PairLayer) -> PairLayer {
   proved require @is_ready(), @has_states(layer), layer.length < @width
   claim if @has_room_for_pairs() { succeeds }
   claim if succeeds {
@@ -169,7 +170,7 @@ fn Search.advanced(self, layer: Layer) -> Layer {
       and @has_rows(result, layer, @radix())
   }
 
-  var next = Layer { length: layer.length + 1 }
+  var next = PairLayer { length: layer.length + 1 }
   for digit in 0..@code.machine.radix {
     invariant next.length == layer.length + 1
       and @has_states(next)
@@ -182,7 +183,7 @@ fn Search.advanced(self, layer: Layer) -> Layer {
 }
 
 // Adds each slip that can come right after the clean digits.
-fn Search.add_slips(self, edit slipped: Layer, clean: Layer, kind: Slip) {
+fn Search.add_slips(self, edit slipped: PairLayer, clean: PairLayer, kind: Slip) {
   proved require @is_ready(), @has_states(slipped), @has_states(clean), @is_paired(clean)
   proved require slipped.length == clean.length + kind.span, slipped.length <= @width
   claim if @has_room(kind) { succeeds }
@@ -225,7 +226,7 @@ fn Search.add_slips(self, edit slipped: Layer, clean: Layer, kind: Slip) {
 
 // Adds all of a shorter layer to a longer one. The digits that it lacks are those of `code` for
 // each code, and those of `typed` for each typo.
-fn Search.extend(self, edit longer: Layer, shorter: Layer, code: Int, typed: Int) {
+fn Search.extend(self, edit longer: PairLayer, shorter: PairLayer, code: Int, typed: Int) {
   proved require @is_ready(),
     @has_states(longer),
     @has_states(shorter),
@@ -278,7 +279,7 @@ fn Search.extend(self, edit longer: Layer, shorter: Layer, code: Int, typed: Int
   }
 }
 
-fn Layer.add(
+fn PairLayer.add(
   edit self,
   pair: (State, State),
   other: Tally,

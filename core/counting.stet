@@ -39,16 +39,16 @@ pub proof fn totals_in_range(machine: Machine, start: Int, end: Int) {
 }
 
 // What's known of one state's set: whether it has the prefix, and its members below that.
-type Tally { has_prefix: Bool, count: Counter = Counter.zero(), sum: Counter = Counter.zero() }
+type Totals { has_prefix: Bool, count: Counter = Counter.zero(), sum: Counter = Counter.zero() }
 
-// The tallies of one layer's states, in its order, and where to find each state's. A tally can be
-// as long as the bound, so there mustn't be one for every state of the machine.
-type Tallies { items: List<Tally>, slots: List<u32> }
+// The totals of one layer's states, in its order, and where to find each state's. A total can be
+// as long as the bound, so they mustn't be kept for every state of the machine.
+type LayerTotals { items: List<Totals>, slots: List<u32> }
 
-fn Tallies.of(self, state: State) -> read Tally { @items[@slots[state]] }
+fn LayerTotals.of(self, state: State) -> read Totals { @items[@slots[state]] }
 
 // Notes that the items are those of this layer. The slots of other states then mean nothing.
-fn Tallies.assign_to(edit self, layer: [State]) {
+fn LayerTotals.assign_to(edit self, layer: [State]) {
   claim @items == old @items
   claim every state in layer {
     state < @slots.size and @slots[state] < layer.size and layer[@slots[state]] == state
@@ -60,17 +60,17 @@ fn Tallies.assign_to(edit self, layer: [State]) {
 pub fn count_below(machine: Machine, bound: Nat) -> Nat {
   claim result.value() == plain_count(machine, 0, bound.value())
 
-  tally_below(machine, bound, with_sum: false).count.to_nat()
+  totals_below(machine, bound, with_sum: false).count.to_nat()
 }
 
 pub fn sum_below(machine: Machine, bound: Nat) -> Nat {
   claim result.value() == plain_sum(machine, 0, bound.value())
 
-  tally_below(machine, bound, with_sum: true).sum.to_nat()
+  totals_below(machine, bound, with_sum: true).sum.to_nat()
 }
 
 // A sum takes several times as long as a count, so it's left at 0 unless it's asked for.
-fn tally_below(machine: Machine, bound: Nat, with_sum: Bool) -> Tally {
+fn totals_below(machine: Machine, bound: Nat, with_sum: Bool) -> Totals {
   claim result.is_right(machine, 0, bound.value(), with_sum)
 
   digits = digits_of(bound, machine.radix)
@@ -78,17 +78,17 @@ fn tally_below(machine: Machine, bound: Nat, with_sum: Bool) -> Tally {
 
   // The prefix starts as 0, which has nothing below it.
   deepest = layers[digits.size]
-  var tallies = Tallies {
-    items: deepest.map(state => Tally { has_prefix: machine.accepts[state] }),
+  var totals = LayerTotals {
+    items: deepest.map(state => Totals { has_prefix: machine.accepts[state] }),
     slots: List<u32>.filled(machine.size(), 0),
   }
 
-  tallies.assign_to(deepest)
-  var spare = List<Tally>(), prefix = Counter.zero()
+  totals.assign_to(deepest)
+  var spare = List<Totals>(), prefix = Counter.zero()
   for position, digit in reverse digits {
     invariant if with_sum { prefix.value() == spelled(digits[position..], machine.radix) }
     invariant every state in layers[position] {
-      tallies.is_right(machine, state, spelled(digits[position..], machine.radix), with_sum)
+      totals.is_right(machine, state, spelled(digits[position..], machine.radix), with_sum)
     }
 
     spec shorter = spelled(digits[position + 1..], machine.radix)
@@ -99,22 +99,22 @@ fn tally_below(machine: Machine, bound: Nat, with_sum: Bool) -> Tally {
 
     layer = layers[position]
     spare.truncate(layer.size)
-    spare.grow_to(layer.size, Tally { has_prefix: false })
+    spare.grow_to(layer.size, Totals { has_prefix: false })
     for at, state in layer {
       invariant spare.size == layer.size
         and every done in 0..at { spare[done].is_right(machine, layer[done], longer, with_sum) }
 
-      spare[at].recount(machine, state, digit, tallies)
-      if with_sum { spare[at].resum(machine, state, digit, tallies, prefix) }
-      proof tally_follows(spare[at], machine, state, digit, tallies, shorter, with_sum)
+      spare[at].recount(machine, state, digit, totals)
+      if with_sum { spare[at].resum(machine, state, digit, totals, prefix) }
+      proof totals_follow(spare[at], machine, state, digit, totals, shorter, with_sum)
     }
 
-    swap(edit tallies.items, edit spare)
-    tallies.assign_to(layer)
+    swap(edit totals.items, edit spare)
+    totals.assign_to(layer)
     if with_sum { prefix = with_digit(prefix, machine.radix, digit) }
   }
 
-  tallies.of(0)
+  totals.of(0)
 }
 
 fn with_digit(prefix: Counter, radix: Radix, digit: Digit) -> Counter {
@@ -128,7 +128,13 @@ fn with_digit(prefix: Counter, radix: Radix, digit: Digit) -> Counter {
 
 // A number is below the longer prefix if the rest of it is below the shorter one, or if the rest
 // equals that and its lowest digit is below `last_digit`.
-fn Tally.recount(edit self, machine: Machine, state: State, last_digit: Digit, shorter: Tallies) {
+fn Totals.recount(
+  edit self,
+  machine: Machine,
+  state: State,
+  last_digit: Digit,
+  shorter: LayerTotals,
+) {
   claim @has_prefix == shorter.lookup(machine.target(state, last_digit)).has_prefix
   claim @count.value()
     == tied_count(machine, state, shorter, last_digit)
@@ -149,12 +155,12 @@ fn Tally.recount(edit self, machine: Machine, state: State, last_digit: Digit, s
 }
 
 // Adds up the numbers that `recount` counts. Each is its lowest digit, plus radix times the rest.
-fn Tally.resum(
+fn Totals.resum(
   edit self,
   machine: Machine,
   state: State,
   last_digit: Digit,
-  shorter: Tallies,
+  shorter: LayerTotals,
   prefix: Counter,
 ) {
   claim @has_prefix == old @has_prefix and @count.value() == (old @count).value()

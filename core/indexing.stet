@@ -83,11 +83,11 @@ pub fn member_at(minimal: Minimal, index: Nat, end: Nat? = none) -> Nat? {
     proof members_with_prefix(machine, layer, length, 0)
   }
 
-  var search = Search { index, has_prefix: machine.accepts }
+  var picker = Picker { index, has_prefix: machine.accepts }
   while checkpoints.pop() is some(checkpoint) {
-    spec unpicked = length - search.prefix.size
+    spec unpicked = length - picker.prefix.size
 
-    invariant walker.is_ready(machine) and search.is_on_track(machine, unpicked, index.value())
+    invariant walker.is_ready(machine) and picker.is_on_track(machine, unpicked, index.value())
     invariant 0 <= unpicked <= checkpoints.size * checkpoints.size
     invariant every at, earlier in checkpoints {
       at * at < unpicked and is_layer(machine, earlier, at * at)
@@ -95,7 +95,7 @@ pub fn member_at(minimal: Minimal, index: Nat, end: Nat? = none) -> Nat? {
 
     first_position = checkpoints.size * checkpoints.size
     var layers: List<Layer> = [checkpoint]
-    while first_position + layers.size < length - search.prefix.size {
+    while first_position + layers.size < length - picker.prefix.size {
       invariant every at, each in layers { is_layer(machine, each, first_position + at) }
 
       layers.push(
@@ -104,13 +104,13 @@ pub fn member_at(minimal: Minimal, index: Nat, end: Nat? = none) -> Nat? {
     }
 
     for at, low_digits in reverse layers {
-      invariant length - search.prefix.size == first_position + at
+      invariant length - picker.prefix.size == first_position + at
 
-      search.pick_digit(machine, low_digits, proof_only(first_position + at), proof_only(index))
+      picker.pick_digit(machine, low_digits, proof_only(first_position + at), proof_only(index))
     }
   }
 
-  number_of(search.prefix.reversed(), machine.radix)
+  number_of(picker.prefix.reversed(), machine.radix)
 }
 
 // How many digits to search before counting whether the member is below `end` at all. That count
@@ -216,10 +216,10 @@ fn Walker.next_layer(edit self, layer: Layer, length: ProofOnly<Int>) -> Layer {
 
 // The digits that have been picked, with the highest first, and the member's index among those that
 // begin with them. `has_prefix` says which states of the last layer accept that prefix.
-type Search { index: Nat, has_prefix: List<Bool>, prefix: List<Digit> = [] }
+type Picker { index: Nat, has_prefix: List<Bool>, prefix: List<Digit> = [] }
 
 // Picks the next digit, given the layer for all of the digits that are lower than it.
-fn Search.pick_digit(
+fn Picker.pick_digit(
   edit self,
   machine: Machine,
   layer: Layer,

@@ -12,7 +12,7 @@ type Ways { count: Int, code: Int, typed: Int }
 type Routes = Map<(State, State), Ways>
 
 // Adds each jump swap that can come right after the clean digits.
-fn Search.add_jump_swaps(self, edit slipped: Layer, clean: Layer) {
+fn Search.add_jump_swaps(self, edit slipped: PairLayer, clean: PairLayer) {
   proved require @is_ready(), @has_states(slipped), @has_states(clean)
   proved require slipped.length == clean.length + 3, slipped.length <= @width
   claim if @has_room_for_pairs() { succeeds }
@@ -45,7 +45,7 @@ fn Search.add_jump_swaps(self, edit slipped: Layer, clean: Layer) {
 }
 
 // Adds the tally's low digits with each window on top, where a window's 1 is worth `unit`.
-fn Search.add_routes(self, edit slipped: Layer, tally: Tally, unit: Nat, routes: Routes) {
+fn Search.add_routes(self, edit slipped: PairLayer, tally: Tally, unit: Nat, routes: Routes) {
   proved require @has_states(slipped), @leads_to_states(routes)
   proved require unit.value() == @power(slipped.length - 3)
   claim if @has_room_for_pairs() { succeeds }

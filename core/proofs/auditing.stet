@@ -134,21 +134,21 @@ spec fn Search.in_entries(self, entries: [Entry], end: Int, code: Int, typed: In
 }
 
 // The same, as whole numbers with those rests on top.
-spec fn Search.in_part(self, layer: Layer, end: Int, code: Int, typed: Int) -> Findings {
+spec fn Search.in_part(self, layer: PairLayer, end: Int, code: Int, typed: Int) -> Findings {
   opaque
 
   unit = @power(layer.length)
   @in_entries(layer.tallies.entry_list(), end, code, typed).moved(unit * code, unit * typed)
 }
 
-spec fn Search.in_layer(self, layer: Layer, code: Int, typed: Int) -> Findings {
+spec fn Search.in_layer(self, layer: PairLayer, code: Int, typed: Int) -> Findings {
   @in_part(layer, layer.tallies.size, code, typed)
 }
 
 spec fn Search.is_rest(self, length: Int, rest: Int) -> Bool { 0 <= rest < @power(@width - length) }
 
 // The layer has all low digits, typed correctly.
-spec fn Search.is_clean(self, layer: Layer) -> Bool {
+spec fn Search.is_clean(self, layer: PairLayer) -> Bool {
   opaque
 
   unit = @power(layer.length)
@@ -161,7 +161,7 @@ spec fn Search.is_clean(self, layer: Layer) -> Bool {
 }
 
 // The layer has all low digits, with each slip that's in the lowest `length` of them.
-spec fn Search.is_slipped(self, layer: Layer, kind: Slip, length: Int) -> Bool {
+spec fn Search.is_slipped(self, layer: PairLayer, kind: Slip, length: Int) -> Bool {
   opaque
 
   unit = @power(layer.length)
@@ -202,9 +202,9 @@ spec fn gains(before: [Entry], after: [Entry], pair: (State, State), gain: Findi
 // `longer` is `first`, and the first `end` entries of `shorter` with these digits on top.
 spec fn Search.is_extended(
   self,
-  longer: Layer,
-  first: Layer,
-  shorter: Layer,
+  longer: PairLayer,
+  first: PairLayer,
+  shorter: PairLayer,
   code: Int,
   typed: Int,
   end: Int,
@@ -221,7 +221,7 @@ spec fn Search.is_extended(
 }
 
 // A layer with each digit below `end` on top.
-spec fn Search.in_rows(self, layer: Layer, code: Int, typed: Int, end: Int) -> Findings {
+spec fn Search.in_rows(self, layer: PairLayer, code: Int, typed: Int, end: Int) -> Findings {
   decreases end
 
   if end <= 0 { return nothing() }
@@ -229,7 +229,7 @@ spec fn Search.in_rows(self, layer: Layer, code: Int, typed: Int, end: Int) -> F
     .plus(@in_layer(layer, end - 1 + @radix() * code, end - 1 + @radix() * typed))
 }
 
-spec fn Search.has_rows(self, next: Layer, layer: Layer, end: Int) -> Bool {
+spec fn Search.has_rows(self, next: PairLayer, layer: PairLayer, end: Int) -> Bool {
   opaque
 
   every rests: Pair {
@@ -240,7 +240,7 @@ spec fn Search.has_rows(self, next: Layer, layer: Layer, end: Int) -> Bool {
 }
 
 // A layer with a rest on top, which is typed as each of the first `end` of its lowest typos.
-spec fn Search.in_retyped(self, clean: Layer, kind: Slip, rest: Int, end: Int) -> Findings {
+spec fn Search.in_retyped(self, clean: PairLayer, kind: Slip, rest: Int, end: Int) -> Findings {
   decreases end
 
   if end <= 0 { return nothing() }
@@ -249,7 +249,7 @@ spec fn Search.in_retyped(self, clean: Layer, kind: Slip, rest: Int, end: Int) -
 }
 
 // The same for all of the typos, of each window below `end` with `above` added to it.
-spec fn Search.in_windows(self, clean: Layer, kind: Slip, above: Int, end: Int) -> Findings {
+spec fn Search.in_windows(self, clean: PairLayer, kind: Slip, above: Int, end: Int) -> Findings {
   decreases end
 
   if end <= 0 { return nothing() }
@@ -261,9 +261,9 @@ spec fn Search.in_windows(self, clean: Layer, kind: Slip, above: Int, end: Int) 
 // `slipped` is `first`, and the windows below this one, and `done` of this one's typos.
 spec fn Search.has_windows(
   self,
-  slipped: Layer,
-  first: Layer,
-  clean: Layer,
+  slipped: PairLayer,
+  first: PairLayer,
+  clean: PairLayer,
   kind: Slip,
   window: Int,
   done: Int,
@@ -286,7 +286,7 @@ spec fn Search.has_windows(
 // One more entry of the shorter layer counts just for the rests that its new states accept.
 proof fn reading_entry(
   search: Search,
-  shorter: Layer,
+  shorter: PairLayer,
   length: Int,
   code: Int,
   typed: Int,
@@ -331,9 +331,9 @@ proof fn reading_entry(
 
 spec fn Search.can_extend(
   self,
-  first: Layer,
-  longer: Layer,
-  shorter: Layer,
+  first: PairLayer,
+  longer: PairLayer,
+  shorter: PairLayer,
   code: Int,
   typed: Int,
   at: Int,
@@ -351,9 +351,9 @@ spec fn Search.can_extend(
 
 proof fn dropping(
   search: Search,
-  first: Layer,
-  longer: Layer,
-  shorter: Layer,
+  first: PairLayer,
+  longer: PairLayer,
+  shorter: PairLayer,
   code: Int,
   typed: Int,
   at: Int,
@@ -389,10 +389,10 @@ proof fn dropping(
 
 proof fn keeping(
   search: Search,
-  first: Layer,
-  before: Layer,
-  after: Layer,
-  shorter: Layer,
+  first: PairLayer,
+  before: PairLayer,
+  after: PairLayer,
+  shorter: PairLayer,
   code: Int,
   typed: Int,
   at: Int,
@@ -439,8 +439,8 @@ proof fn regrouping(a: Findings, b: Findings, c: Findings) {
 
 proof fn layer_gains(
   search: Search,
-  before: Layer,
-  after: Layer,
+  before: PairLayer,
+  after: PairLayer,
   pair: (State, State),
   gain: Findings,
   rests: Pair,
@@ -485,7 +485,7 @@ proof fn entries_gain(
 
 // Reading a digit that's typed correctly
 
-proof fn starts_clean(search: Search, layer: Layer) {
+proof fn starts_clean(search: Search, layer: PairLayer) {
   spec entries = layer.tallies.entry_list()
 
   require layer.length == 0, entries.size == 1, entries[0].key.0 == 0, entries[0].key.1 == 0
@@ -494,7 +494,7 @@ proof fn starts_clean(search: Search, layer: Layer) {
   claim search.is_clean(layer)
 }
 
-proof fn starts_slipped(search: Search, layer: Layer, kind: Slip) {
+proof fn starts_slipped(search: Search, layer: PairLayer, kind: Slip) {
   require layer.tallies.size == 0, layer.length < kind.span
   claim search.is_slipped(layer, kind, layer.length)
 
@@ -514,7 +514,7 @@ proof fn too_short(search: Search, kind: Slip, length: Int, start: Int, end: Int
   if start < end { too_short(search, kind, length, start, end - 1) }
 }
 
-proof fn ends_slipped(search: Search, layer: Layer, kind: Slip) {
+proof fn ends_slipped(search: Search, layer: PairLayer, kind: Slip) {
   require search.is_slipped(layer, kind, layer.length)
   require layer.length == search.width or (search.width < kind.span and layer.tallies.size == 0)
   claim search.in_entries(layer.tallies.entry_list(), layer.tallies.size, 0, 0)
@@ -535,7 +535,7 @@ proof fn runs_join(search: Search, code: Int, typed: Int, size: Int, more: Int) 
   runs_join(search, code, typed, size, more - 1)
 }
 
-proof fn stays_clean(search: Search, layer: Layer, next: Layer) {
+proof fn stays_clean(search: Search, layer: PairLayer, next: PairLayer) {
   require search.is_clean(layer),
     search.has_rows(next, layer, search.radix()),
     next.length == layer.length + 1,
@@ -553,7 +553,7 @@ proof fn stays_clean(search: Search, layer: Layer, next: Layer) {
   }
 }
 
-proof fn clean_rows(search: Search, layer: Layer, rests: Pair, end: Int) {
+proof fn clean_rows(search: Search, layer: PairLayer, rests: Pair, end: Int) {
   require search.is_clean(layer), layer.length < search.width, 0 <= end <= search.radix()
   require search.is_rest(layer.length + 1, rests.code),
     search.is_rest(layer.length + 1, rests.typed)
@@ -590,7 +590,7 @@ proof fn codes_join(search: Search, kind: Slip, length: Int, start: Int, middle:
   codes_join(search, kind, length, start, middle, end - 1)
 }
 
-proof fn stays_slipped(search: Search, layer: Layer, next: Layer, kind: Slip) {
+proof fn stays_slipped(search: Search, layer: PairLayer, next: PairLayer, kind: Slip) {
   require search.is_slipped(layer, kind, layer.length), search.has_rows(next, layer, search.radix())
   require next.length == layer.length + 1, next.length <= search.width
   claim search.is_slipped(next, kind, layer.length)
@@ -606,7 +606,7 @@ proof fn stays_slipped(search: Search, layer: Layer, next: Layer, kind: Slip) {
   }
 }
 
-proof fn slipped_rows(search: Search, layer: Layer, kind: Slip, rest: Int, end: Int) {
+proof fn slipped_rows(search: Search, layer: PairLayer, kind: Slip, rest: Int, end: Int) {
   require search.is_slipped(layer, kind, layer.length), layer.length < search.width
   require search.is_rest(layer.length + 1, rest), 0 <= end <= search.radix()
 
@@ -626,10 +626,10 @@ proof fn slipped_rows(search: Search, layer: Layer, kind: Slip, rest: Int, end: 
 
 proof fn typo_is_added(
   search: Search,
-  first: Layer,
-  before: Layer,
-  after: Layer,
-  clean: Layer,
+  first: PairLayer,
+  before: PairLayer,
+  after: PairLayer,
+  clean: PairLayer,
   kind: Slip,
   window: Int,
   done: Int,
@@ -663,9 +663,9 @@ proof fn typo_is_added(
 
 proof fn window_is_done(
   search: Search,
-  first: Layer,
-  slipped: Layer,
-  clean: Layer,
+  first: PairLayer,
+  slipped: PairLayer,
+  clean: PairLayer,
   kind: Slip,
   window: Int,
 ) {
@@ -687,7 +687,13 @@ proof fn window_is_done(
   }
 }
 
-proof fn gains_slips(search: Search, clean: Layer, before: Layer, after: Layer, kind: Slip) {
+proof fn gains_slips(
+  search: Search,
+  clean: PairLayer,
+  before: PairLayer,
+  after: PairLayer,
+  kind: Slip,
+) {
   require before.length == clean.length + kind.span,
     after.length == before.length,
     after.length <= search.width
@@ -765,7 +771,7 @@ proof fn codes_at_join(
   codes_at_join(search, kind, position, start, middle, end - 1)
 }
 
-proof fn clean_windows(search: Search, clean: Layer, kind: Slip, rest: Int, end: Int) {
+proof fn clean_windows(search: Search, clean: PairLayer, kind: Slip, rest: Int, end: Int) {
   require search.is_clean(clean), clean.length + kind.span <= search.width
   require search.is_rest(clean.length + kind.span, rest), 0 <= end <= search.power(kind.span)
 
@@ -787,7 +793,7 @@ proof fn clean_windows(search: Search, clean: Layer, kind: Slip, rest: Int, end:
   codes_at_join(search, kind, clean.length, unit * above, unit * longer, unit * longer + unit)
 }
 
-proof fn clean_retyped(search: Search, clean: Layer, kind: Slip, rest: Int, end: Int) {
+proof fn clean_retyped(search: Search, clean: PairLayer, kind: Slip, rest: Int, end: Int) {
   spec (unit, typos) =
     (search.power(clean.length), kind.lowest_typos(search.code.machine.radix, rest))
 
@@ -971,20 +977,20 @@ spec fn Search.has_room(self, kind: Slip) -> Bool {
     and @code.machine.accepts.size * kind.ways_to_begin(@code.machine.radix) <= @limit
 }
 
-spec fn Search.has_states(self, layer: Layer) -> Bool {
+spec fn Search.has_states(self, layer: PairLayer) -> Bool {
   every entry in layer.tallies.entry_list() {
     entry.key.0 < @code.machine.accepts.size and entry.key.1 < @typed.machine.accepts.size
   }
 }
 
 // Until there's a slip, the code's state decides the typo's.
-spec fn Search.is_paired(self, layer: Layer) -> Bool {
+spec fn Search.is_paired(self, layer: PairLayer) -> Bool {
   every entry in layer.tallies.entry_list() {
     entry.key.1 == if @typed.machine.accepts.size == 1 { 0 } else { entry.key.0 }
   }
 }
 
-proof fn pairs_are_few(search: Search, layer: Layer) {
+proof fn pairs_are_few(search: Search, layer: PairLayer) {
   require search.has_states(layer)
   claim layer.tallies.size <= search.code.machine.accepts.size * search.typed.machine.accepts.size
 
@@ -996,7 +1002,7 @@ proof fn pairs_are_few(search: Search, layer: Layer) {
   pigeonhole(layer.tallies.entry_list(), entry => entry.key, all_pairs(codes, typos))
 }
 
-proof fn paired_are_few(search: Search, layer: Layer) {
+proof fn paired_are_few(search: Search, layer: PairLayer) {
   require search.has_states(layer), search.is_paired(layer)
   claim layer.tallies.size <= search.code.machine.accepts.size
 

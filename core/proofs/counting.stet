@@ -2,31 +2,37 @@
 
 part of counting
 
-spec fn Tally.is_right(self, machine: Machine, state: Int, prefix: Int, with_sum: Bool) -> Bool {
+spec fn Totals.is_right(self, machine: Machine, state: Int, prefix: Int, with_sum: Bool) -> Bool {
   @has_prefix == machine.holds(state, prefix)
     and @count.value() == plain_count(machine, state, prefix)
     and (not with_sum or @sum.value() == plain_sum(machine, state, prefix))
 }
 
 // What `of` gives, wherever it doesn't panic.
-spec fn Tallies.lookup(self, state: Int) -> Tally {
-  @items.get(@slots.get(state) else 0) else Tally { has_prefix: false }
+spec fn LayerTotals.lookup(self, state: Int) -> Totals {
+  @items.get(@slots.get(state) else 0) else Totals { has_prefix: false }
 }
 
-spec fn Tallies.is_right(self, machine: Machine, state: Int, prefix: Int, with_sum: Bool) -> Bool {
+spec fn LayerTotals.is_right(
+  self,
+  machine: Machine,
+  state: Int,
+  prefix: Int,
+  with_sum: Bool,
+) -> Bool {
   @lookup(state).is_right(machine, state, prefix, with_sum)
 }
 
-// The tallies are right for each state that this one leads to.
+// The totals are right for each state that this one leads to.
 spec fn row_is_right(
   machine: Machine,
   state: Int,
-  tallies: Tallies,
+  totals: LayerTotals,
   prefix: Int,
   with_sum: Bool,
 ) -> Bool {
   every digit in 0..machine.radix {
-    tallies.is_right(machine, machine.target(state, digit), prefix, with_sum)
+    totals.is_right(machine, machine.target(state, digit), prefix, with_sum)
   }
 }
 
@@ -40,29 +46,29 @@ spec fn leads_into(machine: Machine, layer: [State], next: [State]) -> Bool {
 
 // These four are about the members whose lowest digit is below `end`. The rest of a "tied" one
 // equals the prefix, and the rest of a "lower" one is below it.
-spec fn tied_count(machine: Machine, state: Int, tallies: Tallies, end: Int) -> Int {
+spec fn tied_count(machine: Machine, state: Int, totals: LayerTotals, end: Int) -> Int {
   if end <= 0 { return 0 }
-  rest = tallies.lookup(machine.target(state, end - 1))
-  tied_count(machine, state, tallies, end - 1) + if rest.has_prefix { 1 } else { 0 }
+  rest = totals.lookup(machine.target(state, end - 1))
+  tied_count(machine, state, totals, end - 1) + if rest.has_prefix { 1 } else { 0 }
 }
 
-spec fn lower_count(machine: Machine, state: Int, tallies: Tallies, end: Int) -> Int {
+spec fn lower_count(machine: Machine, state: Int, totals: LayerTotals, end: Int) -> Int {
   if end <= 0 { return 0 }
-  rest = tallies.lookup(machine.target(state, end - 1))
-  lower_count(machine, state, tallies, end - 1) + rest.count.value()
+  rest = totals.lookup(machine.target(state, end - 1))
+  lower_count(machine, state, totals, end - 1) + rest.count.value()
 }
 
-spec fn tied_sum(machine: Machine, state: Int, tallies: Tallies, end: Int, prefix: Int) -> Int {
+spec fn tied_sum(machine: Machine, state: Int, totals: LayerTotals, end: Int, prefix: Int) -> Int {
   if end <= 0 { return 0 }
-  rest = tallies.lookup(machine.target(state, end - 1))
-  tied_sum(machine, state, tallies, end - 1, prefix)
+  rest = totals.lookup(machine.target(state, end - 1))
+  tied_sum(machine, state, totals, end - 1, prefix)
     + if rest.has_prefix { end - 1 + machine.radix * prefix } else { 0 }
 }
 
-spec fn lower_sum(machine: Machine, state: Int, tallies: Tallies, end: Int) -> Int {
+spec fn lower_sum(machine: Machine, state: Int, totals: LayerTotals, end: Int) -> Int {
   if end <= 0 { return 0 }
-  rest = tallies.lookup(machine.target(state, end - 1))
-  lower_sum(machine, state, tallies, end - 1)
+  rest = totals.lookup(machine.target(state, end - 1))
+  lower_sum(machine, state, totals, end - 1)
     + (end - 1) * rest.count.value()
     + machine.radix * rest.sum.value()
 }
@@ -122,52 +128,52 @@ pub proof fn lower_is_below_multiple(machine: Machine, state: Int, prefix: Int) 
 proof fn row_totals(
   machine: Machine,
   state: Int,
-  tallies: Tallies,
+  totals: LayerTotals,
   prefix: Int,
   with_sum: Bool,
   end: Int,
 ) {
   require 0 <= state < machine.accepts.size, 0 <= prefix, 0 <= end <= machine.radix
-  require row_is_right(machine, state, tallies, prefix, with_sum)
+  require row_is_right(machine, state, totals, prefix, with_sum)
 
   spec first = machine.radix * prefix
-  claim tied_count(machine, state, tallies, end)
+  claim tied_count(machine, state, totals, end)
     == plain_count(machine, state, first + end) - plain_count(machine, state, first)
-  claim tied_sum(machine, state, tallies, end, prefix)
+  claim tied_sum(machine, state, totals, end, prefix)
     == plain_sum(machine, state, first + end) - plain_sum(machine, state, first)
-  claim lower_count(machine, state, tallies, end) == plain_lower_count(machine, state, prefix, end)
+  claim lower_count(machine, state, totals, end) == plain_lower_count(machine, state, prefix, end)
   claim if with_sum {
-    lower_sum(machine, state, tallies, end) == plain_lower_sum(machine, state, prefix, end)
+    lower_sum(machine, state, totals, end) == plain_lower_sum(machine, state, prefix, end)
   }
 
   if end > 0 {
-    row_totals(machine, state, tallies, prefix, with_sum, end - 1)
+    row_totals(machine, state, totals, prefix, with_sum, end - 1)
   }
 }
 
 // What `recount` and `resum` work out is right for the longer prefix.
-proof fn tally_follows(
-  tally: Tally,
+proof fn totals_follow(
+  longer: Totals,
   machine: Machine,
   state: Int,
   digit: Int,
-  tallies: Tallies,
+  totals: LayerTotals,
   prefix: Int,
   with_sum: Bool,
 ) {
   require 0 <= state < machine.accepts.size, 0 <= prefix, 0 <= digit < machine.radix
-  require row_is_right(machine, state, tallies, prefix, with_sum)
-  require tally.has_prefix == tallies.lookup(machine.target(state, digit)).has_prefix
-  require tally.count.value()
-    == tied_count(machine, state, tallies, digit)
-      + lower_count(machine, state, tallies, machine.radix)
+  require row_is_right(machine, state, totals, prefix, with_sum)
+  require longer.has_prefix == totals.lookup(machine.target(state, digit)).has_prefix
+  require longer.count.value()
+    == tied_count(machine, state, totals, digit)
+      + lower_count(machine, state, totals, machine.radix)
   require not with_sum
-    or tally.sum.value()
-      == tied_sum(machine, state, tallies, digit, prefix)
-        + lower_sum(machine, state, tallies, machine.radix)
-  claim tally.is_right(machine, state, digit + machine.radix * prefix, with_sum)
+    or longer.sum.value()
+      == tied_sum(machine, state, totals, digit, prefix)
+        + lower_sum(machine, state, totals, machine.radix)
+  claim longer.is_right(machine, state, digit + machine.radix * prefix, with_sum)
 
-  row_totals(machine, state, tallies, prefix, with_sum, digit)
-  row_totals(machine, state, tallies, prefix, with_sum, machine.radix)
+  row_totals(machine, state, totals, prefix, with_sum, digit)
+  row_totals(machine, state, totals, prefix, with_sum, machine.radix)
   lower_is_below_multiple(machine, state, prefix)
 }

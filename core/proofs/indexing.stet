@@ -133,7 +133,7 @@ spec fn row_below(machine: Machine, layer: [Paths], at: Int, digit: Int, bound: 
   paths.count.value() * counting.plain_lower_count(machine, paths.state, bound, digit)
 }
 
-spec fn Search.prefix_value(self, machine: Machine) -> Int {
+spec fn Picker.prefix_value(self, machine: Machine) -> Int {
   spelled(@prefix.reversed(), machine.radix)
 }
 
@@ -146,7 +146,7 @@ spec fn are_verdicts(machine: Machine, verdicts: [Bool], position: Int, prefix: 
 }
 
 // The member at `wanted` is the prefix, followed by `position` more digits.
-spec fn Search.is_on_track(self, machine: Machine, position: Int, wanted: Int) -> Bool {
+spec fn Picker.is_on_track(self, machine: Machine, position: Int, wanted: Int) -> Bool {
   (prefix, place) = (@prefix_value(machine), power(machine.radix, position))
   are_verdicts(machine, @has_prefix, position, prefix)
     and plain_count(machine, 0, prefix * place) + @index.value() == wanted

@@ -426,8 +426,8 @@ proof fn keeps_order(unit: Int, a: Int, b: Int) {
 // `slipped` is `first`, and the tally under the first `end` of the routes.
 spec fn Search.has_routes(
   self,
-  slipped: Layer,
-  first: Layer,
+  slipped: PairLayer,
+  first: PairLayer,
   tally: Findings,
   routes: Routes,
   end: Int,
@@ -443,9 +443,9 @@ spec fn Search.has_routes(
 
 proof fn route_is_added(
   search: Search,
-  first: Layer,
-  before: Layer,
-  after: Layer,
+  first: PairLayer,
+  before: PairLayer,
+  after: PairLayer,
   tally: Findings,
   routes: Routes,
   at: Int,
@@ -481,7 +481,7 @@ proof fn route_is_added(
 // Adding up the cells
 
 // The windows that have this highest digit, on top of a layer's first `entries` and under a rest.
-spec data Block { clean: Layer, entries: Int, top: Int, rest: Int }
+spec data Block { clean: PairLayer, entries: Int, top: Int, rest: Int }
 
 spec fn Search.spelled(self, low: Int, middle: Int, top: Int, rest: Int) -> Int {
   low + @radix() * (middle + @radix() * (top + @radix() * rest))
@@ -523,7 +523,7 @@ spec fn Search.can_grow(self, block: Block) -> Bool {
 
 spec fn Block.grown(self) -> Block { Block { ..self, entries: @entries + 1 } }
 
-proof fn part_grows(search: Search, layer: Layer, at: Int, code: Int, typed: Int) {
+proof fn part_grows(search: Search, layer: PairLayer, at: Int, code: Int, typed: Int) {
   require 0 <= at < layer.tallies.size
 
   spec (entry, unit) = (layer.tallies.entry_list()[at], search.power(layer.length))
@@ -664,7 +664,7 @@ proof fn empty_column(search: Search, block: Block, low: Int, middles: Int) {
 // The jump swaps in all windows before this one.
 spec fn Search.in_earlier(
   self,
-  clean: Layer,
+  clean: PairLayer,
   rest: Int,
   top: Int,
   middle: Int,
@@ -751,9 +751,9 @@ proof fn block_is_windows(search: Search, block: Block, middles: Int) {
 // the first `entries` of the clean layer.
 spec fn Search.has_blocks(
   self,
-  slipped: Layer,
-  first: Layer,
-  clean: Layer,
+  slipped: PairLayer,
+  first: PairLayer,
+  clean: PairLayer,
   top: Int,
   entries: Int,
 ) -> Bool {
@@ -770,7 +770,13 @@ spec fn Search.has_blocks(
   }
 }
 
-proof fn block_begins(search: Search, first: Layer, slipped: Layer, clean: Layer, top: Int) {
+proof fn block_begins(
+  search: Search,
+  first: PairLayer,
+  slipped: PairLayer,
+  clean: PairLayer,
+  top: Int,
+) {
   spec radix = search.radix()
 
   require search.has_windows(slipped, first, clean, :jump_swap, radix * radix * top, 0)
@@ -786,10 +792,10 @@ proof fn block_begins(search: Search, first: Layer, slipped: Layer, clean: Layer
 
 proof fn entry_is_added(
   search: Search,
-  first: Layer,
-  before: Layer,
-  after: Layer,
-  clean: Layer,
+  first: PairLayer,
+  before: PairLayer,
+  after: PairLayer,
+  clean: PairLayer,
   routes: Routes,
   top: Int,
   at: Int,
@@ -819,7 +825,13 @@ proof fn entry_is_added(
   }
 }
 
-proof fn block_ends(search: Search, first: Layer, slipped: Layer, clean: Layer, top: Int) {
+proof fn block_ends(
+  search: Search,
+  first: PairLayer,
+  slipped: PairLayer,
+  clean: PairLayer,
+  top: Int,
+) {
   spec radix = search.radix()
 
   require 0 <= top < radix, search.has_blocks(slipped, first, clean, top, clean.tallies.size)

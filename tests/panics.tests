@@ -1,4 +1,4 @@
-// The caller's mistakes that README.md lists. Each has to panic, and not give some set.
+// The invalid arguments that README.md lists. Each has to panic, and not give some set.
 
 import big { Integer }
 import digitsets { Base, DigitSet, TooManyStates }

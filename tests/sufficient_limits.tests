@@ -1,4 +1,4 @@
-// The costs in README.md's table of limits that are always enough.
+// How high a state limit has to be to make a set, as in README.md's table of limits.
 
 import big { Integer, Nat }
 import digitsets { Base, DigitSet, TooManyStates }
