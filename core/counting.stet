@@ -22,22 +22,6 @@ pub spec fn plain_sum(machine: Machine, state: Int, bound: Int) -> Int {
   plain_sum(machine, state, bound - 1) + if machine.holds(state, bound - 1) { bound - 1 } else { 0 }
 }
 
-pub proof fn count_grows(machine: Machine, state: Int, low: Int, high: Int) {
-  require low <= high
-  claim 0 <= plain_count(machine, state, low) <= plain_count(machine, state, high)
-}
-
-// A range's totals are the differences between those below its two ends.
-pub proof fn totals_in_range(machine: Machine, start: Int, end: Int) {
-  claim range_list(start, end).count(number => machine.holds(0, number))
-    == plain_count(machine, 0, max(start, end)) - plain_count(machine, 0, start)
-  claim range_list(start, end).sum(number => if machine.holds(0, number) { number } else { 0 })
-    == plain_sum(machine, 0, max(start, end)) - plain_sum(machine, 0, start)
-  decreases end - start
-
-  if start < end { totals_in_range(machine, start, end - 1) }
-}
-
 // What's known of one state's set: whether it has the prefix, and its members below that.
 type Totals { has_prefix: Bool, count: Counter = Counter.zero(), sum: Counter = Counter.zero() }
 

@@ -12,7 +12,7 @@ import ./counting { count_below, plain_count }
 import ./digits { Digit, Radix, number_of, spelled }
 import ./machine { AnyNumber, Machine, State, reads_digit }
 import ./minimize { Minimal }
-import ./pumping
+import ./proofs/pumping
 
 // How many strings of digits, all of one length, lead to each state. States that accept nothing
 // are left out, so that a sparse set's counts stay small however long its members are.

@@ -177,3 +177,19 @@ proof fn totals_follow(
   row_totals(machine, state, totals, prefix, with_sum, machine.radix)
   lower_is_below_multiple(machine, state, prefix)
 }
+
+pub proof fn count_grows(machine: Machine, state: Int, low: Int, high: Int) {
+  require low <= high
+  claim 0 <= plain_count(machine, state, low) <= plain_count(machine, state, high)
+}
+
+// A range's totals are the differences between those below its two ends.
+pub proof fn totals_in_range(machine: Machine, start: Int, end: Int) {
+  claim range_list(start, end).count(number => machine.holds(0, number))
+    == plain_count(machine, 0, max(start, end)) - plain_count(machine, 0, start)
+  claim range_list(start, end).sum(number => if machine.holds(0, number) { number } else { 0 })
+    == plain_sum(machine, 0, max(start, end)) - plain_sum(machine, 0, start)
+  decreases end - start
+
+  if start < end { totals_in_range(machine, start, end - 1) }
+}

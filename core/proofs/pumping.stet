@@ -1,8 +1,8 @@
 // The pumping lemma: a set that has a long member has a short one too.
 
 import big { power }
-import ./counting { plain_count }
-import ./machine { Machine }
+import ../counting { plain_count }
+import ../machine { Machine }
 
 // If a state's set has a member above 0, it has one with no more digits than there are states. A
 // longer one would pass through some state twice, and the digits between could be cut out.
@@ -43,14 +43,14 @@ pub proof fn has_short_member(machine: Machine, state: Int, number: Int) {
   }
 }
 
-// The number without those digits.
+// The number without its lowest `length` digits.
 spec fn rest_after(machine: Machine, number: Int, length: Int) -> Int {
   decreases length
 
   if length <= 0 { number } else { rest_after(machine, number / machine.radix, length - 1) }
 }
 
-// Those digits, with another rest.
+// The number's lowest `length` digits, with `rest` in place of the others.
 spec fn spliced(machine: Machine, number: Int, length: Int, rest: Int) -> Int {
   decreases length
 
