@@ -68,16 +68,14 @@ pub fn audit(machine: Machine, kind: Slip, width: Width, limit: StateLimit) -> A
     }
   }
 
-  strict = Acceptor { machine, shortest: Shortest.of(machine, width) }
-  for_misses = Search { code: strict, typed: strict, width, limit }
+  for_misses = Search.for_misses(machine, width, limit)
   missed = for_misses.tally(kind)
   proof counts_missed(for_misses, machine, kind, power(machine.radix, width))
   proof finds_first(for_misses, kind, width, power(machine.radix, width))
 
   // A set that took any typo would miss every mistake.
-  everything = algebra.constant(machine.radix, true)
-  lenient = Acceptor { machine: everything, shortest: Shortest.of(everything, width) }
-  for_all = Search { code: strict, typed: lenient, width, limit }
+  lenient = Acceptor.of(algebra.constant(machine.radix, true), width)
+  for_all = Search { ..for_misses, typed: lenient }
   all = for_all.tally(kind)
   proof counts_all(for_all, machine, kind, power(machine.radix, width))
   Audit { mistakes: all.count.to_nat(), missed: missed.count.to_nat(), first_miss: missed.first }
@@ -95,8 +93,7 @@ pub fn has_miss(machine: Machine, kind: Slip, width: Width, limit: StateLimit) -
     }
   }
 
-  strict = Acceptor { machine, shortest: Shortest.of(machine, width) }
-  search = Search { code: strict, typed: strict, width, limit }
+  search = Search.for_misses(machine, width, limit)
   proof finds_first(search, kind, width, power(machine.radix, width))
   search.tally(kind).first is not none
 }
@@ -104,9 +101,19 @@ pub fn has_miss(machine: Machine, kind: Slip, width: Width, limit: StateLimit) -
 // A machine, with how few digits each of its states needs to accept.
 type Acceptor { machine: Machine, shortest: Shortest }
 
+fn Acceptor.of(take machine: Machine, width: Width) -> Acceptor {
+  shortest = Shortest.of(machine, width)
+  Acceptor { machine, shortest }
+}
+
 // A search for the mistakes whose code and typo are each accepted by their own acceptor. A layer
 // may have at most `limit` pairs of states.
 type Search { code: Acceptor, typed: Acceptor, width: Width, limit: StateLimit }
+
+fn Search.for_misses(machine: Machine, width: Width, limit: StateLimit) -> Search {
+  strict = Acceptor.of(machine, width)
+  Search { code: strict, typed: strict, width, limit }
+}
 
 // How many mistakes there are of some sort, and the first of them.
 type Tally { count: Counter = Counter.zero(), first: Mistake? = none }
@@ -245,7 +252,7 @@ fn Search.extend(self, edit longer: PairLayer, shorter: PairLayer, code: Int, ty
     @is_paired(longer)
   }
 
-  (span, unread) = (longer.length - shorter.length, @width - longer.length)
+  span = longer.length - shorter.length
   unit = place(@code.machine.radix, shorter.length)
   code_worth = unit.mul(Nat.from_u64(u64(code)))
   typed_worth = unit.mul(Nat.from_u64(u64(typed)))
@@ -253,50 +260,53 @@ fn Search.extend(self, edit longer: PairLayer, shorter: PairLayer, code: Int, ty
     invariant @is_extended(longer, old longer, shorter, code, typed, at)
 
     pair = shorter.tallies.key_at(at)
-    code_state = @code.machine.after(pair.0, code, span)
-    typed_state = @typed.machine.after(pair.1, typed, span)
-    if not @code.shortest.fits(code_state, unread)
-        or not @typed.shortest.fits(typed_state, unread) {
-      proof dropping(self, old longer, longer, shorter, code, typed, at)
+    next = (@code.machine.after(pair.0, code, span), @typed.machine.after(pair.1, typed, span))
+    if not @fits(next, longer.length) {
+      proof dropping(self, old longer, longer, shorter, code, typed, at, next)
       continue
     }
 
     spec before = longer
-    longer.add((code_state, typed_state), shorter.tallies.value_at(at), code_worth, typed_worth)
-    proof keeping(
-      self,
-      old longer,
-      before,
-      longer,
-      shorter,
-      code,
-      typed,
-      at,
-      (code_state, typed_state),
-    )
-    proof pairs_are_few(self, longer)
-    if longer.tallies.size > @limit { fail TooManyStates { limit: @limit } }
+    @add(edit longer, next, shorter.tallies.value_at(at), code_worth, typed_worth)
+    proof keeping(self, old longer, before, longer, shorter, code, typed, at, next)
   }
 }
 
-fn PairLayer.add(
-  edit self,
+// Returns false if, after `length` digits, too few are left for one of the states to accept. Such a
+// pair is dropped, and so takes none of the limit.
+inline fn Search.fits(self, pair: (State, State), length: Int) -> Bool {
+  proved require @is_ready(), @are_states(pair), 0 <= length <= @width
+  claim result or @is_hopeless(pair, length) by { accepted_pair_fits(self, pair, length) }
+
+  unread = @width - length
+  @code.shortest.fits(pair.0, unread) and @typed.shortest.fits(pair.1, unread)
+}
+
+// Adds to a pair's tally as `Tally.add` does, and holds the layer to the limit.
+inline fn Search.add(
+  self,
+  edit layer: PairLayer,
   pair: (State, State),
   other: Tally,
   code: Nat,
   typed: Nat,
   times: Factor = 1,
 ) {
-  claim @length == old @length
+  proved require @has_states(layer), @are_states(pair)
+  claim if @has_room_for_pairs() { succeeds }
+  claim if succeeds { layer.tallies.size <= @limit }
+  claim layer.length == old layer.length and @has_states(layer)
   claim gains(
-    (old @tallies).entry_list(),
-    @tallies.entry_list(),
+    (old layer).tallies.entry_list(),
+    layer.tallies.entry_list(),
     pair,
     other.findings().times(times).moved(code.value(), typed.value()),
   )
 
-  at = @tallies.position_or_insert(pair, Tally {})
-  @tallies.value_at(at).add(other, code, typed, times)
+  at = layer.tallies.position_or_insert(pair, Tally {})
+  layer.tallies.value_at(at).add(other, code, typed, times)
+  proof pairs_are_few(self, layer)
+  if layer.tallies.size > @limit { fail TooManyStates { limit: @limit } }
 }
 
 fn Tally.of_no_digits() -> Tally {

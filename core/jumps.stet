@@ -60,10 +60,8 @@ fn Search.add_routes(self, edit slipped: PairLayer, tally: Tally, unit: Nat, rou
     ways = routes.value_at(at)
     code_worth = unit.mul(Nat.from_u64(u64(ways.code)))
     typed_worth = unit.mul(Nat.from_u64(u64(ways.typed)))
-    slipped.add(routes.key_at(at), tally, code_worth, typed_worth, times: ways.count)
+    @add(edit slipped, routes.key_at(at), tally, code_worth, typed_worth, times: ways.count)
     proof route_is_added(self, old slipped, before, slipped, tally.findings(), routes, at)
-    proof pairs_are_few(self, slipped)
-    if slipped.tallies.size > @limit { fail TooManyStates { limit: @limit } }
   }
 }
 
@@ -147,9 +145,8 @@ fn Search.follow(
     and @has_followed(routes, old routes, pair, code, typed, length, ways.findings())
 
   next = (@code.machine.next(pair.0, code), @typed.machine.next(pair.1, typed))
-  unread = @width - length
-  if not @code.shortest.fits(next.0, unread) or not @typed.shortest.fits(next.1, unread) {
-    proof route_is_dropped(self, routes, pair, code, typed, length, ways.findings())
+  if not @fits(next, length) {
+    proof route_is_dropped(self, routes, pair, code, typed, length, ways.findings(), next)
     return
   }
 

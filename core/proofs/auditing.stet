@@ -147,6 +147,37 @@ spec fn Search.in_layer(self, layer: PairLayer, code: Int, typed: Int) -> Findin
 
 spec fn Search.is_rest(self, length: Int, rest: Int) -> Bool { 0 <= rest < @power(@width - length) }
 
+// The pair accepts no rests that fit above the first `length` digits.
+spec fn Search.is_hopeless(self, pair: (State, State), length: Int) -> Bool {
+  opaque
+
+  every rests: Pair {
+    if @is_rest(length, rests.code) and @is_rest(length, rests.typed) {
+      not @accepts(pair, rests.code, rests.typed)
+    }
+  }
+}
+
+proof fn accepted_pair_fits(search: Search, pair: (State, State), length: Int) {
+  spec (code, typed, unread) = (search.code, search.typed, search.width - length)
+
+  require search.is_ready(), search.are_states(pair), 0 <= length <= search.width
+
+  claim (code.shortest.length(pair.0) <= unread and typed.shortest.length(pair.1) <= unread)
+    or search.is_hopeless(pair, length)
+
+  prove every rests: Pair {
+    if search.is_rest(length, rests.code)
+        and search.is_rest(length, rests.typed)
+        and search.accepts(pair, rests.code, rests.typed) {
+      code.shortest.length(pair.0) <= unread and typed.shortest.length(pair.1) <= unread
+    }
+  } by {
+    shortest.member_fits(code.shortest, code.machine, search.width, pair.0, rests.code, unread)
+    shortest.member_fits(typed.shortest, typed.machine, search.width, pair.1, rests.typed, unread)
+  }
+}
+
 // The layer has all low digits, typed correctly.
 spec fn Search.is_clean(self, layer: PairLayer) -> Bool {
   opaque
@@ -357,16 +388,15 @@ proof fn dropping(
   code: Int,
   typed: Int,
   at: Int,
+  pair: (State, State),
 ) {
   require search.can_extend(first, longer, shorter, code, typed, at)
 
-  spec (span, unread) = (first.length - shorter.length, search.width - first.length)
-  spec pair = shorter.tallies.entry_list()[at].key
-  spec code_state = search.code.machine.state_after(pair.0, code, span)
-  spec typed_state = search.typed.machine.state_after(pair.1, typed, span)
+  spec (span, entry) = (first.length - shorter.length, shorter.tallies.entry_list()[at])
 
-  require search.code.shortest.length(code_state) > unread
-    or search.typed.shortest.length(typed_state) > unread
+  require pair.0 == search.code.machine.state_after(entry.key.0, code, span)
+  require pair.1 == search.typed.machine.state_after(entry.key.1, typed, span)
+  require search.is_hopeless(pair, first.length)
 
   claim search.is_extended(longer, first, shorter, code, typed, at + 1)
 
@@ -378,12 +408,6 @@ proof fn dropping(
     }
   } by {
     reading_entry(search, shorter, first.length, code, typed, at, rests)
-    shortest.member_fits(
-      search.code.shortest, search.code.machine, search.width, code_state, rests.code, unread,
-    )
-    shortest.member_fits(
-      search.typed.shortest, search.typed.machine, search.width, typed_state, rests.typed, unread,
-    )
   }
 }
 
@@ -409,7 +433,6 @@ proof fn keeping(
   require gains(before.tallies.entry_list(), after.tallies.entry_list(), pair, gain)
 
   claim search.is_extended(after, first, shorter, code, typed, at + 1)
-  claim if search.has_states(before) { search.has_states(after) }
   claim if code == typed and search.is_paired(before) and search.is_paired(shorter) {
     search.is_paired(after)
   }
@@ -977,10 +1000,12 @@ spec fn Search.has_room(self, kind: Slip) -> Bool {
     and @code.machine.accepts.size * kind.ways_to_begin(@code.machine.radix) <= @limit
 }
 
+spec fn Search.are_states(self, pair: (State, State)) -> Bool {
+  pair.0 < @code.machine.accepts.size and pair.1 < @typed.machine.accepts.size
+}
+
 spec fn Search.has_states(self, layer: PairLayer) -> Bool {
-  every entry in layer.tallies.entry_list() {
-    entry.key.0 < @code.machine.accepts.size and entry.key.1 < @typed.machine.accepts.size
-  }
+  every entry in layer.tallies.entry_list() { @are_states(entry.key) }
 }
 
 // Until there's a slip, the code's state decides the typo's.

@@ -31,10 +31,6 @@ spec fn Search.in_all(self, routes: Routes, code: Int, typed: Int) -> Findings {
   @in_routes(routes.entry_list(), routes.size, code, typed)
 }
 
-spec fn Search.are_states(self, pair: (State, State)) -> Bool {
-  pair.0 < @code.machine.accepts.size and pair.1 < @typed.machine.accepts.size
-}
-
 spec fn Search.leads_to_states(self, routes: Routes) -> Bool {
   every route in routes.entry_list() { @are_states(route.key) }
 }
@@ -192,50 +188,39 @@ proof fn routes_gain(
   }
 }
 
-// A digit leads to states that accept the rests only if the unread digits are enough for them.
+// `next` is the pair of states that these digits lead to.
+spec fn Search.leads_to(
+  self,
+  pair: (State, State),
+  code: Int,
+  typed: Int,
+  next: (State, State),
+) -> Bool {
+  @is_ready()
+    and @are_states(pair)
+    and 0 <= code < @radix()
+    and 0 <= typed < @radix()
+    and next.0 == @code.machine.target(pair.0, code)
+    and next.1 == @typed.machine.target(pair.1, typed)
+}
+
 proof fn following(
   search: Search,
   pair: (State, State),
   code: Int,
   typed: Int,
-  length: Int,
+  next: (State, State),
   rests: Pair,
 ) {
-  spec code_state = search.code.machine.target(pair.0, code)
-  spec typed_state = search.typed.machine.target(pair.1, typed)
-  spec unread = search.width - length
-
-  require search.can_follow(pair, code, typed, length)
-
-  spec is_accepted = search.code.machine.holds(code_state, rests.code)
-    and search.typed.machine.holds(typed_state, rests.typed)
-  claim is_accepted == search.accepts(
+  require search.leads_to(pair, code, typed, next)
+  claim search.accepts(next, rests.code, rests.typed) == search.accepts(
     pair,
     code + search.radix() * rests.code,
     typed + search.radix() * rests.typed,
   )
-  claim if is_accepted
-      and search.is_rest(length, rests.code)
-      and search.is_rest(length, rests.typed) {
-    search.code.shortest.length(code_state) <= unread
-      and search.typed.shortest.length(typed_state) <= unread
-  }
 
   reads_digit(search.code.machine, pair.0, code, rests.code)
-  shortest.member_fits(
-    search.code.shortest, search.code.machine, search.width, code_state, rests.code, unread,
-  )
-  shortest.member_fits(
-    search.typed.shortest, search.typed.machine, search.width, typed_state, rests.typed, unread,
-  )
-}
-
-spec fn Search.can_follow(self, pair: (State, State), code: Int, typed: Int, length: Int) -> Bool {
-  @is_ready()
-    and @are_states(pair)
-    and 0 <= code < @radix()
-    and 0 <= typed < @radix()
-    and 0 <= length <= @width
+  reads_digit(search.typed.machine, pair.1, typed, rests.typed)
 }
 
 proof fn route_is_dropped(
@@ -246,12 +231,9 @@ proof fn route_is_dropped(
   typed: Int,
   length: Int,
   ways: Findings,
+  next: (State, State),
 ) {
-  require search.can_follow(pair, code, typed, length)
-  require search.code.shortest.length(search.code.machine.target(pair.0, code))
-      > search.width - length
-    or search.typed.shortest.length(search.typed.machine.target(pair.1, typed))
-      > search.width - length
+  require search.leads_to(pair, code, typed, next), search.is_hopeless(next, length)
   claim search.has_followed(routes, routes, pair, code, typed, length, ways)
 
   prove every rests: Pair {
@@ -263,7 +245,7 @@ proof fn route_is_dropped(
       )
     }
   } by {
-    following(search, pair, code, typed, length, rests)
+    following(search, pair, code, typed, next, rests)
   }
 }
 
@@ -279,9 +261,7 @@ proof fn route_is_kept(
   next: (State, State),
   at: Int,
 ) {
-  require search.can_follow(pair, code, typed, length)
-  require next.0 == search.code.machine.target(pair.0, code)
-  require next.1 == search.typed.machine.target(pair.1, typed)
+  require search.leads_to(pair, code, typed, next)
   require route_gains(before.entry_list(), after.entry_list(), next, ways, at)
   claim search.has_followed(after, before, pair, code, typed, length, ways)
   claim if search.leads_to_states(before) { search.leads_to_states(after) }
@@ -299,7 +279,7 @@ proof fn route_is_kept(
         was
       }
   } by {
-    following(search, pair, code, typed, length, rests)
+    following(search, pair, code, typed, next, rests)
     routes_gain(search, before.entry_list(), after.entry_list(), next, ways, at, after.size, rests)
   }
 }
@@ -460,7 +440,6 @@ proof fn route_is_added(
   require gains(before.tallies.entry_list(), after.tallies.entry_list(), route.key, gain)
 
   claim search.has_routes(after, first, tally, routes, at + 1)
-  claim if search.has_states(before) and search.are_states(route.key) { search.has_states(after) }
 
   prove every rest: AnyNumber {
     windows = search.in_routes(routes.entry_list(), at + 1, rest.value, rest.value)
