@@ -115,7 +115,7 @@ fn Search.for_misses(machine: Machine, width: Width, limit: StateLimit) -> Searc
   Search { code: strict, typed: strict, width, limit }
 }
 
-// How many mistakes there are of some sort, and the first of them.
+// How many mistakes there are of some sort, and the first of them. `Ways` is its small, fast form.
 type Tally { count: Counter = Counter.zero(), first: Mistake? = none }
 
 // The lowest digits of some codes and their typos, tallied by the states that they lead to.

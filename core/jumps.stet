@@ -6,9 +6,12 @@ part of auditing
 
 // How many ways there are to fill in some of a window's digits. The first of those adds `code` to
 // the code's window, and `typed` to the typo's.
+//
+// This is a Tally in plain Ints, which are enough for three digits. It stays a type of its own for
+// speed: a Tally allocates at each addition, and Ways are added to in the innermost loop.
 type Ways { count: Int, code: Int, typed: Int }
 
-// Ways, by the states that they lead a code and its typo to.
+// Ways, by the states that they lead a code and its typo to, as a PairLayer has tallies.
 type Routes = Map<(State, State), Ways>
 
 // Adds each jump swap that can come right after the clean digits.

@@ -40,11 +40,18 @@ spec fn Findings.times(self, factor: Int) -> Findings {
   Findings { count: @count * factor, first: @first }
 }
 
-spec fn Tally.findings(self) -> Findings {
-  first = @first else return Findings { count: @count.value(), first: none }
-  Findings {
-    count: @count.value(),
-    first: Pair { code: first.code.value(), typed: first.typed.value() },
+// A Tally, or the small form of one that jumps.stet has. The lemmas about entries serve both.
+trait Tallied {
+  spec findings(self) -> Findings
+}
+
+Tally is Tallied {
+  spec fn findings(self) -> Findings {
+    first = @first else return Findings { count: @count.value(), first: none }
+    Findings {
+      count: @count.value(),
+      first: Pair { code: first.code.value(), typed: first.typed.value() },
+    }
   }
 }
 
@@ -114,14 +121,20 @@ spec fn Search.in_runs(self, unit: Int, rest: Int, typos: [Int], end: Int, size:
 
 // What a layer stands for
 
-type Entry = MapEntry<(State, State), Tally>
+type Entry<T> = MapEntry<(State, State), T>
 
 spec fn Search.accepts(self, pair: (State, State), code: Int, typed: Int) -> Bool {
   @code.machine.holds(pair.0, code) and @typed.machine.holds(pair.1, typed)
 }
 
 // The tallies, among the first `end`, whose states accept these rests.
-spec fn Search.in_entries(self, entries: [Entry], end: Int, code: Int, typed: Int) -> Findings {
+spec fn Search.in_entries<T: Tallied>(
+  self,
+  entries: [Entry<T>],
+  end: Int,
+  code: Int,
+  typed: Int,
+) -> Findings {
   decreases end
 
   if end <= 0 { return nothing() }
@@ -207,9 +220,9 @@ spec fn Search.is_slipped(self, layer: PairLayer, kind: Slip, length: Int) -> Bo
 // What each step adds to a layer
 
 // The entry at this position, which may be new, is the pair's, and only it has changed.
-spec fn gains_at(
-  before: [Entry],
-  after: [Entry],
+spec fn gains_at<T: Tallied>(
+  before: [Entry<T>],
+  after: [Entry<T>],
   pair: (State, State),
   gain: Findings,
   at: Int,
@@ -226,7 +239,12 @@ spec fn gains_at(
     }
 }
 
-spec fn gains(before: [Entry], after: [Entry], pair: (State, State), gain: Findings) -> Bool {
+spec fn gains<T: Tallied>(
+  before: [Entry<T>],
+  after: [Entry<T>],
+  pair: (State, State),
+  gain: Findings,
+) -> Bool {
   any at in 0..after.size { gains_at(before, after, pair, gain, at) }
 }
 
@@ -484,10 +502,10 @@ proof fn layer_gains(
   entries_gain(search, earlier, later, pair, gain, at, later.size, rests)
 }
 
-proof fn entries_gain(
+proof fn entries_gain<T: Tallied>(
   search: Search,
-  before: [Entry],
-  after: [Entry],
+  before: [Entry<T>],
+  after: [Entry<T>],
   pair: (State, State),
   gain: Findings,
   at: Int,

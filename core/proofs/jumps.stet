@@ -8,27 +8,14 @@ part of auditing
 
 // What routes stand for
 
-type Route = MapEntry<(State, State), Ways>
-
-spec fn Ways.findings(self) -> Findings {
-  Findings { count: @count, first: Pair { code: @code, typed: @typed } }
-}
-
-// The ways, among the first `end`, whose states accept these rests.
-spec fn Search.in_routes(self, routes: [Route], end: Int, code: Int, typed: Int) -> Findings {
-  decreases end
-
-  if end <= 0 { return nothing() }
-  earlier = @in_routes(routes, end - 1, code, typed)
-  if routes.get(end - 1) is some(route) and @accepts(route.key, code, typed) {
-    earlier.plus(route.value.findings())
-  } else {
-    earlier
+Ways is Tallied {
+  spec fn findings(self) -> Findings {
+    Findings { count: @count, first: Pair { code: @code, typed: @typed } }
   }
 }
 
 spec fn Search.in_all(self, routes: Routes, code: Int, typed: Int) -> Findings {
-  @in_routes(routes.entry_list(), routes.size, code, typed)
+  @in_entries(routes.entry_list(), routes.size, code, typed)
 }
 
 spec fn Search.leads_to_states(self, routes: Routes) -> Bool {
@@ -145,49 +132,6 @@ spec fn Search.has_followed(
   }
 }
 
-// The route at this position, which may be new, is the pair's, and only it has changed.
-spec fn route_gains(
-  before: [Route],
-  after: [Route],
-  pair: (State, State),
-  gain: Findings,
-  at: Int,
-) -> Bool {
-  0 <= at <= before.size
-    and after.size == max(before.size, at + 1)
-    and after[at].key == pair
-    and (every other in 0..before.size { other == at or identical(after[other], before[other]) })
-    and if at < before.size {
-      before[at].key == pair
-        and after[at].value.findings() == before[at].value.findings().plus(gain)
-    } else {
-      after[at].value.findings() == gain
-    }
-}
-
-proof fn routes_gain(
-  search: Search,
-  before: [Route],
-  after: [Route],
-  pair: (State, State),
-  gain: Findings,
-  at: Int,
-  end: Int,
-  rests: Pair,
-) {
-  require route_gains(before, after, pair, gain, at), 0 <= end <= after.size
-
-  spec was = search.in_routes(before, min(end, before.size), rests.code, rests.typed)
-  claim search.in_routes(after, end, rests.code, rests.typed)
-    == if at < end and search.accepts(pair, rests.code, rests.typed) { was.plus(gain) } else { was }
-
-  decreases end
-
-  if end > 0 {
-    routes_gain(search, before, after, pair, gain, at, end - 1, rests)
-  }
-}
-
 // `next` is the pair of states that these digits lead to.
 spec fn Search.leads_to(
   self,
@@ -262,7 +206,7 @@ proof fn route_is_kept(
   at: Int,
 ) {
   require search.leads_to(pair, code, typed, next)
-  require route_gains(before.entry_list(), after.entry_list(), next, ways, at)
+  require gains_at(before.entry_list(), after.entry_list(), next, ways, at)
   claim search.has_followed(after, before, pair, code, typed, length, ways)
   claim if search.leads_to_states(before) { search.leads_to_states(after) }
 
@@ -280,7 +224,7 @@ proof fn route_is_kept(
       }
   } by {
     following(search, pair, code, typed, next, rests)
-    routes_gain(search, before.entry_list(), after.entry_list(), next, ways, at, after.size, rests)
+    entries_gain(search, before.entry_list(), after.entry_list(), next, ways, at, after.size, rests)
   }
 }
 
@@ -301,7 +245,7 @@ spec fn Search.has_closed(
     (code, typed) = (top + @radix() * rest.value, low + @radix() * rest.value)
     if @is_rest(length, rest.value) {
       @in_all(after, rest.value, rest.value) == @in_all(before, rest.value, rest.value)
-        .plus(@between(@in_routes(middles.entry_list(), end, code, typed), top, low))
+        .plus(@between(@in_entries(middles.entry_list(), end, code, typed), top, low))
     }
   }
 }
@@ -415,7 +359,7 @@ spec fn Search.has_routes(
   opaque
 
   every rest: AnyNumber {
-    windows = @in_routes(routes.entry_list(), end, rest.value, rest.value)
+    windows = @in_entries(routes.entry_list(), end, rest.value, rest.value)
     @in_layer(slipped, rest.value, rest.value) == @in_layer(first, rest.value, rest.value)
       .plus(@topped(tally, first.length - 3, windows, rest.value))
   }
@@ -442,12 +386,12 @@ proof fn route_is_added(
   claim search.has_routes(after, first, tally, routes, at + 1)
 
   prove every rest: AnyNumber {
-    windows = search.in_routes(routes.entry_list(), at + 1, rest.value, rest.value)
+    windows = search.in_entries(routes.entry_list(), at + 1, rest.value, rest.value)
     search.in_layer(after, rest.value, rest.value)
       == search.in_layer(first, rest.value, rest.value)
         .plus(search.topped(tally, length, windows, rest.value))
   } by {
-    earlier = search.in_routes(routes.entry_list(), at, rest.value, rest.value)
+    earlier = search.in_entries(routes.entry_list(), at, rest.value, rest.value)
     layer_gains(search, before, after, route.key, gain, Pair {
       code: rest.value,
       typed: rest.value,
