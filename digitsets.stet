@@ -777,19 +777,15 @@ pub fn DigitSet.member_in(self, start: any Numeric, end: any Numeric, index: any
   wanted = try natural(index)
   range = Range.of(start.as_integer(), end.as_integer())
   overall = counting.count_below(@minimal.machine, range.start).add(wanted)
-  member = try indexing.member_at(@minimal, overall, range.end)
+  member = try indexing.member_below(@minimal, overall, range.end)
   proof {
     counting.totals_in_range(@minimal.machine, start.exact(), member.value())
     if member.value() < range.start.value() {
       counting.count_grows(@minimal.machine, 0, member.value() + 1, range.start.value())
     }
-
-    if member.value() >= range.end.value() {
-      counting.count_grows(@minimal.machine, 0, range.end.value(), member.value())
-    }
   }
 
-  if member.compare(range.end) < 0 { member } else { none }
+  member
 }
 
 // Each code that one slip of this kind can make of a code, for claims.

@@ -19,98 +19,54 @@ import ./proofs/pumping
 type Layer = List<Paths>
 type Paths { state: State, count: Counter }
 
-// Returns none if the set has no more than `index` members. Given an `end`, it may also give up on
-// a member that isn't below that, and never searches much further.
-pub fn member_at(minimal: Minimal, index: Nat, end: Nat? = none) -> Nat? {
+// Returns none if the set has no more than `index` members.
+pub fn member_at(minimal: Minimal, index: Nat) -> Nat? {
+  claim terminates
+  claim is_answer(minimal.machine, index.value(), result)
+
+  Ascent.new(minimal.machine).finish(index)
+}
+
+// Returns none if no more than `index` members are below `end`, and never searches much past that.
+pub fn member_below(minimal: Minimal, index: Nat, end: Nat) -> Nat? {
   claim terminates
   claim if result is some(member) {
-    minimal.machine.holds(0, member.value())
-      and plain_count(minimal.machine, 0, member.value()) == index.value()
-  } else if end is some(last) {
-    plain_count(minimal.machine, 0, last.value()) <= index.value()
+    member.value() < end.value() and is_member_at(minimal.machine, index.value(), member.value())
   } else {
-    every bound: AnyNumber {
-      plain_count(minimal.machine, 0, bound.value) <= index.value()
-    }
+    plain_count(minimal.machine, 0, end.value()) <= index.value()
   }
 
   machine = minimal.machine
-  var walker = Walker.new(machine), layer = first_layer(), length = 0
+  var ascent = Ascent.new(machine)
+  for _ in 0..length_to_count_at(machine.radix, index, end) {
+    invariant ascent.is_sound(machine)
 
-  // Only the layers at 0, 1, 4, 9 and so on are kept, and the rest are worked out again later. That
-  // takes twice the time, and about the square root of the memory.
-  var checkpoints = List<Layer>()
-
-  // The search ends, since each round of as many digits as there are states finds another member.
-  spec var round = 0
-  proof members_with_prefix(machine, layer, length, 0)
-  while members_among(layer, state => machine.accepts[state]).compare(index) <= 0 {
-    invariant walker.is_ready(machine) and length >= 0 and is_layer(machine, layer, length)
-    invariant members_with(machine, layer, 0)
-      == plain_count(machine, 0, power(machine.radix, length))
-    invariant 0 <= round <= length < round + machine.accepts.size
-    invariant length == round or round_finds_member(machine, round)
-    decreases (
-      max(index.value() + 1 - count_to_length(machine, round), 0),
-      round + machine.accepts.size - length,
-    )
-    invariant every at, checkpoint in checkpoints {
-      at * at < length and is_layer(machine, checkpoint, at * at)
-    }
-
-    if layer.all(paths => walker.is_exhausted(paths.state)) {
-      proof nothing_is_longer(machine, layer, length)
-      prove if end is some(last) {
-        plain_count(machine, 0, AnyNumber { value: last.value() }.value) <= index.value()
-      }
-
-      return none
-    }
-
-    if end is some(last)
-        and length == length_to_count_at(machine.radix, index, last)
-        and count_below(machine, last).compare(index) <= 0 {
-      return none
-    }
-
-    proof something_is_longer(machine, layer, length)
-    proof counts_grow_with_length(machine, round, length)
-    prove count_to_length(machine, round) <= index.value() and round_finds_member(machine, round)
-    if length == checkpoints.size * checkpoints.size { checkpoints.push(layer) }
-    layer = walker.next_layer(layer, proof_only(length))
-    length += 1
-    spec round = if length == round + machine.accepts.size { length } else { round }
-    proof members_with_prefix(machine, layer, length, 0)
+    if ascent.outlook(index) is not :longer { break }
+    ascent.climb()
   }
 
-  var picker = Picker { index, has_prefix: machine.accepts }
-  while checkpoints.pop() is some(checkpoint) {
-    spec unpicked = length - picker.prefix.size
-
-    invariant walker.is_ready(machine) and picker.is_on_track(machine, unpicked, index.value())
-    invariant 0 <= unpicked <= checkpoints.size * checkpoints.size
-    invariant every at, earlier in checkpoints {
-      at * at < unpicked and is_layer(machine, earlier, at * at)
-    }
-
-    first_position = checkpoints.size * checkpoints.size
-    var layers: List<Layer> = [checkpoint]
-    while first_position + layers.size < length - picker.prefix.size {
-      invariant every at, each in layers { is_layer(machine, each, first_position + at) }
-
-      layers.push(
-        walker.next_layer(layers[layers.size - 1], proof_only(first_position + layers.size - 1))
-      )
-    }
-
-    for at, low_digits in reverse layers {
-      invariant length - picker.prefix.size == first_position + at
-
-      picker.pick_digit(machine, low_digits, proof_only(first_position + at), proof_only(index))
-    }
+  if ascent.outlook(index) is :longer and count_below(machine, end).compare(index) <= 0 {
+    return none
   }
 
-  number_of(picker.prefix.reversed(), machine.radix)
+  spec last = AnyNumber { value: end.value() }
+  member = try ascent.finish(index)
+  proof if member.value() >= last.value {
+    counting.count_grows(machine, 0, last.value, member.value())
+  }
+
+  if member.compare(end) < 0 { member } else { none }
+}
+
+// Whether a number is the member at an index, for claims.
+pub spec fn is_member_at(machine: Machine, index: Int, number: Int) -> Bool {
+  machine.holds(0, number) and plain_count(machine, 0, number) == index
+}
+
+// Whether this is the member at an index, or else none because the set has no such member.
+pub spec fn is_answer(machine: Machine, index: Int, answer: Nat?) -> Bool {
+  if answer is some(member) { return is_member_at(machine, index, member.value()) }
+  every bound: AnyNumber { plain_count(machine, 0, bound.value) <= index }
 }
 
 // How many digits to search before counting whether the member is below `end` at all. That count
@@ -122,6 +78,114 @@ pub fn member_at(minimal: Minimal, index: Nat, end: Nat? = none) -> Nat? {
 fn length_to_count_at(radix: Radix, index: Nat, end: Nat) -> Int {
   if index.bit_length() > end.bit_length() / 2 { return 0 }
   (index.bit_length() + end.bit_length() / 4) / u64(radix - 1).bit_width()
+}
+
+// The search for a member's length. `layer` is for the strings of `length` digits.
+//
+// Only the layers at 0, 1, 4, 9 and so on are kept, and the rest are worked out again later. That
+// takes twice the time, and about the square root of the memory.
+type Ascent { walker: Walker, layer: Layer, length: Int = 0, checkpoints: List<Layer> = [] }
+
+// Whether the member at an index is within the length so far, may be longer, or doesn't exist.
+type Outlook = within | longer | missing
+
+fn Ascent.new(machine: Machine) -> Ascent {
+  claim result.is_sound(machine)
+
+  Ascent { walker: Walker.new(machine), layer: first_layer() }
+}
+
+fn Ascent.outlook(self, index: Nat) -> Outlook {
+  spec machine = @walker.machine
+
+  proved require @is_sound(machine), is_reduced(machine)
+  claim (result is :within) == (index.value() < count_to_length(machine, @length))
+  claim if result is :longer { round_finds_member(machine, @length) }
+  claim if result is :missing { is_answer(machine, index.value(), none) }
+
+  proof members_with_prefix(machine, @layer, @length, 0)
+  members = members_among(@layer, state => @walker.machine.accepts[state])
+  if members.compare(index) > 0 { return :within }
+  if @layer.all(paths => @walker.is_exhausted(paths.state)) {
+    proof nothing_is_longer(machine, @layer, @length)
+    return :missing
+  }
+
+  proof something_is_longer(machine, @layer, @length)
+  :longer
+}
+
+// Goes on to the strings that have one more digit.
+fn Ascent.climb(edit self) {
+  proved require @is_sound(@walker.machine)
+  claim @is_sound(old @walker.machine) and @length == old @length + 1
+
+  if @length == @checkpoints.size * @checkpoints.size { @checkpoints.push(@layer) }
+  @layer = @walker.next_layer(@layer, proof_only(@length))
+  @length += 1
+}
+
+// Climbs until the member's length is known, and then finds its digits.
+fn Ascent.finish(take self, index: Nat) -> Nat? {
+  spec machine = (old @walker).machine
+
+  proved require @is_sound(machine), is_reduced(machine)
+  claim terminates
+  claim is_answer(machine, index.value(), result)
+
+  // This ends, since each round of as many digits as there are states finds another member.
+  var ascent = self
+  spec var round = ascent.length
+  loop {
+    invariant ascent.is_sound(machine)
+    invariant 0 <= round <= ascent.length < round + machine.accepts.size
+    invariant ascent.length == round or round_finds_member(machine, round)
+    decreases (
+      max(index.value() + 1 - count_to_length(machine, round), 0),
+      round + machine.accepts.size - ascent.length,
+    )
+
+    match ascent.outlook(index) {
+      :within => return ascent.descend(index)
+      :missing => return none
+      :longer => {
+        proof counts_grow_with_length(machine, round, ascent.length)
+        ascent.climb()
+        spec round = if ascent.length == round + machine.accepts.size {
+          ascent.length
+        } else {
+          round
+        }
+      }
+    }
+  }
+}
+
+// Picks the member's digits from the highest down, and uses up the checkpoints one at a time.
+fn Ascent.descend(edit self, index: Nat) -> Nat {
+  spec machine = (old @walker).machine
+
+  proved require @is_sound(machine), index.value() < count_to_length(machine, @length)
+  claim terminates
+  claim is_member_at(machine, index.value(), result.value())
+
+  var picker = Picker { index, has_prefix: @walker.machine.accepts }
+  while @checkpoints.pop() is some(checkpoint) {
+    spec unpicked = @length - picker.prefix.size
+
+    invariant @walker.is_ready(machine) and are_checkpoints(machine, @checkpoints, unpicked)
+    invariant picker.is_on_track(machine, unpicked, index.value())
+
+    start = @checkpoints.size * @checkpoints.size
+    layers = @walker.layers_from(checkpoint, start, @length - picker.prefix.size)
+    for at, layer in reverse layers {
+      invariant @length - picker.prefix.size == start + at
+
+      picker.pick_digit(@walker.machine, layer, proof_only(start + at), proof_only(index))
+    }
+  }
+
+  number_of(picker.prefix.reversed(), @walker.machine.radix)
 }
 
 // The empty string leads to the start.
@@ -212,6 +276,24 @@ fn Walker.next_layer(edit self, layer: Layer, length: ProofOnly<Int>) -> Layer {
 
   proof next_is_layer(@machine, layer, length, next)
   next
+}
+
+// Works out the layers for the lengths from `start` up to `end`, given the first of them.
+fn Walker.layers_from(edit self, take first: Layer, start: Int, end: Int) -> List<Layer> {
+  proved require @is_ready(@machine), 0 <= start < end, is_layer(@machine, first, start)
+  claim terminates
+  claim @is_ready(old @machine) and result.size == end - start
+  claim every at, layer in result { is_layer(@machine, layer, start + at) }
+
+  var layers: List<Layer> = [first]
+  for length in start..end - 1 {
+    invariant @is_ready(old @machine) and layers.size == length - start + 1
+    invariant every at, layer in layers { is_layer(@machine, layer, start + at) }
+
+    layers.push(@next_layer(layers[length - start], proof_only(length)))
+  }
+
+  layers
 }
 
 // The digits that have been picked, with the highest first, and the member's index among those that

@@ -2,6 +2,7 @@ import ./counting { count_below }
 import ./digits { digits_of }
 import ./minimize { minimized }
 import ../tests/machines { SmallRadix, is_member, random_machine }
+import ../tests/numbers { nat }
 
 test "the members come in the order that visiting each number gives" (
   radix: SmallRadix,
@@ -26,5 +27,19 @@ test "a member has as many below it as its index says" (radix: SmallRadix, seed:
   } else {
     // A finite set's members have fewer digits than its machine has states.
     expect count_below(machine, Nat.from_u64(5).pow(20)).compare(Nat.from_u64(index)) <= 0
+  }
+}
+
+test "a member below an end is the one at its index, and no other is given" (
+  radix: SmallRadix,
+  seed: u64,
+  end: u8,
+) {
+  minimal = minimized(random_machine(radix, 7, seed))
+  numbers = List.filled_by(Int(end), number => number)
+  members = numbers.filter(number => is_member(minimal.machine, number))
+  for index in 0..members.size + 3 {
+    expect member_below(minimal, nat(index), nat(end))
+      == members.get(index).map(member => nat(member))
   }
 }

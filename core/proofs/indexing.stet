@@ -73,6 +73,19 @@ spec fn Walker.is_ready(self, machine: Machine) -> Bool {
   @machine == machine and @knows_dead() and every slot in @slots { slot is none }
 }
 
+// They're the layers at the squares below `length`.
+spec fn are_checkpoints(machine: Machine, checkpoints: [Layer], length: Int) -> Bool {
+  0 <= length <= checkpoints.size * checkpoints.size and every at, checkpoint in checkpoints {
+    at * at < length and is_layer(machine, checkpoint, at * at)
+  }
+}
+
+spec fn Ascent.is_sound(self, machine: Machine) -> Bool {
+  @walker.is_ready(machine)
+    and is_layer(machine, @layer, @length)
+    and are_checkpoints(machine, @checkpoints, @length)
+}
+
 spec fn Walker.is_filling(self, next: [Paths]) -> Bool {
   @knows_dead() and every state, known in @slots {
     if known is some(slot) { slot < next.size and next[slot].state == state }
