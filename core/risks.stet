@@ -66,9 +66,16 @@ type Site {
 } where 0 <= position <= width - kind.span, kind.ways_to_begin(machine.radix) <= 0xffff_ffff
   claim @shortest.is_for(@machine, @width)
 
-// What's remembered of a code. Until the slip's last digit, `state` waits at the slip's start, and
-// its digits gather in `window`. From then on, `typos` has the states that the code's typos are in.
-type Memory { state: State, window: Int = 0, typos: List<State> = [] }
+// What's remembered of the digits that have been read.
+type Memory =
+  // The code's state, while its digits are all below the slip.
+  | before(State)
+  // Its state at the slip's start, and the window of digits since then.
+  | within(State, Int)
+  // Its state past the slip, and those that its typos are in.
+  | after(State, List<State>)
+  // Its state, once some typo is sure to be valid if the code is. The typos are then forgotten.
+  | at_risk_if_valid(State)
 
 // The valid codes that a slip in just this place can leave valid.
 fn Site.risky_codes(self, limit: StateLimit) -> Machine {
@@ -85,7 +92,7 @@ fn Site.risky_codes(self, limit: StateLimit) -> Machine {
     @machine.radix,
     limit,
     @width,
-    Memory { state: 0 },
+    Memory.before(0),
     (memory, digit, at) => @step(memory, digit, at),
     memory => @accepts(memory),
   )
@@ -97,7 +104,7 @@ fn Site.risky_codes(self, limit: StateLimit) -> Machine {
   } by {
     trace = Trace<Memory> {
       number: code.value,
-      memories: @memories(Memory { state: 0 }, 0, code.value),
+      memories: @memories(Memory.before(0), 0, code.value),
     }
 
     memories = trace.memories
@@ -106,7 +113,7 @@ fn Site.risky_codes(self, limit: StateLimit) -> Machine {
     }
 
     prove machine.holds(0, trace.number) == (memories[@width] is some(last) and @accepts(last))
-    prove @is_risky(Memory { state: 0 }, 0, code.value)
+    prove @is_risky(Memory.before(0), 0, code.value)
       == is_missed_at(@machine, @kind, 0, code.value, @position)
   }
 
@@ -126,34 +133,67 @@ fn Site.step(self, memory: Memory, digit: Int, at: Int) -> Memory? {
     }
   }
 
+  unread = @width - at - 1
+  match memory {
+    :before(state) if at < @position => {
+      proof reading_before(self, state, digit, at)
+      :before(try @next_that_fits(state, digit, unread))
+    }
+    :before(start) => @step_within(start, digit, at)
+    :within(start, window) => {
+      proof window_grows(self, window, digit, at)
+      @step_within(start, window + digit * @unit(at - @position), at)
+    }
+    :after(state, typos) => {
+      moved = typos.map(typo => @machine.next(typo, digit))
+      proof reading_after(self, state, typos, digit, moved)
+      @after_slip(@machine.next(state, digit), moved, unread)
+    }
+    :at_risk_if_valid(state) => {
+      proof reading_alone(self, state, digit, at)
+      :at_risk_if_valid(try @next_that_fits(state, digit, unread))
+    }
+  }
+}
+
+// Returns the state after a digit, or none if the unread digits are too few for it to accept.
+inline fn Site.next_that_fits(self, state: State, digit: Int, unread: Int) -> State? {
+  next = @machine.next(state, digit)
+  if @shortest.fits(next, unread) { next } else { none }
+}
+
+// `window` has the slip's digits so far, up to the one at `at`, and `start` is the state below
+// them.
+fn Site.step_within(self, start: State, window: Int, at: Int) -> Memory? {
+  spec size = power(@machine.radix, at + 1 - @position)
+
+  proved require start < @machine.size(), @position <= at < @position + @kind.span
+  proved require 0 <= window < size
+  claim never panics
+  claim terminates
+  claim if result is some(next) { @can_remember(next, at + 1) }
+  claim every rest: AnyNumber {
+    if @is_rest(at, rest.value) {
+      is_missed_at(@machine, @kind, start, window + size * rest.value, 0)
+        == (result is some(next) and @is_risky(next, at + 1, rest.value))
+    }
+  }
+
   (gathered, unread) = (at + 1 - @position, @width - at - 1)
-  if gathered <= 0 {
-    state = @machine.next(memory.state, digit)
-    proof reading_before(self, memory, digit, at)
-    return if @shortest.fits(state, unread) { Memory { state } } else { none }
-  }
-
-  if gathered > @kind.span {
-    typos = memory.typos.map(typo => @machine.next(typo, digit))
-    proof reading_after(self, memory, digit, at, typos)
-    return @after_slip(@machine.next(memory.state, digit), typos, unread)
-  }
-
-  window = memory.window + digit * @unit(gathered - 1)
-  proof reading_within(self, memory, digit, at, window)
-  state = @machine.after(memory.state, window, gathered)
+  state = @machine.after(start, window, gathered)
+  proof reading_within(self, start, window, at)
   if not @shortest.fits(state, unread) { return none }
-  if gathered < @kind.span { return Memory { state: memory.state, window } }
+  if gathered < @kind.span { return :within(start, window) }
 
   retyped = @kind.retyped(@machine.radix, window)
   proof slips.keeps_higher_digits(@kind, @machine.radix, window, 0)
-  typos = retyped.map(typed => @machine.after(memory.state, typed, gathered))
-  proof reading_slip(self, memory.state, window, typos)
+  typos = retyped.map(typed => @machine.after(start, typed, gathered))
+  proof reading_slip(self, start, window, typos)
 
   // Each digit can leave its own list of typos. Where those make no difference, they're forgotten
   // now, before each list becomes a state.
   if typos.size > 1 and unread > 0 and @will_rejoin(state, typos, unread) {
-    return Memory { state, typos: [state] }
+    return :at_risk_if_valid(state)
   }
 
   @after_slip(state, typos, unread)
@@ -176,8 +216,7 @@ fn Site.will_rejoin(self, state: State, typos: [State], unread: Int) -> Bool {
   }
 
   for digit in 0..@machine.radix {
-    next = @machine.next(state, digit)
-    if not @shortest.fits(next, unread - 1) { continue }
+    next = @next_that_fits(state, digit, unread - 1) else continue
     if not typos.any(typo => @machine.next(typo, digit) == next) { return false }
   }
 
@@ -189,7 +228,11 @@ fn Site.accepts(self, memory: Memory) -> Bool {
   claim never panics
   claim result == @is_risky(memory, @width, 0)
 
-  @machine.accepts[memory.state] and memory.typos.any(typo => @machine.accepts[typo])
+  match memory {
+    :after(state, typos) => @machine.accepts[state] and typos.any(typo => @machine.accepts[typo])
+    :at_risk_if_valid(state) => @machine.accepts[state]
+    :before(_) | :within(_, _) => panic("the slip is within the width")
+  }
 }
 
 // What a 1 is worth at this position of the window.
@@ -206,26 +249,29 @@ fn Site.unit(self, position: Int) -> Int {
 }
 
 fn Site.can_remember(self, memory: Memory, at: Int) -> Bool {
-  gathered = if @position < at < @position + @kind.span { at - @position } else { 0 }
-  0 <= memory.window < @unit(gathered)
-    and memory.state < @machine.size()
-    and memory.typos.all(typo => typo < @machine.size())
+  (size, end) = (@machine.size(), @position + @kind.span)
+  match memory {
+    :before(state) => at <= @position and state < size
+    :within(start, window) => {
+      @position < at < end and start < size and 0 <= window < @unit(at - @position)
+    }
+    :after(state, typos) => at >= end and state < size and typos.all(typo => typo < size)
+    :at_risk_if_valid(state) => at >= end and state < size
+  }
 }
 
+// What to remember of a code and its typos, which are in these states past the slip.
 fn Site.after_slip(self, state: State, typos: [State], unread: Int) -> Memory? {
   proved require state < @machine.size(),
-    0 <= unread <= @width,
+    0 <= unread <= @width - @position - @kind.span,
     every typo in typos { typo < @machine.size() }
   claim never panics
   claim terminates
-  claim if result is some(next) {
-    next.state == state and next.window == 0 and every typo in next.typos { typo < @machine.size() }
-  }
-
+  claim if result is some(next) { @can_remember(next, @width - unread) }
   claim every rest: AnyNumber {
     if rest.value < power(@machine.radix, unread) {
       is_missed(@machine, state, typos, rest.value)
-        == (result is some(next) and is_missed(@machine, state, next.typos, rest.value))
+        == (result is some(next) and @is_risky(next, @width - unread, rest.value))
     }
   } by {
     shortest.member_fits(@shortest, @machine, @width, state, rest.value, unread)
@@ -242,10 +288,10 @@ fn Site.after_slip(self, state: State, typos: [State], unread: Int) -> Memory? {
   if hopeful.is_empty() or not @shortest.fits(state, unread) { return none }
 
   // A typo in the code's own state is valid whenever the code is, so the others don't matter.
-  if hopeful.has(state) { return Memory { state, typos: [state] } }
+  if hopeful.has(state) { return :at_risk_if_valid(state) }
 
   // The same states in another order would be another memory.
   hopeful.sort()
   hopeful.dedup()
-  Memory { state, typos: hopeful }
+  :after(state, hopeful)
 }

@@ -15,18 +15,14 @@ spec fn is_missed(machine: Machine, state: Int, typos: [State], rest: Int) -> Bo
 
 // What a memory means: whether the code is at risk, if `rest` is all that's left after `at` digits.
 spec fn Site.is_risky(self, memory: Memory, at: Int, rest: Int) -> Bool {
-  if at >= @position + @kind.span { return is_missed(@machine, memory.state, memory.typos, rest) }
-  if at <= @position {
-    return is_missed_at(@machine, @kind, memory.state, rest, @position - at)
+  match memory {
+    :before(state) => is_missed_at(@machine, @kind, state, rest, @position - at)
+    :within(start, window) => {
+      is_missed_at(@machine, @kind, start, window + power(@machine.radix, at - @position) * rest, 0)
+    }
+    :after(state, typos) => is_missed(@machine, state, typos, rest)
+    :at_risk_if_valid(state) => @machine.holds(state, rest)
   }
-
-  is_missed_at(
-    @machine,
-    @kind,
-    memory.state,
-    memory.window + power(@machine.radix, at - @position) * rest,
-    0,
-  )
 }
 
 // What `step` remembers from position `at` on.
@@ -60,20 +56,20 @@ spec fn Site.is_rest(self, at: Int, rest: Int) -> Bool {
   0 <= rest < power(@machine.radix, @width - at - 1)
 }
 
-proof fn reading_before(site: Site, memory: Memory, digit: Int, at: Int) {
+proof fn reading_before(site: Site, state: Int, digit: Int, at: Int) {
   spec (machine, kind, position) = (site.machine, site.kind, site.position - at)
-  spec next = machine.target(memory.state, digit)
+  spec next = machine.target(state, digit)
 
-  require memory.state < machine.accepts.size, 0 <= digit < machine.radix, 0 <= at < site.position
+  require 0 <= state < machine.accepts.size, 0 <= digit < machine.radix, 0 <= at < site.position
 
   claim every rest: AnyNumber {
     if site.is_rest(at, rest.value) {
-      site.is_risky(memory, at, digit + machine.radix * rest.value)
+      is_missed_at(machine, kind, state, digit + machine.radix * rest.value, position)
         == (site.shortest.length(next) <= site.width - at - 1
           and is_missed_at(machine, kind, next, rest.value, position - 1))
     }
   } by {
-    slip_moves_closer(machine, kind, memory.state, digit, position, rest.value)
+    slip_moves_closer(machine, kind, state, digit, position, rest.value)
     shortest.member_fits(site.shortest, machine, site.width, next, rest.value, site.width - at - 1)
   }
 }
@@ -94,36 +90,35 @@ proof fn slip_moves_closer(
     == is_missed_at(machine, kind, machine.target(state, digit), rest, position - 1)
 }
 
-proof fn reading_within(site: Site, memory: Memory, digit: Int, at: Int, window: Int) {
-  spec (machine, gathered) = (site.machine, at + 1 - site.position)
-  spec (unit, state) =
-    (power(machine.radix, gathered - 1), machine.state_after(memory.state, window, gathered))
+// One more digit makes a longer window of the same number.
+proof fn window_grows(site: Site, window: Int, digit: Int, at: Int) {
+  spec (radix, unit) = (site.machine.radix, power(site.machine.radix, at - site.position))
+  spec (longer, size) = (window + digit * unit, power(radix, at + 1 - site.position))
 
-  require memory.state < machine.accepts.size,
-    0 <= digit < machine.radix,
-    1 <= gathered <= site.kind.span
-  require 0 <= memory.window < unit, window == memory.window + digit * unit
+  require at >= site.position, 0 <= window < unit, 0 <= digit < radix
 
-  claim 0 <= window < power(machine.radix, gathered)
+  claim 0 <= longer < size
   claim every rest: AnyNumber {
-    whole = window + power(machine.radix, gathered) * rest.value
-    if site.is_rest(at, rest.value) {
-      is_risky = site.is_risky(memory, at, digit + machine.radix * rest.value)
-      is_risky == is_missed_at(machine, site.kind, memory.state, whole, 0)
-        and if is_risky { site.shortest.length(state) <= site.width - at - 1 }
+    window + unit * (digit + radix * rest.value) == longer + size * rest.value
+  }
+}
+
+// A code that's at risk is valid, so its window leads to a state that the unread digits can
+// satisfy.
+proof fn reading_within(site: Site, start: Int, window: Int, at: Int) {
+  spec (machine, gathered, unread) = (site.machine, at + 1 - site.position, site.width - at - 1)
+  spec (size, state) =
+    (power(machine.radix, gathered), machine.state_after(start, window, gathered))
+
+  require 0 <= start < machine.accepts.size, 1 <= gathered <= site.kind.span, 0 <= window < size
+
+  claim every rest: AnyNumber {
+    if site.is_rest(at, rest.value) and machine.holds(start, window + size * rest.value) {
+      site.shortest.length(state) <= unread
     }
   } by {
-    if site.is_rest(at, rest.value) {
-      reads_digits(machine, memory.state, window, gathered, rest.value)
-      shortest.member_fits(
-        site.shortest,
-        machine,
-        site.width,
-        state,
-        rest.value,
-        site.width - at - 1,
-      )
-    }
+    reads_digits(machine, start, window, gathered, rest.value)
+    shortest.member_fits(site.shortest, machine, site.width, state, rest.value, unread)
   }
 }
 
@@ -150,20 +145,33 @@ proof fn reading_slip(site: Site, state: Int, window: Int, typos: [State]) {
   }
 }
 
-proof fn reading_after(site: Site, memory: Memory, digit: Int, at: Int, typos: [State]) {
+proof fn reading_after(site: Site, state: Int, typos: [State], digit: Int, moved: [State]) {
   spec machine = site.machine
 
-  require memory.state < machine.accepts.size,
-    0 <= digit < machine.radix,
-    at >= site.position + site.kind.span
-  require typos.size == memory.typos.size
-  require every index, typo in memory.typos {
-    typo < machine.accepts.size and typos[index] == machine.target(typo, digit)
+  require 0 <= state < machine.accepts.size, 0 <= digit < machine.radix, moved.size == typos.size
+  require every index, typo in typos {
+    typo < machine.accepts.size and moved[index] == machine.target(typo, digit)
   }
 
   claim every rest: AnyNumber {
-    site.is_risky(memory, at, digit + machine.radix * rest.value)
-      == is_missed(machine, machine.target(memory.state, digit), typos, rest.value)
+    is_missed(machine, state, typos, digit + machine.radix * rest.value)
+      == is_missed(machine, machine.target(state, digit), moved, rest.value)
+  }
+}
+
+proof fn reading_alone(site: Site, state: Int, digit: Int, at: Int) {
+  spec (machine, unread) = (site.machine, site.width - at - 1)
+  spec next = machine.target(state, digit)
+
+  require 0 <= state < machine.accepts.size, 0 <= digit < machine.radix, 0 <= at < site.width
+
+  claim every rest: AnyNumber {
+    if site.is_rest(at, rest.value) {
+      machine.holds(state, digit + machine.radix * rest.value)
+        == (site.shortest.length(next) <= unread and machine.holds(next, rest.value))
+    }
+  } by {
+    shortest.member_fits(site.shortest, machine, site.width, next, rest.value, unread)
   }
 }
 
