@@ -123,7 +123,7 @@ pub spec data AnyList<T> { items: List<T> }
 pub data Explored<K: Key> { keys: List<K>, targets: List<State> }
 
 // Makes a state for each key that can be reached from `start`, and numbers them breadth first.
-// Every machine begins here, so this is the one place that enforces the state limit.
+// It's refused as soon as it finds more keys than the limit, even if they'd never end.
 pub fn explore<K: Key + Copy + Owned>(
   radix: Radix,
   limit: StateLimit,

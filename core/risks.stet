@@ -37,8 +37,8 @@ pub fn machine_for(machine: Machine, kind: Slip, width: Width, limit: StateLimit
   // Each position will take a state, so there's no use in waiting for a wider audit.
   if width > limit { fail TooManyStates { limit } }
 
-  // An audit is far cheaper, and a good scheme misses nothing. It also refuses a base in which the
-  // slips at a position would be too many to list.
+  // A good scheme misses nothing, and then no machine has to be built. The search for a miss also
+  // refuses all that an audit does, such as a base in which the slips would be too many to list.
   var risky = algebra.constant(machine.radix, false)
   if not auditing.has_miss(machine, kind, width, limit) { return risky }
 
