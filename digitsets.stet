@@ -18,6 +18,7 @@ import ./core/indexing
 import ./core/listed
 import ./core/machine { AnyList, AnyNumber, Machine }
 import ./core/minimize { Minimal, minimized }
+import ./core/patterns
 import ./core/reader { Trace }
 import ./core/remainders
 import ./core/risks
@@ -215,9 +216,7 @@ pub fn Base.remainder(self, modulus: Modulus, remainder: Int) -> DigitSet fails 
 // The numbers whose digits add up to `total`.
 pub fn Base.digit_sum(self, total: Int, width: Width? = none) -> DigitSet fails TooManyStates {
   claim if succeeds { result.base == self }
-  claim if @has_room(max(total, 0) + 1, width) { succeeds } by {
-    prove @has_room(conditions.ints_below(max(total, 0) + 1).items.size, width)
-  }
+  claim if @has_room(max(total, 0) + 1, width) { succeeds } by { conditions.sums_are_few(total) }
 
   claim every number: AnyNumber {
     if succeeds {
@@ -225,12 +224,7 @@ pub fn Base.digit_sum(self, total: Int, width: Width? = none) -> DigitSet fails 
         == (@can_write(number.value, width) and @seen(number.value, width).sum() == total)
     }
   } by {
-    trace = Trace<Int> {
-      number: number.value,
-      memories: conditions.sum_trace(@seen(number.value, width), total),
-    }
-
-    prove trace.number == number.value
+    conditions.traces(number, conditions.sum_memories(@seen(number.value, width), total))
   }
 
   @custom(0, (sum, digit) => conditions.sum_after(sum, digit, total), sum => sum == total, width)
@@ -240,9 +234,7 @@ pub fn Base.digit_sum(self, total: Int, width: Width? = none) -> DigitSet fails 
 pub fn Base.digit_sum_at_most(self, total: Int, width: Width? = none) -> DigitSet
     fails TooManyStates {
   claim if succeeds { result.base == self }
-  claim if @has_room(max(total, 0) + 1, width) { succeeds } by {
-    prove @has_room(conditions.ints_below(max(total, 0) + 1).items.size, width)
-  }
+  claim if @has_room(max(total, 0) + 1, width) { succeeds } by { conditions.sums_are_few(total) }
 
   claim every number: AnyNumber {
     if succeeds {
@@ -250,12 +242,7 @@ pub fn Base.digit_sum_at_most(self, total: Int, width: Width? = none) -> DigitSe
         == (@can_write(number.value, width) and @seen(number.value, width).sum() <= total)
     }
   } by {
-    trace = Trace<Int> {
-      number: number.value,
-      memories: conditions.sum_trace(@seen(number.value, width), total),
-    }
-
-    prove trace.number == number.value
+    conditions.traces(number, conditions.sum_memories(@seen(number.value, width), total))
   }
 
   @custom(0, (sum, digit) => conditions.sum_after(sum, digit, total), _ => true, width)
@@ -284,9 +271,7 @@ pub fn Base.neighbors(
   width: Width? = none,
 ) -> DigitSet fails TooManyStates {
   claim if succeeds { result.base == self }
-  claim if @has_room(@radix + 1, width) { succeeds } by {
-    prove @has_room(conditions.possible_neighbors(@radix).items.size, width)
-  }
+  claim if @has_room(@radix + 1, width) { succeeds } by { conditions.neighbors_are_few(@radix) }
 
   claim every number: AnyNumber {
     if succeeds {
@@ -296,21 +281,7 @@ pub fn Base.neighbors(
           and every at in 1..written.size { are_allowed(written[at], written[at - 1]) })
     }
   } by {
-    written = @seen(number.value, width)
-    banned = range_list(0, written.size)
-        .find_where(at => at > 0 and not are_allowed(written[at], written[at - 1]))
-      else written.size
-    prove every at in 1..banned { are_allowed(written[at], written[at - 1]) }
-    prove banned == written.size
-      or (banned > 0 and not are_allowed(written[banned], written[banned - 1]))
-    trace = Trace<Int?> {
-      number: number.value,
-      memories: conditions.neighbor_trace(@seen(number.value, width), banned),
-    }
-
-    prove every at in 1..written.size {
-      trace.memories[at] is none or trace.memories[at] == some(some(Int(written[at - 1])))
-    }
+    conditions.traces(number, conditions.neighbor_memories(@seen(number.value, width), are_allowed))
   }
 
   @custom<Int?>(
@@ -328,10 +299,7 @@ pub fn Base.neighbors(
 pub fn Base.only_digits(self, is_allowed: pure fn(Int) -> Bool, width: Width? = none) -> DigitSet
     fails TooManyStates {
   claim if succeeds { result.base == self }
-  claim if @has_room(1, width) { succeeds } by {
-    closed = AnyList<()> { items: [()] }
-    prove closed.items.size == 1 and closed.items.has(closed.items[0])
-  }
+  claim if @has_room(1, width) { succeeds } by { conditions.has_one_memory() }
 
   claim every number: AnyNumber {
     if succeeds {
@@ -340,16 +308,7 @@ pub fn Base.only_digits(self, is_allowed: pure fn(Int) -> Bool, width: Width? = 
           and every digit in @seen(number.value, width) { is_allowed(digit) })
     }
   } by {
-    written = @seen(number.value, width)
-    trace = Trace<()> {
-      number: number.value,
-      memories: conditions.digit_trace(
-        @seen(number.value, width),
-        written.find_where(digit => not is_allowed(digit)) else written.size,
-      ),
-    }
-
-    prove trace.number == number.value
+    conditions.traces(number, conditions.digit_memories(@seen(number.value, width), is_allowed))
   }
 
   @custom((), (_, digit) => if is_allowed(digit) { some(()) } else { none }, _ => true, width)
@@ -367,7 +326,7 @@ pub fn Base.checksum(
   require not weights.is_empty(), 0 <= remainder < modulus
   claim if succeeds { result.base == self }
   claim if @has_room(weights.size * modulus, width) { succeeds } by {
-    prove @has_room(conditions.possible_checksums(weights.size, modulus).items.size, width)
+    conditions.checksums_are_few(weights.size, modulus)
   }
 
   claim every number: AnyNumber {
@@ -378,22 +337,8 @@ pub fn Base.checksum(
         == (@can_write(number.value, width) and sum.floor_mod(modulus) == remainder)
     }
   } by {
-    trace = Trace<Checksum> {
-      number: number.value,
-      memories: conditions.checksum_trace(@seen(number.value, width), weights, modulus),
-    }
-
-    conditions.checksum_follows(@seen(number.value, width), weights, modulus)
     written = @seen(number.value, width)
-    prove trace.memories[written.size] is some(last)
-      and last.sum
-        == range_list(0, written.size)
-          .sum(at => written[at] * weights[at % weights.size])
-          .floor_mod(modulus)
-    prove if succeeds and @can_write(number.value, width) {
-      result.contains(trace.number)
-        == (trace.memories[written.size] is some(last) and last.sum == remainder)
-    }
+    conditions.traces(number, conditions.checksum_memories(written, weights, modulus))
   }
 
   @custom(
@@ -492,40 +437,7 @@ pub fn Base.pattern(self, positions: [List<Int>]) -> DigitSet fails TooManyState
     }
   }
 
-  allowed = positions.reversed().map(listed => Set.of(listed))
-  prove every at, digits in allowed {
-    every digit: Int {
-      digits.has(digit) == positions[positions.size - 1 - at].has(digit)
-    }
-  }
-
-  spec closed = AnyList<()> { items: [()] }
-  prove closed.items.size == 1 and closed.items.has(closed.items[0])
-  machine = codes.machine_for(
-    @radix,
-    @max_states,
-    positions.size,
-    (),
-    (_, digit, at) => if allowed[at].has(digit) { some(()) } else { none },
-    _ => true,
-  )
-
-  prove every number: AnyNumber {
-    written = @seen(number.value, positions.size)
-    if @can_write(number.value, positions.size) {
-      machine.holds(0, number.value) == every at, digit in written { allowed[at].has(digit) }
-    }
-  } by {
-    written = @seen(number.value, positions.size)
-    banned = range_list(0, written.size).find_where(at => not allowed[at].has(written[at]))
-      else written.size
-    prove every at in 0..banned { allowed[at].has(written[at]) }
-    prove banned == written.size or not allowed[banned].has(written[banned])
-    trace = Trace<()> { number: number.value, memories: conditions.digit_trace(written, banned) }
-    prove trace.number == number.value
-  }
-
-  @set_of(machine)
+  @set_of(patterns.machine_for(@radix, @max_states, positions))
 }
 
 // Returns true if the number is a member. A negative one never is.
