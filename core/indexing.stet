@@ -22,7 +22,14 @@ type Paths { state: State, count: Counter }
 // Returns none if the set has no more than `index` members.
 pub fn member_at(minimal: Minimal, index: Nat) -> Nat? {
   claim terminates
-  claim is_answer(minimal.machine, index.value(), result)
+  claim if result is some(member) {
+    minimal.machine.holds(0, member.value())
+      and plain_count(minimal.machine, 0, member.value()) == index.value()
+  } else {
+    every bound: AnyNumber {
+      plain_count(minimal.machine, 0, bound.value) <= index.value()
+    }
+  }
 
   Ascent.new(minimal.machine).finish(index)
 }
@@ -31,7 +38,9 @@ pub fn member_at(minimal: Minimal, index: Nat) -> Nat? {
 pub fn member_below(minimal: Minimal, index: Nat, end: Nat) -> Nat? {
   claim terminates
   claim if result is some(member) {
-    member.value() < end.value() and is_member_at(minimal.machine, index.value(), member.value())
+    member.value() < end.value()
+      and minimal.machine.holds(0, member.value())
+      and plain_count(minimal.machine, 0, member.value()) == index.value()
   } else {
     plain_count(minimal.machine, 0, end.value()) <= index.value()
   }
@@ -56,17 +65,6 @@ pub fn member_below(minimal: Minimal, index: Nat, end: Nat) -> Nat? {
   }
 
   if member.compare(end) < 0 { member } else { none }
-}
-
-// Whether a number is the member at an index, for claims.
-pub spec fn is_member_at(machine: Machine, index: Int, number: Int) -> Bool {
-  machine.holds(0, number) and plain_count(machine, 0, number) == index
-}
-
-// Whether this is the member at an index, or else none because the set has no such member.
-pub spec fn is_answer(machine: Machine, index: Int, answer: Nat?) -> Bool {
-  if answer is some(member) { return is_member_at(machine, index, member.value()) }
-  every bound: AnyNumber { plain_count(machine, 0, bound.value) <= index }
 }
 
 // How many digits to search before counting whether the member is below `end` at all. That count

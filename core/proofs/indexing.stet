@@ -2,6 +2,17 @@
 
 part of indexing
 
+// Whether a number is the member at an index.
+spec fn is_member_at(machine: Machine, index: Int, number: Int) -> Bool {
+  machine.holds(0, number) and plain_count(machine, 0, number) == index
+}
+
+// Whether this is the member at an index, or else none because the set has no such member.
+spec fn is_answer(machine: Machine, index: Int, answer: Nat?) -> Bool {
+  if answer is some(member) { return is_member_at(machine, index, member.value()) }
+  every bound: AnyNumber { plain_count(machine, 0, bound.value) <= index }
+}
+
 spec fn is_dead(machine: Machine, state: Int) -> Bool {
   machine.accepts.get(state) == false
     and every digit in 0..machine.radix { machine.target(state, digit) == state }
