@@ -82,9 +82,7 @@ fn natural(number: any Numeric) -> Nat? {
   claim if result is some(found) { found.value() == number.exact() } else { number.exact() < 0 }
 
   integer = number.as_integer()
-
-  // A caller that passes an Integer needs this step, since `sign` has no claim of its own.
-  prove if integer.sign() < 0 { not integer.is_zero() }
+  proof digits.negative_is_below_zero(integer)
   if integer.sign() < 0 { none } else { integer.magnitude }
 }
 

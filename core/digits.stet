@@ -4,7 +4,7 @@
 
 part proofs/digits
 
-import big { Nat, power }
+import big { Integer, Nat, power }
 
 // A machine has a table entry for each digit in each state, so the largest radix already takes
 // 64 MB for a single state.

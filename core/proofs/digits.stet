@@ -68,3 +68,10 @@ pub proof fn powers_multiply(radix: Radix, one: Int, other: Int) {
 
   if one > 0 { powers_multiply(radix, one - 1, other) }
 }
+
+// `Integer.sign` has no claim of its own.
+pub proof fn negative_is_below_zero(integer: Integer) {
+  claim (integer.sign() < 0) == (integer.value() < 0)
+
+  prove if integer.sign() < 0 { not integer.is_zero() }
+}
