@@ -201,10 +201,6 @@ fn next_layer(machine: Machine, layer: [State], edit is_seen: [Bool]) -> List<St
   var next = List<State>()
   for state in layer {
     for digit in 0..machine.radix {
-      invariant every lower in 0..digit {
-        any found in next { found == machine.target(state, lower) }
-      }
-
       invariant every target, seen in is_seen {
         if seen {
           any found in next { found == target }

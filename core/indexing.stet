@@ -48,8 +48,6 @@ pub fn member_below(minimal: Minimal, index: Nat, end: Nat) -> Nat? {
   machine = minimal.machine
   var ascent = Ascent.new(machine)
   for _ in 0..length_to_count_at(machine.radix, index, end) {
-    invariant ascent.is_sound(machine)
-
     if ascent.outlook(index) is not :longer { break }
     ascent.climb()
   }
@@ -58,12 +56,7 @@ pub fn member_below(minimal: Minimal, index: Nat, end: Nat) -> Nat? {
     return none
   }
 
-  spec last = AnyNumber { value: end.value() }
   member = try ascent.finish(index)
-  proof if member.value() >= last.value {
-    counting.count_grows(machine, 0, last.value, member.value())
-  }
-
   if member.compare(end) < 0 { member } else { none }
 }
 
@@ -135,7 +128,6 @@ fn Ascent.finish(take self, index: Nat) -> Nat? {
   var ascent = self
   spec var round = ascent.length
   loop {
-    invariant ascent.is_sound(machine)
     invariant 0 <= round <= ascent.length < round + machine.accepts.size
     invariant ascent.length == round or round_finds_member(machine, round)
     decreases (
@@ -285,9 +277,6 @@ fn Walker.layers_from(edit self, take first: Layer, start: Int, end: Int) -> Lis
 
   var layers: List<Layer> = [first]
   for length in start..end - 1 {
-    invariant @is_ready(old @machine) and layers.size == length - start + 1
-    invariant every at, layer in layers { is_layer(@machine, layer, start + at) }
-
     layers.push(@next_layer(layers[length - start], proof_only(length)))
   }
 
@@ -312,8 +301,6 @@ fn Picker.pick_digit(
 
   spec first = machine.radix * @prefix_value(machine)
   spec place = power(machine.radix, position)
-  prove (@prefix_value(machine) + 1) * power(machine.radix, position + 1)
-    == (first + machine.radix) * place
   for digit in 0..machine.radix {
     invariant plain_count(machine, 0, (first + digit) * place) + @index.value() == wanted.value()
 

@@ -30,6 +30,7 @@ fn Search.add_jump_swaps(self, edit slipped: PairLayer, clean: PairLayer) {
   for top in 0..radix {
     invariant @has_windows(slipped, old slipped, clean, :jump_swap, radix * radix * top, 0)
 
+    // This pairs with `block_ends`: the loop between them goes by entries, and not by windows.
     proof block_begins(self, old slipped, slipped, clean, top)
     for at in 0..clean.tallies.size {
       // The windows with this highest digit are on top of the entries so far.

@@ -116,10 +116,11 @@ fn inverse_of(number: Int, modulus: Int) -> Int {
   }
 
   proof {
+    // `larger` divides both arguments.
     is_multiple(number, number_parts.0, larger)
     is_multiple(modulus, modulus_parts.0, larger)
 
-    // It divides both arguments, which have no common factor.
+    // And they have no common factor.
     prove larger == 1
   }
 

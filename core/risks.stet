@@ -140,10 +140,7 @@ fn Site.step(self, memory: Memory, digit: Int, at: Int) -> Memory? {
       :before(try @next_that_fits(state, digit, unread))
     }
     :before(start) => @step_within(start, digit, at)
-    :within(start, window) => {
-      proof window_grows(self, window, digit, at)
-      @step_within(start, window + digit * @unit(at - @position), at)
-    }
+    :within(start, window) => @step_within(start, window + digit * @unit(at - @position), at)
     :after(state, typos) => {
       moved = typos.map(typo => @machine.next(typo, digit))
       proof reading_after(self, state, typos, digit, moved)
@@ -162,8 +159,7 @@ inline fn Site.next_that_fits(self, state: State, digit: Int, unread: Int) -> St
   if @shortest.fits(next, unread) { next } else { none }
 }
 
-// `window` has the slip's digits so far, up to the one at `at`, and `start` is the state below
-// them.
+// `start` is the state below the slip, and `window` has its digits up to the one at `at`.
 fn Site.step_within(self, start: State, window: Int, at: Int) -> Memory? {
   spec size = power(@machine.radix, at + 1 - @position)
 

@@ -466,11 +466,6 @@ proof fn keeping(
   } by {
     reading_entry(search, shorter, first.length, code, typed, at, rests)
     layer_gains(search, before, after, pair, gain, rests)
-    regrouping(
-      search.in_layer(first, rests.code, rests.typed),
-      search.in_part(shorter, at, code + size * rests.code, typed + size * rests.typed),
-      gain.moved(search.power(first.length) * rests.code, search.power(first.length) * rests.typed),
-    )
   }
 }
 

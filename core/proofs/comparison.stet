@@ -310,7 +310,6 @@ proof fn visit_follows(
     }
   } by {
     if rest.value >= 0 {
-      reads_digit(right, parent.right, visit.digit, rest.value)
       differs_as_low_does(left, right, parent, parent_low, visit.digit + left.radix * rest.value)
       prove parent_low.with_rest(visit.digit + left.radix * rest.value) == low.with_rest(rest.value)
     }

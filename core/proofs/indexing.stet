@@ -302,7 +302,6 @@ proof fn adding(
   claim is_partly_next(machine, layer, length, after, done, digit + 1)
 
   target = after[slot].state
-  layer_counts(machine, layer, length, 0)
   prove reaches(machine, length + 1, target)
   prove has_targets(machine, layer, length, after, done, digit + 1)
   prove every bound: AnyNumber {
@@ -424,7 +423,6 @@ proof fn empty_is_dead(machine: Machine, state: Int) {
   require every number: AnyNumber { not machine.holds(state, number.value) }
   claim is_dead(machine, state)
 
-  prove not machine.holds(state, AnyNumber { value: 0 }.value)
   prove every digit in 0..machine.radix {
     canonical.are_alike(machine, machine.target(state, digit), machine, state)
   } by {

@@ -303,8 +303,6 @@ proof fn low_is_done(
     if search.is_rest(length, rest.value) {
       search.in_all(after, rest.value, rest.value) == search.in_lows(pair, top, rest.value, low + 1)
     }
-  } by {
-    digit_on_rest(search, length - 1, low, rest.value)
   }
 }
 

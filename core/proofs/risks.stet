@@ -90,19 +90,6 @@ proof fn slip_moves_closer(
     == is_missed_at(machine, kind, machine.target(state, digit), rest, position - 1)
 }
 
-// One more digit makes a longer window of the same number.
-proof fn window_grows(site: Site, window: Int, digit: Int, at: Int) {
-  spec (radix, unit) = (site.machine.radix, power(site.machine.radix, at - site.position))
-  spec (longer, size) = (window + digit * unit, power(radix, at + 1 - site.position))
-
-  require at >= site.position, 0 <= window < unit, 0 <= digit < radix
-
-  claim 0 <= longer < size
-  claim every rest: AnyNumber {
-    window + unit * (digit + radix * rest.value) == longer + size * rest.value
-  }
-}
-
 // A code that's at risk is valid, so its window leads to a state that the unread digits can
 // satisfy.
 proof fn reading_within(site: Site, start: Int, window: Int, at: Int) {

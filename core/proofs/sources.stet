@@ -24,7 +24,6 @@ pub proof fn lists_sources(sources: Sources, machine: Machine, target: Int, digi
   prove is_sorted(machine, digit, starts, states)
   every_position_is_a_slot(machine, digit, states)
   all_are_lower(machine, digit)
-  lower_grows(machine, digit, target + 1, size)
 
   prove every state in listed { machine.target(state, digit) == target } by {
     other = machine.target(state, digit)
