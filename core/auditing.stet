@@ -74,8 +74,8 @@ pub fn audit(machine: Machine, kind: Slip, width: Width, limit: StateLimit) -> A
   proof finds_first(for_misses, kind, width, power(machine.radix, width))
 
   // A set that took any typo would miss every mistake.
-  lenient = Acceptor.of(algebra.constant(machine.radix, true), width)
-  for_all = Search { ..for_misses, typed: lenient }
+  everything = algebra.constant(machine.radix, true)
+  for_all = Search { ..for_misses, typed: Acceptor.of(everything, width) }
   all = for_all.tally(kind)
   proof counts_all(for_all, machine, kind, power(machine.radix, width))
   Audit { mistakes: all.count.to_nat(), missed: missed.count.to_nat(), first_miss: missed.first }
@@ -99,11 +99,10 @@ pub fn has_miss(machine: Machine, kind: Slip, width: Width, limit: StateLimit) -
 }
 
 // A machine, with how few digits each of its states needs to accept.
-type Acceptor { machine: Machine, shortest: Shortest }
+type Acceptor { machine: read Machine, shortest: Shortest }
 
-fn Acceptor.of(take machine: Machine, width: Width) -> Acceptor {
-  shortest = Shortest.of(machine, width)
-  Acceptor { machine, shortest }
+fn Acceptor.of(machine: Machine, width: Width) -> Acceptor {
+  Acceptor { machine, shortest: Shortest.of(machine, width) }
 }
 
 // A search for the mistakes whose code and typo are each accepted by their own acceptor. A layer

@@ -159,6 +159,7 @@ fn Ascent.descend(edit self, index: Nat) -> Nat {
   claim terminates
   claim is_member_at(machine, index.value(), result.value())
 
+  @layer = Layer()  // No digit is picked by the last layer, and it's often the largest.
   var picker = Picker { index, has_prefix: @walker.machine.accepts }
   while @checkpoints.pop() is some(checkpoint) {
     spec unpicked = @length - picker.prefix.size
@@ -224,7 +225,7 @@ fn Walker.is_exhausted(self, state: State) -> Bool {
     and every digit in 1..@machine.radix { @is_dead[@machine.next(state, digit)] }
 }
 
-fn Walker.next_layer(edit self, layer: Layer, length: ProofOnly<Int>) -> Layer {
+inline fn Walker.next_layer(edit self, layer: Layer, length: ProofOnly<Int>) -> Layer {
   proved require @is_ready(@machine), length >= 0, is_layer(@machine, layer, length)
   claim @is_ready(old @machine) and is_layer(@machine, result, length + 1)
 

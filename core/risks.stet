@@ -257,7 +257,7 @@ fn Site.can_remember(self, memory: Memory, at: Int) -> Bool {
 }
 
 // What to remember of a code and its typos, which are in these states past the slip.
-fn Site.after_slip(self, state: State, typos: [State], unread: Int) -> Memory? {
+inline fn Site.after_slip(self, state: State, typos: [State], unread: Int) -> Memory? {
   proved require state < @machine.size(),
     0 <= unread <= @width - @position - @kind.span,
     every typo in typos { typo < @machine.size() }
