@@ -1,12 +1,16 @@
 # digitsets
 
-A Stet package for sets of whole numbers that are described by their digits and remainders, in any
-base. You can combine, shift and compare such sets, and count, sum or index their members over
-ranges of any size. Each set is kept as the smallest machine that reads a number's digits, so the
-answers are exact and no number is ever visited. You can also describe codes of a fixed width, and
-ask which typing mistakes a scheme misses.
+This is a Stet package for designing numbering schemes, such as account numbers and bar codes. You
+describe a set of whole numbers by their digits and remainders, in any base. You can then combine,
+shift and compare such sets, count, sum or index their members over ranges of any size, and ask
+which typing mistakes a scheme misses. Each set is kept as the smallest machine that reads a
+number's digits, so the answers are exact and no number is ever visited.
 
-Add it to your program with `stet add DIR local/digitsets`, where DIR is this folder.
+## Getting started
+Add the package to your program with `stet add DIR local/digitsets`, where DIR is this folder.
+
+This program describes the ids that have no repeated neighbors, a digit sum of 40 and a remainder of
+1 when divided by 97. It prints how many of them have up to 12 digits, and then the millionth one.
 
 ```stet
 import local/digitsets { Base }
@@ -26,6 +30,15 @@ demo/main.stet does more. Build it with `stet build demo/main.stet -o tmp/demo`.
 
 A number that you pass may be an `Int`, a `big.Nat` or a `big.Integer`, and one that you get back
 is a `big.Nat`. Sets hold only numbers from 0 up. A range has its `start` and not its `end`.
+
+There are three things to know before you rely on it:
+- **The answers are proved right, with a few gaps.** That covers the members of each set, counts,
+  sums, indexes, comparisons and audits. Speed, memory and the absence of panics are only tested.
+  [What's proved and what's tested](#whats-proved-and-whats-tested) gives the details and the gaps.
+- **Work that's too large is refused.** A call fails with `TooManyStates` if it needs more states
+  than your limit, which is a million by default. See [Refusals and limits](#refusals-and-limits).
+- **Nothing bounds a call's time.** The program above runs in under 0.1 s, but a large set, base or
+  width can take minutes and gigabytes. See [Speed and memory](#speed-and-memory).
 
 ## Making sets
 `Base(radix)` takes a radix from 2 to 2^24. Without a width, leading zeros never count, and 0 is the
@@ -77,10 +90,12 @@ gates = Base(10).pattern([[0, 4], [1, 3, 5]])  // These are 01, 03, 05, 41, 43 a
 ```
 
 The result is an ordinary set of numbers, which doesn't remember its width. It combines and compares
-with any set in its base, and its complement has all other whole numbers, however long. To cut a
-remainder or a bound to a width, intersect it with a set of that width.
+with any set in its base, and its complement has all other whole numbers, however long. A remainder,
+a bound and a list take no width. To cut one to a width, intersect it with a set of that width.
 
-## Using them
+## Using sets
+No call changes a set. Each one gives a new set or an answer.
+
 | On a DigitSet | Gives |
 |-|-|
 | `union`, `intersection`, `difference`, `symmetric_difference`, `complement()` | A new set |
@@ -128,14 +143,73 @@ for the kind, there are no mistakes.
 
 The codes at risk can need far more states than the audit, so they may be refused when it isn't.
 
-## Refusals
-- `TooManyStates`: an operation needed more states than the limit, counted before its result is
+## What's proved and what's tested
+These are proved for numbers of any size, for each call that doesn't panic or run for ever. Nothing
+is proved about how long a call takes, or how much memory.
+- Each call under Making sets gives exactly the numbers that it says, with or without a width. For a
+  closure of your own, see Where the proofs stop.
+- A union, an intersection, either difference, a complement and a shift have just the members they
+  should.
+- `count` and `sum` give what you'd get by trying `has` on each number in the range.
+- `member_at` and `member_in` give a member with exactly `index` members before it, and give none
+  only if there's no such member. Their search always ends.
+- `equals` is true just when two sets have the same members, and `is_empty` just when a set has
+  none.
+- `first_difference` gives the smallest number that's in just one of the sets, and gives none only
+  if there's no such number.
+- An audit's two counts, its first miss and the codes at risk are what you'd get by trying each slip
+  on each valid code. The first miss is two different valid codes that fit the width.
+- No machine for a set has fewer states than `state_count`, among those that read the lowest digit
+  first and give the same answer with or without leading zeros.
+- A set has the radix and the limit that you gave its Base, or the limit that you gave
+  `with_max_states`, or the lower limit of two sets that were combined. It never has more states
+  than that.
+- A set under a new limit has the same radix and members, and equals the set that it came from. A
+  new limit is refused just when it's below the set's `state_count`.
+- The limits in the table under Refusals and limits are enough, apart from the one for `exactly`.
+  There, only a larger limit is proved: 2 for each digit in the list, and 4 more.
+- Two sets are refused as `DifferentBases` just when their radixes differ.
+
+### Where the proofs stop
+- Shrinking a machine to its smallest form mustn't change its members. That isn't proved, but is
+  checked on every call, which panics if it's false. Everything above relies on that check.
+- `neighbors`, `only_digits` and `custom` aren't proved for your own closure. They're proved for the
+  package's own conditions, and for a closure that looks its answer up in any table, with an `Int`
+  as the memory (proved.stet). Yours is run by the same code.
+- The proofs of audits and codes at risk take the slips from a plain definition, `Slip.typos` in
+  core/slips.stet. That it matches the table of kinds, and lists no mistake twice, is only tested.
+- The claims of Stet's own `big`, `graph` and standard library are assumed.
+
+### What's only tested
+- Valid calls end without a panic, and an invalid argument does panic.
+- The default limit, and the largest bases in which it allows an audit, are as given below.
+- `with_max_states` is quick. So are an early member of a long range, a small set's jump swaps in a
+  large base, and the codes at risk from a wrong byte under a rule on neighbors.
+- A set with a long width or bound is counted and summed in about the memory that makes it.
+- The table's limit for `exactly` is enough.
+- An audit is refused when it needs more states than the limit.
+- `codes_at_risk` gives an answer at all. Its answers are proved right, but no limit is proved to be
+  enough for it.
+- No number is visited. The tests count, sum and index over ranges of hundreds of digits, and audit
+  codes of 100.
+
+The tests also compare every operation with a plain version that visits each number. They use random
+machines, and random recipes of all the conditions, both near 0 and past 64 bits.
+
+## Refusals and limits
+A call can be refused in two ways.
+- `TooManyStates` means that it needed more states than the limit, counted before its result is
   minimized. The limit is a million, or 64,000,000 / radix above base 64. Choose another with
   `Base(10, max_states: 5000)`, or for a finished set with `set.with_max_states(5000)`. A limit is
   from 1 to 2^32 - 1. A combination of two sets keeps to the lower of their limits.
   Complements, comparisons, counts, sums and indexes are never refused for their size.
-- `DifferentBases`: two sets in different bases can't be combined or compared.
+- `DifferentBases` means that you tried to combine or compare two sets in different bases.
 
+It's a panic to give a remainder outside `0..modulus`, a checksum with no weights, a negative number
+to `exactly`, a width below 1, a state limit outside its range, or a pattern with no positions or
+with a digit outside the base.
+
+### How high a limit has to be
 These limits are always enough, and many sets need less:
 
 | To make | A limit that's enough |
@@ -158,16 +232,12 @@ These limits are always enough, and many sets need less:
 
 An audit's states are those that it has to tell apart at any one position: the pairs of the set's
 states that a code and its typo can be in, and the ways to be partway through a slip. The first
-example's scheme needs about 3,000,000 at width 12. `codes_at_risk` begins with an audit, needs at
-least a state for each position, and has no simple limit that's always enough.
+example's scheme needs about 3,000,000 at width 12. `codes_at_risk` needs all that the audit does,
+and at least a state for each position. It has no simple limit that's always enough.
 
 The default limit allows an audit for `:wrong_digit`, `:swap` or `:twin` up to base 8,000, and one
 for `:jump_swap` up to base 400. In a larger base, even `everything()` is refused, at any width
 that's long enough for the slip. Near those bases, only the simplest sets fit.
-
-It's a panic to give a remainder outside `0..modulus`, a checksum with no
-weights, a negative number to `exactly`, a width below 1, a state limit outside its range, or a
-pattern with no positions or with a digit outside the base.
 
 ### Changing a set's limit
 If an audit is refused, give the set a higher limit and ask again. You don't need its recipe.
@@ -193,9 +263,10 @@ combination, raise it for both sets.
 
 You can lower a limit too, as far as the set's `state_count()`. Below that it's refused as
 `TooManyStates`, since no set has more states than its limit. Any code that has the set can raise
-its limit again, and a limit doesn't bound a count's range or an audit's width: see Speed.
+its limit again, and a limit doesn't bound a count's range or an audit's width, as the next section
+explains.
 
-## Speed
+## Speed and memory
 Nothing bounds a call's time, and **a refusal can be slow to come**, since it comes only when the
 work reaches the limit. In base 62, the numbers with no repeated neighbors are refused their codes
 at risk from jump swaps at width 22, but only after 30 s and 500 MB. A higher limit can also turn a
@@ -217,8 +288,6 @@ digits in the same range, but that makes up for only a little of it.
 | Sum them | 36 s, 900 MB | 130 s, 1 GB |
 | Find the one at index 10^94 | 32 s, 1.8 GB | 130 s, 1.3 GB |
 | `with_max_states`, which only copies the machine | 15 ms | 0.1 s |
-
-The first example, in base 10, runs in under 0.1 s.
 
 A count or a sum keeps big numbers only for the states that one position can be in. So with a long
 width or bound, it takes about the memory that making the set does. In base 10, the codes of width
@@ -250,10 +319,10 @@ the time grows with the square of the width.
 Those with no memory figure take under 40 MB.
 
 ### Codes at risk
-`codes_at_risk` does about half of an audit, and then builds and shrinks machines for each position.
-Its time grows with the square of the width. Both its time and its memory grow with the base, as
-those machines can have a state for each way to be partway through a slip, and each state has an
-entry for each digit.
+`codes_at_risk` first does the half of an audit that looks for misses. If there are any, it then
+builds and shrinks machines for each position. Its time grows with the square of the width. Both its
+time and its memory grow with the base, as those machines can have a state for each way to be
+partway through a slip, and each state has an entry for each digit.
 
 | Set | Base | Width | Kind | Takes |
 |-|-|-|-|-|
@@ -262,56 +331,3 @@ entry for each digit.
 | The same | 256 | 16 | `:wrong_digit` | 25 s, 30 MB |
 | A digit sum of at most 200 | 256 | 4 | `:wrong_digit` | 18 s, 140 MB |
 | Everything | 256 | 8 | `:jump_swap` | Refused after 18 s and 730 MB |
-
-## What's proved and what's tested
-These are proved for numbers of any size, for each call that doesn't panic or run for ever. Nothing
-is proved about how long a call takes, or how much memory.
-- Each call under Making sets gives exactly the numbers that it says, with or without a width. For a
-  closure of your own, see Where the proofs stop.
-- A union, an intersection, either difference, a complement and a shift have just the members they
-  should.
-- `count` and `sum` give what you'd get by trying `has` on each number in the range.
-- `member_at` and `member_in` give a member with exactly `index` members before it, and give none
-  only if there's no such member. Their search always ends.
-- `equals` is true just when two sets have the same members, and `is_empty` just when a set has
-  none.
-- `first_difference` gives the smallest number that's in just one of the sets, and gives none only
-  if there's no such number.
-- An audit's two counts, its first miss and the codes at risk are what you'd get by trying each slip
-  on each valid code. The first miss is two different valid codes that fit the width.
-- No machine for a set has fewer states than `state_count`, among those that read the lowest digit
-  first and give the same answer with or without leading zeros.
-- A set has the radix and the limit that you gave its Base, or the limit that you gave
-  `with_max_states`, or the lower limit of two sets that were combined. It never has more states
-  than that.
-- A set under a new limit has the same radix and members, and equals the set that it came from. A
-  new limit is refused just when it's below the set's `state_count`.
-- The limits in the table under Refusals are enough, apart from the one for `exactly`. There, only a
-  larger limit is proved: 2 for each digit in the list, and 4 more.
-- Two sets are refused as `DifferentBases` just when their radixes differ.
-
-Where the proofs stop:
-- Shrinking a machine to its smallest form mustn't change its members. That isn't proved, but is
-  checked on every call, which panics if it's false. Everything above relies on that check.
-- `neighbors`, `only_digits` and `custom` aren't proved for your own closure. They're proved for the
-  package's own conditions, and for a closure that looks its answer up in any table, with an `Int`
-  as the memory (proved.stet). Yours is run by the same code.
-- The proofs of audits and codes at risk take the slips from a plain definition, `Slip.typos` in
-  core/slips.stet. That it matches the table of kinds, and lists no mistake twice, is only tested.
-- The claims of Stet's own `big`, `graph` and standard library are assumed.
-
-The rest is only tested:
-- that valid calls end without a panic, and that an invalid argument does panic
-- the default limit, and the largest bases in which it allows an audit
-- that `with_max_states` is quick, and so are an early member of a long range, a small set's jump
-  swaps in a large base, and the codes at risk from a wrong byte under a rule on neighbors
-- that a set with a long width or bound is counted and summed in about the memory that makes it
-- the table's limit for `exactly`
-- that an audit is refused when it needs more states than the limit
-- that `codes_at_risk` gives an answer at all: its answers are proved right, but no limit is proved
-  to be enough for it
-- that no number is visited, by counting, summing and indexing over ranges of hundreds of digits,
-  and auditing codes of 100
-
-The tests also compare every operation with a plain version that visits each number. They use random
-machines, and random recipes of all the conditions, both near 0 and past 64 bits.
